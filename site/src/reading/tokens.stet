@@ -1,0 +1,143 @@
+// Cuts a passage into words, numbers and signs, each of which remembers where it came from.
+import unicode
+import ../rules/printed { Relation }
+import ./characters { lowered, plain }
+
+// A run of the passage's bytes.
+pub data Span { start: Size, end: Size }
+
+pub fn Span.text_in(self, passage: Str) -> Str { passage[@start..@end] }
+
+// A word is in lower case. A number is only spelled plainly, and may yet prove unreadable.
+pub type Kind = word(Text) | number(Text) | relation(Relation) | open | close | mark(Char)
+
+// The white space that comes before a token.
+pub type Gap = touching | space | line | paragraph
+
+pub data Token { kind: Kind, span: Span, gap: Gap, is_capital: Bool }
+
+type Scanner { chars: List<Char>, at: Size = 0 }
+
+pub fn tokenize(passage: Str) -> List<Token> {
+  var scanner = Scanner { chars: passage.char_list().map(plain) }
+  var offsets = List<Size>()
+  for (offset, _) in unicode.char_indices(passage) { offsets.push(offset) }
+  offsets.push(passage.size)
+
+  var tokens = List<Token>()
+  loop {
+    gap = scanner.read_gap()
+    start = scanner.at
+    if start == scanner.chars.size { return tokens }
+    is_capital = unicode.is_upper(scanner.peek())
+    kind = scanner.read_kind(tokens.last()?.kind is some(:relation(_)))
+    tokens.push(Token {
+      kind,
+      span: Span { start: offsets[start], end: offsets[scanner.at] },
+      gap,
+      is_capital,
+    })
+  }
+}
+
+fn Scanner.peek(self, ahead: Int = 0) -> Char { @chars.get(@at + ahead) else '\0' }
+
+fn Scanner.skip(edit self, wanted: Char) -> Bool {
+  if @peek() != wanted { return false }
+  @at += 1
+  true
+}
+
+fn Scanner.read_gap(edit self) -> Gap {
+  var gap = Gap.touching
+  while @peek() is ' ' | '\n' {
+    if @peek() == '\n' {
+      gap = if gap is :line | :paragraph { :paragraph } else { :line }
+    } else if gap == :touching {
+      gap = :space
+    }
+
+    @at += 1
+  }
+
+  gap
+}
+
+fn Scanner.read_kind(edit self, follows_relation: Bool) -> Kind {
+  if @read_number(follows_relation) is some(number) { return :number(number) }
+  if unicode.is_letter(@peek()) { return :word(@read_word()) }
+
+  c = @peek()
+  @at += 1
+  match c {
+    '(' | '[' => :open
+    ')' | ']' => :close
+    '²' => :number("2")
+    '≤' => :relation(:at_most)
+    '≥' => :relation(:at_least)
+    '<' => :relation(if @skip('=') { :at_most } else { :below })
+    '>' => :relation(if @skip('=') { :at_least } else { :above })
+    '=' => :relation(:equal)
+    else => :mark(c)
+  }
+}
+
+fn Scanner.read_word(edit self) -> Text {
+  var word = ""
+  while unicode.is_letter(@peek()) or @peek() == '_' {
+    word.push_char(unicode.lower_char(@peek()))
+    @at += 1
+  }
+
+  word
+}
+
+// A dash is a minus sign only after a relation. Elsewhere it's likelier to join a range or a name.
+fn Scanner.read_number(edit self, may_have_sign: Bool) -> Text? {
+  start = @at
+  var number = ""
+  if may_have_sign and @peek() is '-' | '+' {
+    if @peek() == '-' { number.add("-") }
+    @at += 1
+    _ = @skip(' ')
+  }
+
+  if not (@peek().is_digit() or @peek() == '.' and @peek(ahead: 1).is_digit()) {
+    @at = start
+    return none
+  }
+
+  while @peek().is_digit() or (@peek() is '.' | ',' and @peek(ahead: 1).is_digit()) {
+    number.push_char(@peek())
+    @at += 1
+  }
+
+  end = @at
+  if @read_exponent() is some(exponent) { return "{number}e{exponent}" }
+  @at = end
+  number
+}
+
+// Reads the "e-5" or "× 10⁻⁵" that may follow a number.
+fn Scanner.read_exponent(edit self) -> Text? {
+  if not (@skip('e') or @skip('E') or @skip_times_ten()) { return none }
+
+  var exponent = if @skip('-') { "-" } else { "" }
+  _ = @skip('+')
+  if not lowered(@peek()).is_digit() { return none }
+  while lowered(@peek()).is_digit() {
+    exponent.push_char(lowered(@peek()))
+    @at += 1
+  }
+
+  exponent
+}
+
+fn Scanner.skip_times_ten(edit self) -> Bool {
+  _ = @read_gap()
+  if not (@skip('×') or @skip('x') or @skip('*')) { return false }
+  _ = @read_gap()
+  if not (@skip('1') and @skip('0')) { return false }
+  _ = @skip('^')
+  true
+}
