@@ -1,0 +1,93 @@
+// A place in a sentence's tokens, and the small pieces that every kind of result is made of.
+import ../rules/printed { Printed, Relation, Reported }
+import ./numbers
+import ./tokens { Kind, Span, Token }
+
+pub data Cursor { tokens: [Token], at: Size = 0 }
+
+pub fn Cursor.is_done(self) -> Bool { @at >= @tokens.size }
+
+pub fn Cursor.peek(self, ahead: Int = 0) -> Kind { @tokens.get(@at + ahead)?.kind else :mark('\0') }
+
+// Whether the next token follows the last one with no space between.
+pub fn Cursor.is_touching(self) -> Bool { @tokens.get(@at)?.gap is some(:touching) }
+
+pub fn Cursor.is_capital(self) -> Bool { @tokens.get(@at)?.is_capital else false }
+
+pub fn Cursor.sees_word(self, words: [Text], ahead: Int = 0) -> Bool {
+  @peek(ahead: ahead) is :word(word) and words.has(word)
+}
+
+pub fn Cursor.span_from(self, start: Size) -> Span {
+  Span { start: @tokens[start].span.start, end: @tokens[@at - 1].span.end }
+}
+
+pub fn Cursor.skip(edit self, kind: Kind) -> Bool {
+  if @peek() != kind { return false }
+  @at += 1
+  true
+}
+
+pub fn Cursor.skip_word(edit self, words: [Text]) -> Bool {
+  if not @sees_word(words) { return false }
+  @at += 1
+  true
+}
+
+pub fn Cursor.skip_separator(edit self) -> Bool { @skip(:mark(',')) or @skip(:mark(';')) }
+
+// Skips the second half of "p-value" or "chi square".
+pub fn Cursor.skip_suffix(edit self, words: [Text]) -> Bool {
+  if @peek() is :mark('-') and @sees_word(words, ahead: 1) { @at += 1 }
+  @skip_word(words)
+}
+
+pub fn Cursor.read_digits(edit self) -> Text? {
+  :number(text) = @peek() else return none
+  @at += 1
+  text
+}
+
+// Reads a number, unless what follows it suggests that it's been cut short, as in "2.1O" or "2.
+// 20". A number that's refused is still passed over.
+pub fn Cursor.read_number(edit self) -> Printed? {
+  text = try @read_digits()
+  if not @sees_more_of_number() { return numbers.parse(text) }
+
+  while @sees_more_of_number() { @at += 1 }
+  none
+}
+
+fn Cursor.sees_more_of_number(self) -> Bool {
+  is_before_number = @peek(ahead: 1) is :number(_)
+  is_whole = @peek(ahead: -1) is :number(text) and not text.has('.')
+  match @peek() {
+    // A number on the next line may be a manuscript's line number.
+    :number(_) => is_whole or @tokens[@at].gap != :line
+    :word(word) => @is_touching() or (word == "x" and is_before_number)
+    :mark('-' | '^' | '/' | '×' | '*') =>
+      is_before_number or @peek(ahead: 1) is :mark('-' | '¹' | '³' | '⁴'..='⁹')
+    :mark('.') => is_whole and is_before_number
+    else => false
+  }
+}
+
+pub fn Cursor.read_relation(edit self) -> Relation? {
+  :relation(relation) = @peek() else return none
+  @at += 1
+
+  // People write "p = < .001" for "p < .001".
+  if relation == :equal and @peek() is :relation(second) {
+    @at += 1
+    return second
+  }
+
+  relation
+}
+
+// Reads "= 2.20" or "< .05", and passes over whichever half is there.
+pub fn Cursor.read_reported(edit self) -> Reported? {
+  relation = @read_relation()
+  number = @read_number()
+  Reported { relation: try relation, number: try number }
+}

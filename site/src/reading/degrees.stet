@@ -1,0 +1,76 @@
+// Reads degrees of freedom, which may be printed as in "F(2, 57)", "F2,57" or "df = 2, 57".
+import ../rules/significance { Design, Df, usable_df }
+import ./cursor { Cursor }
+import ./numbers
+
+pub type Family = t | f | chi_square
+
+// Reads the numbers in "(2, 57)", "(df = 28)" or "(1, N = 90)", apart from the sample size. The
+// list is empty if the brackets hold anything else as well.
+pub fn read_bracketed(edit cursor: Cursor) -> List<Text>? {
+  if cursor.peek() is not :open { return none }
+  if cursor.peek(ahead: 1) is not :number(_) and not cursor.sees_word(["df"], ahead: 1) {
+    return none
+  }
+
+  rest = cursor.tokens[cursor.at + 1..min(cursor.at + 16, cursor.tokens.size)]
+  size = try rest.find_where(token => token.kind is :close)
+  var inside = Cursor { tokens: rest[..size] }
+  if inside.skip_word(["df"]) { _ = inside.read_relation() }
+  texts = read_list(edit inside)
+  if inside.skip_separator() and inside.skip_word(["n"]) { _ = inside.read_reported() }
+  is_clear = inside.is_done()
+
+  cursor.at += size + 2
+  if is_clear { texts } else { [] }
+}
+
+// Reads the ", df = 28" that may follow a statistic.
+pub fn read_trailing(edit cursor: Cursor) -> List<Text>? {
+  start = cursor.at
+  is_bracketed = cursor.skip(:open)
+  _ = cursor.skip_separator()
+  if not (cursor.skip_word(["df"]) and cursor.skip(:relation(:equal))) {
+    cursor.at = start
+    return none
+  }
+
+  texts = read_list(edit cursor)
+  if is_bracketed { _ = cursor.skip(:close) }
+  texts
+}
+
+fn read_list(edit cursor: Cursor) -> List<Text> {
+  var texts = List<Text>()
+  while cursor.read_digits() is some(text) {
+    texts.push(text)
+    if cursor.peek(ahead: 1) is not :number(_) or not cursor.skip_separator() { break }
+  }
+
+  texts
+}
+
+pub fn design(family: Family, texts: [Text]) -> Design? {
+  match (family, texts) {
+    (:t, [df]) => :t(try single_df(df))
+    // The second number in "χ2(1, 90)" is the sample size.
+    (:chi_square, [df]) | (:chi_square, [df, _]) => :chi_square(try single_df(df))
+    (:f, [effect, error]) => :f(try parse_df(effect), try parse_df(error))
+    (:f, [both]) => {
+      (effect, error) = both.cut(',')
+      :f(try parse_df(effect), try single_df(try error))
+    }
+    else => none
+  }
+}
+
+// In "t(1,234)" the comma may mark thousands, or separate two numbers.
+fn single_df(text: Str) -> Df? {
+  if text.has(',') { none } else { parse_df(text) }
+}
+
+fn parse_df(text: Str) -> Df? {
+  number = try numbers.parse(text)
+  if not usable_df.has(number.value()) { return none }
+  Df { number, is_rounded: number.exponent != 0 }
+}

@@ -1,0 +1,57 @@
+// Finds the p-value that belongs to a statistic. Pairing the wrong two would flag a sound test, so
+// this gives up at the first word that isn't part of an effect size or the like.
+import ../rules/printed { Reported }
+import ./cursor { Cursor }
+
+const between_words: List<Text> = [
+  "adjusted", "and", "b", "bf", "ci", "cohen", "corrected", "cramer", "cramér", "d", "dz", "eta",
+  "g", "ges", "hedges", "mse", "n", "one", "p", "partial", "phi", "s", "se", "sided", "squared",
+  "tailed", "to", "two", "v", "w", "with", "β", "ε", "η", "ηg", "ηp", "φ", "ϕ", "ω", "ωp",
+]
+
+// No more tokens than this may come between a statistic and its p-value.
+const max_distance = 40
+
+// Skips "p", "ps", "p-value" or "padj", if a relation comes next.
+pub fn skip_name(edit cursor: Cursor) -> Bool {
+  // The "p" of "η2p = .12" is a subscript, and a PDF may put a space before it.
+  follows_square =
+    cursor.peek(ahead: -1) is :number("2") and cursor.sees_word(["η", "ω", "eta", "n"], ahead: -2)
+  start = cursor.at
+  if follows_square or not cursor.skip_word(["p", "ps", "padj", "p_adj"]) { return false }
+  _ = cursor.skip_suffix(["value", "values"])
+  if cursor.peek() is :relation(_) { return true }
+  cursor.at = start
+  false
+}
+
+// Moves to the relation of the p-value that follows a statistic, or stays put if there isn't one.
+pub fn seek(edit cursor: Cursor) -> Bool {
+  start = cursor.at
+  var depth = 0
+  while not cursor.is_done() and cursor.at < start + max_distance and depth >= 0 {
+    if skip_name(edit cursor) { return true }
+    match cursor.peek() {
+      :word(word) if not between_words.has(word) => break
+      :mark('.') => break
+      :open => depth += 1
+      :close => depth -= 1
+      else => {}
+    }
+
+    cursor.at += 1
+  }
+
+  cursor.at = start
+  false
+}
+
+// Reads the "= .036" of a p-value. In "p = .036 and .004" it isn't clear which is whose.
+pub fn read(edit cursor: Cursor) -> Reported? {
+  reported = try cursor.read_reported()
+  is_joined = cursor.peek() is :mark(',') or cursor.sees_word(["and", "to"])
+  has_another =
+    cursor.peek(ahead: 1) is :number(next) and next.has('.') or cursor.sees_word(["p"], ahead: 1)
+  if (is_joined and has_another) or cursor.peek() is :mark('%') { return none }
+  reported
+}

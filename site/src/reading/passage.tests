@@ -1,0 +1,102 @@
+import ../rules/verdict { Test }
+
+// What was read, in a plain form that's easy to compare.
+fn readings(passage: Str) -> List<Text> {
+  find_results(passage).map(found => match found.subject {
+    :test(result) => describe(result)
+    :unreadable(obstacle) => "{obstacle.name}: {found.span.text_in(passage)}"
+  })
+}
+
+fn describe(reported: Test) -> Text {
+  design = match reported.design {
+    :t(df) => "t {df.number.text}"
+    :f(effect, error) => "F {effect.number.text} {error.number.text}"
+    :chi_square(df) => "chi {df.number.text}"
+  }
+
+  "{design} {reported.statistic.written()} p {reported.p?.written() else "missing"}"
+}
+
+test "a t test is read in each of its usual forms" {
+  passage = each(
+    "It rose, t(28) = 2.20, p = .036.",
+    "(t(28)=2.20,p=.036)",
+    "t (28) = 2.20; P = .036",
+    "t28 = 2.20 (p = .036)",
+    "t = 2.20, df = 28, p-value = .036",
+    "t = 2.20 (df = 28), p = .036",
+    "t(df = 28) =\n2.20, p\n= .036\n114 The next line",
+    "t(28) = 2.20, Cohen’s d = 0.81, 95% CI [−0.05, 1.55], p = .036",
+    "t(28) = 2.20, p = .036, 95% CI [0.1, 0.9]",
+    "t(28) ¼ 2.20, p ¼ .036*",
+  )
+  expect readings(passage) == ["t 28 = 2.20 p = .036"]
+}
+
+test "an F test is read in each of its usual forms" {
+  passage = each(
+    "F(2, 57) = 3.16, p < .05",
+    "F(2,57) = 3.16, p = < .05",
+    "F2,57 = 3.16, p < .05",
+    "F1[2, 57] = 3.16, p < .05",
+    "F(2, 57) = 3.16, MSE = 1.2, η2p = .10, p < .05",
+    "F(2, 57) = 3.16, ηp² = .10, p < .05",
+    "F(2, 57) = 3.16, p < .05, η² p = .10",
+  )
+  expect readings(passage) == ["F 2 57 = 3.16 p < .05"]
+}
+
+test "a chi-square test is read in each of its usual forms" {
+  name = each("χ2(1)", "χ²(1, N = 1,234)", "X2 (1, n=90)", "chi-square(1)", "χ^2(1, 90)", "Chi2(1)")
+  expect readings("{name} = 1,004.1, p < 2.2e-16") == ["chi 1 = 1,004.1 p < 2.2e−16"]
+  expect readings("X-squared = 4.1, df = 1, p-value = 0.04") == ["chi 1 = 4.1 p = 0.04"]
+}
+
+test "a p-value isn't given to a statistic that it may not belong to" {
+  passage = each(
+    "t(28) = 2.20, but age mattered, p = .2",
+    "t(28) = 2.20. P = .2",
+    "(t(28) = 2.20), (p = .2)",
+  )
+  expect readings(passage).map(text => text.lower_ascii())
+    == ["t 28 = 2.20 p missing", "lone_p: p = .2"]
+  expect readings("t(28) = 2.20; r = .4, p = .01")
+    == ["t 28 = 2.20 p missing", "other_test: r = .4, p = .01"]
+  expect readings("t(28) = 2.20 and t(30) = 3.1, p = .036 and .004")
+    == ["t 28 = 2.20 p missing", "unclear_number: t(30) = 3.1, p = .036"]
+  expect readings("F(1, 28) < 1, ns") == ["F 1 28 < 1 p missing"]
+}
+
+test "a damaged number is never read as a shorter one" {
+  passage = each(
+    "t(28) = 2.1O, p = .04",
+    "t(28) = 2,20, p = 0,036",
+    "t(28) = 2. 20, p = .036",
+    "t(28) 2.20, p = .036",
+    "χ2(1) = 1 234.5, p < .001",
+    "t(28) = 9.1, p < 10-5",
+    "t(28) = 9.1, p < 10^-5",
+    "t(28) = 2.20, p = .03–.05",
+    "t(28) =\n114\n2.20, p = .036",
+  )
+  expect readings(passage) == ["unclear_number: {passage}"]
+}
+
+test "doubtful degrees of freedom aren't guessed at" {
+  passage = "{each("F(2)", "t(1, 28)", "t(0)", "t(1,234)", "F(1,1,234)", "t(2B)", "t(99999999999)")} = 2.2, p = .03"
+  expect readings(passage) == ["unclear_df: {passage}"]
+}
+
+test "other results are listed with the reason that they can't be checked" {
+  expect readings("t = 2.20, p = .036") == ["no_df: t = 2.20, p = .036"]
+  expect readings("F(1, 9) = −3.2, p = .1") == ["negative: F(1, 9) = −3.2, p = .1"]
+  expect readings("all Fs < 1.2, ps > .28") == ["summary: Fs < 1.2, ps > .28"]
+  expect readings("r(58) = .31 and z = 2.1, p = .04")
+    == ["other_test: r(58) = .31", "other_test: z = 2.1, p = .04"]
+}
+
+test "ordinary prose has no results" {
+  expect readings("").is_empty()
+  expect readings("At T1 = 3.2 and t2 = 4, F1 = .87 (see p. 12), but most don’t (14).").is_empty()
+}

@@ -1,0 +1,74 @@
+// Reads a result such as "t(28) = 2.20, p = .036".
+import ../rules/printed { Reported }
+import ../rules/verdict { Test }
+import ./cursor { Cursor }
+import ./degrees { Family }
+import ./finding { Subject }
+import ./p_values
+
+// Reads a t, F or chi-square test. If this returns none, the cursor may be left anywhere.
+pub fn read_test(edit cursor: Cursor) -> Subject? {
+  is_plural = cursor.sees_word(["ts", "fs"])
+  (family, leading_df) = try read_heading(edit cursor)
+  statistic = cursor.read_reported()
+  df = if leading_df is none { degrees.read_trailing(edit cursor) } else { leading_df }
+  has_p = p_values.seek(edit cursor)
+  is_summary = is_plural or (has_p and cursor.sees_word(["ps", "values"], ahead: -1))
+  p: Reported? = if has_p { p_values.read(edit cursor) } else { none }
+
+  if is_summary { return :unreadable(:summary) }
+  if has_p and p is none { return :unreadable(:unclear_number) }
+  value = statistic else return :unreadable(:unclear_number)
+  df_texts = df else return :unreadable(:no_df)
+  design = degrees.design(family, df_texts) else return :unreadable(:unclear_df)
+  if family != :t and value.number.digits < 0 { return :unreadable(:negative) }
+  :test(Test { design, statistic: value, p })
+}
+
+// Reads a test's name, and any degrees of freedom that come before its statistic.
+fn read_heading(edit cursor: Cursor) -> (Family, List<Text>?)? {
+  is_capital = cursor.is_capital()
+  family = try read_family(edit cursor)
+  subscript = if cursor.is_touching() { cursor.read_digits() } else { none }
+  if degrees.read_bracketed(edit cursor) is some(df) { return (family, df) }
+  if cursor.peek() is not :relation(_) { return none }
+
+  digits = subscript else return (family, none)
+
+  // "T1 = 3.2" is a time point and "F1 = .87" is a score, but "t28" and "F2,57" are tests.
+  is_test = if family == :f { digits.has(',') } else { not is_capital and digits.size >= 2 }
+  if is_test { (family, [digits]) } else { none }
+}
+
+fn read_family(edit cursor: Cursor) -> Family? {
+  // The "t" of "don't (12)" isn't a test.
+  if cursor.is_touching() and cursor.peek(ahead: -1) is :mark('\'' | '’') { return none }
+  if cursor.skip_word(["t", "ts"]) { return :t }
+  if cursor.skip_word(["f", "fs"]) { return :f }
+  if not cursor.skip_word(["χ", "δχ", "x", "chi", "chisq"]) { return none }
+
+  is_abbreviated = cursor.sees_word(["chisq"], ahead: -1)
+  _ = cursor.skip(:mark('^'))
+  is_squared = cursor.skip(:number("2")) or cursor.skip_suffix(["square", "squared"])
+  if is_abbreviated or is_squared { :chi_square } else { none }
+}
+
+const other_statistics: List<Text> = [
+  "b", "beta", "h", "or", "q", "r", "rho", "rs", "tau", "u", "w", "z", "β", "ρ", "τ",
+]
+
+// Reads a result of a kind that the page doesn't recompute, such as "r = .31, p = .02".
+pub fn read_other_test(edit cursor: Cursor) -> Subject? {
+  if not cursor.skip_word(other_statistics) { return none }
+  has_df = degrees.read_bracketed(edit cursor) is not none
+  _ = try cursor.read_reported()
+  if p_values.seek(edit cursor) { _ = cursor.read_reported() } else if not has_df { return none }
+
+  :unreadable(:other_test)
+}
+
+pub fn read_lone_p(edit cursor: Cursor) -> Subject? {
+  if not p_values.skip_name(edit cursor) { return none }
+  _ = cursor.read_reported()
+  :unreadable(:lone_p)
+}
