@@ -1,12 +1,33 @@
 // Finds all the results in a passage.
 import ./cursor { Cursor }
 import ./finding { Found, Subject }
+import ./methods { Methods }
 import ./sentences
 import ./test_results
 import ./tokens { Token, tokenize }
 
 pub fn find_results(passage: Str) -> List<Found> {
-  sentences.split(tokenize(passage)).flat_map(sentence => read_sentence(sentence))
+  var stated = Methods(), by_sentence = List<(List<Found>, List<methods.Mention>)>()
+  for sentence in sentences.split(tokenize(passage)) {
+    (results, mentions) = (read_sentence(sentence), methods.mentions(sentence))
+    stated.note(mentions, results, passage)
+    by_sentence.push((results, mentions))
+  }
+
+  // A method may be named after the tests that used it, so this waits until all has been read.
+  var all = List<Found>()
+  for (results, mentions) in by_sentence {
+    for found in results {
+      var subject = found.subject
+      if edit subject is :test(reported) {
+        stated.apply(edit reported, found.span, mentions, passage)
+      }
+
+      all.push(Found { ..found, subject })
+    }
+  }
+
+  all
 }
 
 fn read_sentence(sentence: [Token]) -> List<Found> {

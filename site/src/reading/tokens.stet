@@ -11,6 +11,13 @@ pub fn Span.text_in(self, passage: Str) -> Str { passage[@start..@end] }
 // A word is in lower case. A number is only spelled plainly, and may yet prove unreadable.
 pub type Kind = word(Text) | number(Text) | relation(Relation) | open | close | mark(Char)
 
+pub fn Kind.spelling(self) -> Str {
+  match self {
+    :word(text) | :number(text) => text
+    else => ""
+  }
+}
+
 // The white space that comes before a token.
 pub type Gap = touching | space | line | paragraph
 
