@@ -1,10 +1,26 @@
 // What the reader finds in a passage.
+import ../rules/averages { Mean, People }
 import ../rules/verdict { Test }
 import ./tokens { Span }
 
 // Why something that looks like a result can't be checked.
-pub type Obstacle = no_df | unclear_df | unclear_number | negative | summary | other_test | lone_p
+pub type Obstacle =
+  | no_df
+  | unclear_df
+  | unclear_number
+  | negative
+  | summary
+  | other_test
+  | lone_p
+  | percentage
+  | too_many_digits
 
-pub type Subject = test(Test) | unreadable(Obstacle)
+// A sample size that the passage states, and the words that state it.
+pub data Sample { people: People, span: Span }
 
-pub data Found { span: Span, subject: Subject }
+// `sample` is only the reader's guess at which sample the average is of.
+pub data Average { mean: Mean, text: Text, sample: Sample? = none }
+
+pub type Subject = test(Test) | average(Average) | unreadable(Obstacle)
+
+pub data Found { span: Span, sentence: Span, subject: Subject }

@@ -1,52 +1,74 @@
 // Finds all the results in a passage.
 import ./cursor { Cursor }
-import ./finding { Found, Subject }
-import ./methods { Methods }
+import ./finding { Found, Sample, Subject }
+import ./means
+import ./methods { Mention, Methods }
+import ./samples { Stated }
 import ./sentences
 import ./test_results
-import ./tokens { Token, tokenize }
+import ./tokens { Span, Token, tokenize }
+
+type Sentence { results: List<Found>, mentions: List<Mention>, sizes: Stated }
 
 pub fn find_results(passage: Str) -> List<Found> {
-  var stated = Methods(), by_sentence = List<(List<Found>, List<methods.Mention>)>()
-  for sentence in sentences.split(tokenize(passage)) {
-    (results, mentions) = (read_sentence(sentence), methods.mentions(sentence))
-    stated.note(mentions, results, passage)
-    by_sentence.push((results, mentions))
-  }
+  all_sentences = sentences.split(tokenize(passage)).map(tokens => Sentence {
+    results: read_results(tokens),
+    mentions: methods.mentions(tokens),
+    sizes: Stated(tokens),
+  })
 
-  // A method may be named after the tests that used it, so this waits until all has been read.
-  var all = List<Found>()
-  for (results, mentions) in by_sentence {
-    for found in results {
+  // A method may be named after the tests that used it, so all of them are gathered first.
+  var used = Methods()
+  for sentence in all_sentences { used.note(sentence.mentions, sentence.results, passage) }
+
+  var results = List<Found>(), earlier_sample: Sample? = none
+  for sentence in all_sentences {
+    for found in sentence.results {
       var subject = found.subject
       if edit subject is :test(reported) {
-        stated.apply(edit reported, found.span, mentions, passage)
+        used.apply(edit reported, found.span, sentence.mentions, passage)
+      } else if edit subject is :average(average) {
+        average.sample = sentence.sizes.likeliest_for(found.span) else earlier_sample
       }
 
-      all.push(Found { ..found, subject })
+      results.push(Found { ..found, subject })
     }
+
+    earlier_sample = sentence.sizes.samples.last() else earlier_sample
   }
 
-  all
+  results
 }
 
-fn read_sentence(sentence: [Token]) -> List<Found> {
-  var cursor = Cursor { tokens: sentence }, found = List<Found>()
+fn read_results(tokens: [Token]) -> List<Found> {
+  sentence = Span { start: tokens[0].span.start, end: tokens[tokens.size - 1].span.end }
+  var cursor = Cursor { tokens }, results = List<Found>()
   while not cursor.is_done() {
     start = cursor.at
-    if read_result(edit cursor) is some(subject) {
-      found.push(Found { span: cursor.span_from(start), subject })
+    if read_result(edit cursor, continues_averages(cursor, results)) is some(subject) {
+      results.push(Found { span: cursor.span_from(start), sentence, subject })
     } else {
       cursor.at = start + 1
     }
   }
 
-  found
+  results
 }
 
-fn read_result(edit cursor: Cursor) -> Subject? {
+// Whether the cursor is at the second number of "means were 3.47 and 4.12".
+fn continues_averages(cursor: Cursor, results: [Found]) -> Bool {
+  last = results.last() else return false
+  is_joined = cursor.sees_word(["and"], ahead: -1) or cursor.peek(ahead: -1) is :mark(',')
+  is_joined
+    and last.subject is :average(_)
+    and cursor.tokens[cursor.at - 2].span.end == last.span.end
+}
+
+fn read_result(edit cursor: Cursor, follows_average: Bool) -> Subject? {
   start = cursor.at
   if test_results.read_test(edit cursor) is some(subject) { return subject }
+  cursor.at = start
+  if means.read_average(edit cursor, follows_average) is some(subject) { return subject }
   cursor.at = start
   if test_results.read_other_test(edit cursor) is some(subject) { return subject }
   cursor.at = start

@@ -4,6 +4,7 @@ import ../rules/verdict { Test }
 fn readings(passage: Str) -> List<Text> {
   find_results(passage).map(found => match found.subject {
     :test(result) => describe(result)
+    :average(average) => "M {average.text}"
     :unreadable(obstacle) => "{obstacle.name}: {found.span.text_in(passage)}"
   })
 }

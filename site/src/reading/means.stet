@@ -1,0 +1,73 @@
+// Reads an average, such as "M = 3.47", "a mean rating of 3.47" or "3.47 (SD = 1.2)".
+import ../rules/averages { Mean, Places, Units }
+import ./cursor { Cursor }
+import ./finding { Average, Subject }
+
+const names: List<Text> = ["mean", "means", "average", "averages", "averaged"]
+const links: List<Text> = ["averaged", "is", "of", "was", "were"]
+const spreads: List<Text> = ["sd", "se", "sem"]
+
+// These name something that isn't a total divided by a count.
+const other_summaries: List<Text> = [
+  "difference", "differences", "max", "md", "mdiff", "mdn", "median", "min", "mode", "mse", "sd",
+  "se", "square",
+]
+
+// No more words than this may come between "mean" and its number.
+const max_words = 8
+
+// If this returns none, the cursor may be left anywhere.
+pub fn read_average(edit cursor: Cursor, follows_average: Bool) -> Subject? {
+  start = cursor.at
+  if not (follows_average and sees_decimal(cursor))
+      and not sees_number_with_spread(cursor)
+      and not skip_symbol(edit cursor) {
+    cursor.at = start
+    if not skip_phrase(edit cursor) { return none }
+  }
+
+  number = cursor.read_number() else return :unreadable(:unclear_number)
+  if cursor.skip(:mark('%')) { return :unreadable(:percentage) }
+  units = Units.of(number.digits) else return :unreadable(:too_many_digits)
+  places = Places.of(-number.exponent) else return :unreadable(:too_many_digits)
+  :average(Average { mean: Mean { units, places }, text: number.text })
+}
+
+fn sees_decimal(cursor: Cursor) -> Bool { cursor.peek() is :number(text) and text.has('.') }
+
+fn sees_number_with_spread(cursor: Cursor) -> Bool {
+  if not sees_decimal(cursor) or cursor.peek(ahead: -1) is :relation(_) { return false }
+  cursor.peek(ahead: 1) is :mark('±')
+    or (cursor.peek(ahead: 1) is :open and cursor.sees_word(["sd"], ahead: 2))
+}
+
+// Skips "M =". Pasting flattens a subscript, which gives "M1 =", "Mcontrol =" or "M control =".
+fn skip_symbol(edit cursor: Cursor) -> Bool {
+  :word(word) = cursor.peek() else return false
+  if not word.starts_with("m") or other_summaries.has(word) { return false }
+  is_plain = cursor.is_capital() and word is "m" | "ms"
+  cursor.at += 1
+  if cursor.is_touching() { _ = cursor.read_digits() }
+  if is_plain and cursor.peek() is :word(label) and not other_summaries.has(label) {
+    cursor.at += 1
+  }
+
+  cursor.skip(:relation(:equal)) and (is_plain or cursor.sees_word(spreads, ahead: 2))
+}
+
+// Skips words such as "mean =" or "average rating was".
+fn skip_phrase(edit cursor: Cursor) -> Bool {
+  if not cursor.skip_word(names) { return false }
+  if cursor.skip(:relation(:equal)) or sees_decimal(cursor) { return true }
+
+  for _ in 0..max_words {
+    :word(word) = cursor.peek() else break
+
+    // A single letter is the symbol of some other statistic.
+    if other_summaries.has(word) or (word.char_count() == 1 and word != "a") { return false }
+    cursor.at += 1
+    if links.has(word) and sees_decimal(cursor) { return true }
+  }
+
+  (cursor.skip(:relation(:equal)) or cursor.skip(:mark(':'))) and sees_decimal(cursor)
+}

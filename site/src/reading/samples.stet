@@ -1,0 +1,55 @@
+// Guesses which stated sample size goes with an average. The user has to confirm the guess.
+import ../rules/averages { People }
+import ./cursor { Cursor }
+import ./finding { Sample }
+import ./tokens { Span, Token }
+
+const people_words: List<Text> = [
+  "adults", "children", "men", "participants", "patients", "people", "raters", "respondents",
+  "students", "subjects", "undergraduates", "volunteers", "women",
+]
+
+// The sample sizes in a sentence, and where its brackets and semicolons cut it into clauses.
+pub type Stated { pub readonly samples: List<Sample>, cuts: List<Size> }
+
+pub fn Stated.new(sentence: [Token]) -> Stated {
+  var samples = List<Sample>(), cuts = List<Size>()
+  for at, token in sentence {
+    var cursor = Cursor { tokens: sentence, at }
+
+    // The brackets in "3.47 (n = 28)" belong with the number before them.
+    opens_clause = token.kind is :open and cursor.peek(ahead: -1) is not :number(_)
+    if opens_clause or token.kind is :close | :mark(';') { cuts.push(token.span.start) }
+    if read_people(edit cursor) is some(people) {
+      samples.push(Sample { people, span: cursor.span_from(at) })
+    }
+  }
+
+  Stated { samples, cuts }
+}
+
+// Reads "n = 28" or "28 participants".
+fn read_people(edit cursor: Cursor) -> People? {
+  is_named = cursor.skip_word(["n"])
+  if is_named and not cursor.skip(:relation(:equal)) { return none }
+  number = try cursor.read_number()
+  if number.exponent != 0 or not (is_named or cursor.skip_word(people_words)) { return none }
+  People.of(number.digits)
+}
+
+// Prefers the nearest size in the average's own clause, then the one before it, then the one after.
+pub fn Stated.likeliest_for(self, average: Span) -> Sample? {
+  next = @samples.partition_point(sample => sample.span.start < average.start)
+  before = @samples.get(next - 1) else return @samples.get(next)
+  after = @samples.get(next) else return before
+
+  clause = @clause_of(average)
+  is_after_nearer = after.span.start - average.end < average.start - before.span.end
+  if @clause_of(after.span) == clause and (is_after_nearer or @clause_of(before.span) != clause) {
+    after
+  } else {
+    before
+  }
+}
+
+fn Stated.clause_of(self, span: Span) -> Int { @cuts.partition_point(cut => cut < span.start) }
