@@ -1,0 +1,96 @@
+// Puts the results in a passage together with what the user has said about them.
+import ./reading/finding { Found, Subject }
+import ./reading/passage { find_results }
+import ./reading/tokens { Span }
+import ./rules/ratings { Answer }
+
+pub table Status | label: Str {
+  flagged        | "Flagged"
+  waiting        | "To confirm"
+  unchecked      | "Unchecked"
+  consistent     | "Consistent"
+}
+
+// `number` counts from 1. `identity` stays the same while the result's own sentence does.
+pub data Result { key number: Int, identity: Text, span: Span, sentence: Span, subject: Subject }
+
+// What the user has said, by each result's identity.
+pub data Notes { answers: Map<Text, Answer> = Map(), is_queried: Map<Text, Bool> = Map() }
+
+pub fn results_in(passage: Str) -> List<Result> {
+  all_found = find_results(passage)
+  contexts = all_found.map(found => context_of(found, passage))
+  var totals = Map<Text, Int>(), seen = Map<Text, Int>(), results = List<Result>()
+  for context in contexts { totals.get_or_insert(context, 0) += 1 }
+
+  // If one of two identical sentences is deleted, the other mustn't inherit its answers.
+  for at, found in all_found {
+    context = contexts[at]
+    edit copies = seen.get_or_insert(context, 0)
+    copies += 1
+    identity = "{context} ({copies} of {totals.get_or_insert(context, 0)})"
+    results.push(Result {
+      number: at + 1,
+      identity,
+      span: found.span,
+      sentence: found.sentence,
+      subject: found.subject,
+    })
+  }
+
+  results
+}
+
+// A pasted table can be one enormous sentence, so only this much on each side of a result counts.
+const context_bytes = 200
+
+fn context_of(found: Found, passage: Str) -> Text {
+  before = passage[found.sentence.start..found.span.start].last_bytes(context_bytes)
+  after = passage[found.span.end..found.sentence.end].first_bytes(context_bytes)
+  people = if found.subject is :average(average) { average.sample?.people else 0 } else { 0 }
+  "{before}«{found.span.text_in(passage)}»{after} n = {people}"
+}
+
+// The user's answer, or else an unconfirmed one with the sample size that the passage suggests.
+pub fn Notes.answer_for(self, result: Result) -> Answer {
+  if @answers.get(result.identity) is some(answer) { return answer }
+  people = if result.subject is :average(average) { average.sample?.people } else { none }
+  Answer { people, items: 1 }
+}
+
+pub fn Notes.status_of(self, item: Result) -> Status {
+  // Nothing is flagged or passed unless it was read and checked.
+  claim if item.subject is :unreadable(_) { result == :unchecked }
+  claim if item.subject is :test(reported) {
+    (result == :flagged) == (reported.verdict() is :disagrees)
+      and (result == :consistent) == (reported.verdict() is :agrees(_))
+  }
+
+  claim if item.subject is :average(average) and result is :flagged | :consistent {
+    @answers.get(item.identity) is some(answer)
+      and answer.ratings == :whole
+      and (result == :flagged) == (ratings.verdict(average.mean, answer) == :impossible)
+  }
+
+  match item.subject {
+    :unreadable(_) => :unchecked
+    :test(reported) => match reported.verdict() {
+      :agrees(_) => :consistent
+      :disagrees => :flagged
+      :no_p_value | :adjusted => :unchecked
+    }
+    :average(average) => match ratings.verdict(average.mean, @answer_for(item)) {
+      :possible => :consistent
+      :impossible => :flagged
+      :unconfirmed | :needs_size => :waiting
+      :not_whole => :unchecked
+    }
+  }
+}
+
+// Forgets what was said about results that are no longer in the passage.
+pub fn Notes.keep_only(edit self, results: [Result]) {
+  present = Set.of(results.map(result => result.identity))
+  @answers.retain((identity, _) => present.has(identity))
+  @is_queried.retain((identity, _) => present.has(identity))
+}

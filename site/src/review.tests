@@ -1,0 +1,52 @@
+fn statuses(notes: Notes, passage: Str) -> List<Status> {
+  results_in(passage).map(result => notes.status_of(result))
+}
+
+fn confirming_first(passage: Str) -> Notes {
+  first = results_in(passage)[0]
+  var notes = Notes {}
+  notes.answers[first.identity] = Answer { ..notes.answer_for(first), ratings: :whole }
+  notes
+}
+
+const cats = "Cats scored well (M = 5.19, n = 28)."
+
+test "an impossible average waits until it's confirmed" {
+  expect statuses(Notes {}, cats) == [Status.waiting]
+  expect statuses(confirming_first(cats), cats) == [Status.flagged]
+}
+
+test "a confirmation follows its sentence through an edit, and goes to no other" {
+  notes = confirming_first(cats)
+  expect statuses(notes, "Dogs were slow (M = 5.19, n = 28). {cats}") == [Status.waiting, :flagged]
+  expect statuses(notes, cats.replace("5.19", "5.18")) == [Status.waiting]
+  expect statuses(confirming_first("{cats} {cats}"), "{cats} {cats}") == [Status.flagged, :waiting]
+  expect statuses(confirming_first("{cats} {cats}"), cats) == [Status.waiting]
+}
+
+test "a new sample size in an earlier sentence needs a new confirmation" {
+  passage = "We had 28 participants. They scored well (M = 5.19)."
+  expect statuses(confirming_first(passage), passage.replace("28", "27")) == [Status.waiting]
+}
+
+test "answers about results that have gone are forgotten" {
+  var notes = confirming_first(cats)
+  notes.keep_only(results_in("Nothing here."))
+  expect notes == Notes {}
+}
+
+const fragments: List<Text> = [
+  "t", "F", "χ²", "M", "n", "p", "r", "df", "SD", "mean of", "and", "one-tailed", "Welch", "(", ")",
+  ",", ";", ". ", " ", "\n", "=", "<", "−", "±", "0", "1", "28", "2.20", ".05", "1e99", "9999999",
+  "t(28) = ", "F(1.5, 40) = ", ", p = ", "M = ", "n = ", " people",
+]
+
+test "any jumble of fragments gives results that are in order and have a status" (picks: List<u8>) {
+  passage = picks.map(pick => fragments[pick % fragments.size]).join("")
+  var end = 0
+  for result in results_in(passage) {
+    expect end <= result.span.start < result.span.end <= result.sentence.end <= passage.size
+    expect result.subject is :test(_) or Notes {}.status_of(result) is :waiting | :unchecked
+    end = result.span.end
+  }
+}

@@ -1,0 +1,32 @@
+// Decides whether an average is flagged, given what the user has said about its ratings.
+import ./averages { Count, Items, Mean, People, fitting_totals, rounds_to }
+
+pub type Ratings = unanswered | whole | not_whole
+
+// `items` is how many ratings were averaged to give each person's score.
+pub data Answer { ratings: Ratings = :unanswered, people: People? = none, items: Items? }
+
+pub fn Answer.count(self) -> Count? { (try @people) * (try @items) }
+
+pub type Verdict = unconfirmed | not_whole | needs_size | possible | impossible
+
+pub fn verdict(mean: Mean, answer: Answer) -> Verdict {
+  // An average is checked when, and only when, whole numbers are confirmed and the size is known.
+  claim (result is :possible | :impossible)
+    == (answer.ratings == :whole and answer.people is not none and answer.items is not none)
+
+  // It's then possible if any whole total gives it, and is otherwise flagged.
+  claim if answer.ratings == :whole
+      and answer.people is some(people)
+      and answer.items is some(items) {
+    (result == :impossible) == every total: Int { not rounds_to(total, people * items, mean) }
+  }
+
+  if answer.ratings == :unanswered { return :unconfirmed }
+  if answer.ratings == :not_whole { return :not_whole }
+  count = answer.count() else return :needs_size
+  totals = fitting_totals(mean, count)
+  if totals.is_empty() { return :impossible }
+  prove rounds_to(totals.first, count, mean)
+  :possible
+}
