@@ -1,0 +1,98 @@
+// Neutral questions for the authors. They say what was printed and what was calculated, and never
+// that anything is an error.
+import unicode
+import ../reading/finding { Obstacle }
+import ../review { Notes, Result }
+import ../rules/averages { Mean, fitting_totals }
+import ../rules/ratings { Answer }
+import ../rules/verdict { Test }
+import ./figures
+
+pub data Query { key number: Int, text: Text }
+
+// A flagged result is queried unless the user says not to, and an unchecked one only if they ask.
+pub fn is_wanted(result: Result, notes: Notes) -> Bool {
+  notes.is_queried.get(result.identity) else (notes.status_of(result) == :flagged)
+}
+
+pub fn wanted(results: [Result], notes: Notes, passage: Str) -> List<Query> {
+  results.filter_map(result => {
+    if not is_wanted(result, notes) { return none }
+    Query { number: result.number, text: try about(result, notes, passage) }
+  })
+}
+
+pub const introduction = "While checking the reported statistics, we noted the points below. Each may have a simple explanation, and we would be grateful if you could take a look."
+
+pub fn letter(queries: [Query]) -> Text {
+  var text = "{introduction}\n"
+  for at, query in queries { text.add("\n{at + 1}. {query.text}\n") }
+  text
+}
+
+// Returns none if there's nothing to ask about this result.
+pub fn about(result: Result, notes: Notes, passage: Str) -> Text? {
+  question = try match result.subject {
+    :test(reported) => test_question(reported)
+    :average(average) => average_question(average.mean, notes.answer_for(result))
+    :unreadable(obstacle) => obstacle_question(obstacle).map(text => Text(text))
+  }
+
+  "{place_of(result, passage)} reports “{quote(result, passage)}”. {question}"
+}
+
+// The result as it was printed, on one line.
+pub fn quote(result: Result, passage: Str) -> Text {
+  unicode.words(result.span.text_in(passage)).join(" ")
+}
+
+fn place_of(result: Result, passage: Str) -> Text {
+  words = unicode.words(passage[result.sentence.start..result.span.start].first_bytes(200))
+  opening = words[..min(words.size, 6)].join(" ")
+  shown = opening.cut('(').0.trim_end_chars(ascii_set(" ,;:"))
+  if shown.is_empty() { "The text" } else { "The sentence beginning “{shown}…”" }
+}
+
+fn test_question(reported: Test) -> Text? {
+  match reported.verdict() {
+    :agrees(_) => none
+    :no_p_value => "Could you please give the exact p-value for this test?"
+    :adjusted => "Could you please confirm whether this p-value was adjusted, and how?"
+    :disagrees => {
+      calculated = "From the statistic and its degrees of freedom, allowing for rounding, we calculate a {p_value_name(reported)} of {figures.recomputed_p(reported)}."
+      other_way = if reported.would_agree_one_tailed() {
+        "the test was one-tailed"
+      } else {
+        "the p-value was obtained in another way"
+      }
+
+      "{calculated} Could you please check these values, or let us know if {other_way}?"
+    }
+  }
+}
+
+pub fn p_value_name(reported: Test) -> Str {
+  if reported.best_reading().tails != :usual { return "one-tailed p-value" }
+  if reported.design is :t(_) { "two-tailed p-value" } else { "p-value" }
+}
+
+fn average_question(mean: Mean, answer: Answer) -> Text? {
+  if ratings.verdict(mean, answer) != :impossible { return none }
+
+  (people, items, count) = (try answer.people, try answer.items, try answer.count())
+  totals = fitting_totals(mean, count)
+  source = "If this is the average of {items.with_noun("whole-number rating", "whole-number ratings")} from each of {people.with_noun("person", "people")}"
+  nearest =
+    "{figures.average(totals.last, count, mean)} and {figures.average(totals.first, count, mean)}"
+  "{source}, the nearest possible values are {nearest}. Could you please confirm the average, and how many responses it is based on?"
+}
+
+table obstacle_question(obstacle: Obstacle) -> Str? {
+  :no_df                                         => "Could you please give the degrees of freedom for this test?"
+  :unclear_df                                    => "Could you please confirm the degrees of freedom for this test?"
+  :unclear_number                                => "Could you please confirm the values that are meant here?"
+  :negative                                      => "Could you please confirm the sign of this statistic?"
+  :summary                                       => "Could you please give each of these tests in full?"
+  :lone_p                                        => "Could you please give the test statistic that goes with this p-value?"
+  :other_test or :percentage or :too_many_digits => none
+}
