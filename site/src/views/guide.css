@@ -1,0 +1,6 @@
+aside { display: grid; gap: 1.1rem; padding: 0.5rem clamp(0.25rem, 1.5vw, 1.25rem); }
+h2 { font-size: clamp(1.7rem, 2.6vw, 2.1rem); line-height: 1.15; }
+aside > p { font-size: 1rem; line-height: 1.55; }
+dl { display: grid; gap: 0.6rem 1.2rem; grid-template-columns: auto 1fr; }
+dt { color: var(--tone); font-weight: 600; }
+dd { color: var(--muted-foreground); margin: 0; }

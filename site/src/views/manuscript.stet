@@ -1,0 +1,49 @@
+// The passage as it was pasted, with each result underlined.
+import icons { Icon }
+import widgets/dialog
+import ../desk
+import ../review { Result }
+
+action start_over() {
+  skip if running
+
+  detail = "This clears the passage and your answers about it."
+  if await dialog.confirm(
+    "Start a new passage?",
+    detail: detail,
+    accept: "Clear",
+    is_destructive: true,
+  ) {
+    desk.start_over()
+  }
+}
+
+pub view Manuscript() {
+  <section class="paper" aria-label="Passage" tabindex="-1" autofocus>
+    <header class="row">
+      <h2 class="eyebrow">"Passage"</h2>
+      <button class="ghost small end" on.click={desk.start_editing()}>
+        <Icon name={icons.pencil}/>"Edit text"
+      </button>
+      <button class="ghost small" on.click={start_over()}>
+        <Icon name={icons.file_plus}/>"New passage"
+      </button>
+    </header>
+    <div class="passage">
+      for result in desk.results {
+        {desk.passage[end_of(result.number - 1)..result.span.start]}
+        <Mark result={result}/>
+      }
+      {desk.passage[end_of(desk.results.size)..]}
+    </div>
+  </section>
+}
+
+// Where the first `count` results end.
+fn end_of(count: Int) -> Int { desk.results.get(count - 1)?.span.end else 0 }
+
+view Mark(result: Result) {
+  live status = desk.status_of(result)
+
+  <span class="mark underlined is-{@status.name}">{result.span.text_in(desk.passage)}</span>
+}
