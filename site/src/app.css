@@ -13,3 +13,9 @@
 @media (width >= 60rem) {
   .desk { grid-template-columns: minmax(0, 1fr) min(35rem, 46%); }
 }
+
+.findings { overflow: hidden; }
+
+@media (width >= 60rem) {
+  .findings { max-height: calc(100dvh - 5.25rem); overflow-y: auto; position: sticky; top: 1rem; }
+}

@@ -4,6 +4,7 @@ import ./desk
 import ./views/editor { Editor }
 import ./views/guide { Guide }
 import ./views/manuscript { Manuscript }
+import ./views/panel { Working }
 
 view Page() {
   <div class="app">
@@ -18,6 +19,9 @@ view Page() {
         <Guide/>
       } else {
         <Manuscript/>
+        <aside class="findings paper" aria-label="Findings">
+          if desk.open_result is some(result) { <Working result={result}/> }
+        </aside>
       }
     </main>
     <dialog.ConfirmDialog/>

@@ -45,5 +45,18 @@ fn end_of(count: Int) -> Int { desk.results.get(count - 1)?.span.end else 0 }
 view Mark(result: Result) {
   live status = desk.status_of(result)
 
-  <span class="mark underlined is-{@status.name}">{result.span.text_in(desk.passage)}</span>
+  // A real button couldn't break across lines, as the words around it do.
+  <span
+    id="result-{result.number}"
+    class="mark underlined is-{@status.name}"
+    role="button"
+    tabindex="0"
+    title={@status.label}
+    aria-expanded={desk.open_result?.number == result.number}
+    on.click={desk.open(result.number)}
+    on.keydown.enter.prevent={desk.open(result.number)}
+    on.keydown.space.prevent={desk.open(result.number)}
+  >
+    {result.span.text_in(desk.passage)}
+  </span>
 }

@@ -1,0 +1,69 @@
+// Asks about an average's ratings, and shows the working once they're confirmed as whole numbers.
+import ../desk
+import ../reading/finding { Average }
+import ../review { Result }
+import ../rules/ratings { Answer, Ratings }
+import ../wording/working { average_conclusion, average_steps }
+import ./panel { Conclusion, Steps }
+
+pub view AverageWorking(result: Result, average: Average) {
+  var answer = desk.notes.answer_for(result)
+
+  fn save() { desk.answer(result, @answer) }
+
+  fn choose(choice: Ratings) {
+    @answer.ratings = choice
+    save()
+  }
+
+  <Conclusion text={average_conclusion(average, @answer)}/>
+  <div class="sizes">
+    <label>
+      "Sample size"
+      <input
+        inputmode="numeric"
+        aria-label="Sample size"
+        aria-describedby="people-hint"
+        value={edit @answer.people}
+        on.input={save()}
+      />
+      <small id="people-hint">{source_of_size(result, average)}</small>
+    </label>
+    <label>
+      "Ratings per person"
+      <input
+        inputmode="numeric"
+        aria-label="Ratings per person"
+        aria-describedby="items-hint"
+        value={edit @answer.items}
+        on.input={save()}
+      />
+      <small id="items-hint">"More than 1 if each score averages several items."</small>
+    </label>
+  </div>
+  <div class="question" role="group" aria-labelledby="whole-question">
+    <p id="whole-question">"Was every rating a whole number, as on a scale of 1 to 7?"</p>
+    <div class="row">
+      <button aria-pressed={@answer.ratings == :whole} on.click={choose(:whole)}>
+        "Yes, whole numbers"
+      </button>
+      <button aria-pressed={@answer.ratings == :not_whole} on.click={choose(:not_whole)}>
+        "No, or not sure"
+      </button>
+    </div>
+  </div>
+  if @answer.ratings == :whole and @answer.count() is some(count) {
+    <Steps steps={average_steps(average, count)}/>
+  }
+}
+
+fn source_of_size(result: Result, average: Average) -> Text {
+  sample = average.sample else return "None was found in or before this sentence."
+  place = if sample.span.start < result.sentence.start {
+    "An earlier sentence"
+  } else {
+    "This sentence"
+  }
+
+  "{place} says “{sample.span.text_in(desk.passage)}”. Check that it’s the same group."
+}

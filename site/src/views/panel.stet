@@ -1,0 +1,59 @@
+// The panel that an underlined result opens into.
+import icons { Icon }
+import ../desk
+import ../review { Result }
+import ../rules/verdict { Test }
+import ../wording/queries
+import ../wording/working { Step }
+import ./average_working { AverageWorking }
+import ./badge { Badge }
+
+pub view Working(result: Result) {
+  live status = desk.status_of(result)
+
+  <section id="working" class="working is-{@status.name}" aria-label="Working" tabindex="-1">
+    <header class="row">
+      <Badge status={@status}/>
+      <span class="muted end">"{result.number} of {desk.results.size}"</span>
+      <button class="ghost icon" aria-label="Previous result" on.click={desk.step(-1)}>
+        <Icon name={icons.chevron_left}/>
+      </button>
+      <button class="ghost icon" aria-label="Next result" on.click={desk.step(1)}>
+        <Icon name={icons.chevron_right}/>
+      </button>
+      <button class="ghost icon" aria-label="Close the working" on.click={desk.close()}>
+        <Icon name={icons.x}/>
+      </button>
+    </header>
+    <Details key={result.identity} result={result}/>
+  </section>
+}
+
+view Details(result: Result) {
+  <h2>{queries.quote(result, desk.passage)}</h2>
+  match result.subject {
+    :test(reported) => <TestWorking reported={reported}/>
+    :average(average) => <AverageWorking result={result} average={average}/>
+    :unreadable(obstacle) => <Conclusion text={working.obstacle_reason(obstacle)}/>
+  }
+}
+
+view TestWorking(reported: Test) {
+  <Conclusion text={working.test_conclusion(reported)}/>
+  <Steps steps={working.test_steps(reported)}/>
+  for remark in working.test_remarks(reported) {
+    <p class="remark"><Icon name={icons.info}/>{remark}</p>
+  }
+}
+
+pub view Conclusion(text: Str) {
+  <p class="conclusion" role="status">{text}</p>
+}
+
+pub view Steps(steps: [Step]) {
+  <dl class="steps">
+    for at, step in steps key at {
+      <div><dt>{step.words}</dt><dd>{step.value}</dd></div>
+    }
+  </dl>
+}

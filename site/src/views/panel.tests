@@ -1,0 +1,48 @@
+import test_tabs { BrowserTab, css }
+import ../steps { open_example, open_with }
+
+with test_tabs
+
+fn working_for(result: Str) -> BrowserTab {
+  tab = open_with(result)
+  tab.click(css(".mark"))
+  tab
+}
+
+// The recomputed p-values in these tests come from mpmath.
+test "a flagged test opens into its working" {
+  tab = working_for("t(54) = −1.79, p = .03")
+  expect tab.texts(css(".conclusion")) == ["No values within the printed rounding agree."]
+  expect tab.texts(css(".steps dt")) == [
+    "t = −1.79 stands for a size of",
+    "With df = 54, that gives a two-tailed p-value of",
+    "The printed p = .03 stands for",
+  ]
+  expect tab.texts(css(".steps dd")) == ["1.785 to 1.795", ".0783 to .0799", ".025 to .035"]
+  expect tab.has_text(css(".remark"), "opposite sides of .05")
+}
+
+test "F and chi-square tests show their own figures" {
+  (passage, values) = each(
+    ("F(2, 81) = 6.41, p = .003", ["6.405 to 6.415", ".00259 to .00262", ".0025 to .0035"]),
+    ("χ²(2) = 7.52, p < .01", ["7.515 to 7.525", ".0232 to .0233", "0 to .01"]),
+    ("χ²(2) > 7.52, p < .000", ["7.52 or more", "0 to .0233", "no probability"]),
+  )
+  expect working_for(passage).texts(css(".steps dd")).join("|") == values.join("|")
+}
+
+test "an unreadable result says why it wasn't checked" {
+  tab = working_for("t = 2.45, p = .018")
+  expect tab.has_text(css(".conclusion"), "No degrees of freedom were found")
+  expect tab.texts(css("#working .verdict")) == ["Unchecked"] and tab.count(css(".steps")) == 0
+}
+
+test "the keyboard opens a result, and closing it brings the focus back" {
+  tab = open_example()
+  tab.press_in(css("#result-1"), "enter")
+  expect tab.is_focused(css("#working"))
+  tab.click("Previous result")
+  expect tab.is_visible("10 of 10") and tab.texts(css("#working h2")) == ["t = 2.45, p = .018"]
+  tab.click("Close the working")
+  expect tab.count(css("#working")) == 0 and tab.is_focused(css("#result-10"))
+}
