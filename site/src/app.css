@@ -15,6 +15,7 @@
 }
 
 .findings { overflow: hidden; }
+.pane { padding: 1rem clamp(0.75rem, 2vw, 1.25rem); }
 
 @media (width >= 60rem) {
   .findings { max-height: calc(100dvh - 5.25rem); overflow-y: auto; position: sticky; top: 1rem; }

@@ -5,6 +5,7 @@ import ./views/editor { Editor }
 import ./views/guide { Guide }
 import ./views/manuscript { Manuscript }
 import ./views/panel { Working }
+import ./views/results { Results }
 
 view Page() {
   <div class="app">
@@ -20,7 +21,11 @@ view Page() {
       } else {
         <Manuscript/>
         <aside class="findings paper" aria-label="Findings">
-          if desk.open_result is some(result) { <Working result={result}/> }
+          if desk.open_result is some(result) {
+            <Working result={result}/>
+          } else {
+            <div class="pane"><Results/></div>
+          }
         </aside>
       }
     </main>

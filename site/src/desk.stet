@@ -11,6 +11,9 @@ pub var draft: Text? = ""
 
 var open_number: Int? = none
 
+// The table shows only the results that have this status.
+pub var filter: Status? = none
+
 pub live results = results_in(@passage)
 pub live open_result = @results.first_where(result => result.number == @open_number)
 live statuses = @results.map(result => @notes.status_of(result))
@@ -31,6 +34,7 @@ pub fn check_example() { check(example) }
 
 fn check(text: Str) {
   @passage = text
+  @filter = none
   @open_number = none
   @notes.keep_only(@results)
   @draft = none
@@ -61,4 +65,8 @@ pub fn step(direction: Int) {
 pub fn close() {
   if @open_number is some(number) { Window.focus("result-{number}") }
   @open_number = none
+}
+
+pub fn toggle_filter(status: Status) {
+  @filter = if @filter == status { none } else { status }
 }

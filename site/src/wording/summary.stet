@@ -1,0 +1,53 @@
+// A few words about each result, for the table.
+import ../reading/finding { Average, Obstacle }
+import ../review { Notes, Result }
+import ../rules/averages { is_always_possible }
+import ../rules/ratings { Answer }
+import ../rules/verdict { Test }
+import ./figures
+
+pub fn summary_of(result: Result, notes: Notes) -> Text {
+  match result.subject {
+    :test(reported) => test_summary(reported)
+    :average(average) => average_summary(average, notes.answer_for(result))
+    :unreadable(obstacle) => obstacle_summary(obstacle)
+  }
+}
+
+fn test_summary(reported: Test) -> Text {
+  recomputed = "Recomputed p: {figures.recomputed_p(reported)}"
+  match reported.verdict() {
+    :no_p_value => "No p-value to compare. {recomputed}"
+    :adjusted => "May be adjusted. {recomputed}"
+    :agrees(_) | :disagrees => if reported.best_reading().tails == :usual {
+      recomputed
+    } else {
+      "{recomputed}, one-tailed"
+    }
+  }
+}
+
+fn average_summary(average: Average, answer: Answer) -> Text {
+  if answer.ratings == :unanswered { return "Were the ratings whole numbers?" }
+  if answer.ratings == :not_whole { return "Not confirmed as whole numbers" }
+  count = answer.count() else return "Needs the number of ratings"
+  size = count.with_noun("rating", "ratings")
+  if is_always_possible(average.mean, count) { return "Any average is possible with {size}" }
+  if ratings.verdict(average.mean, answer) == :possible {
+    "Possible with {size}"
+  } else {
+    "Not possible with {size}"
+  }
+}
+
+table obstacle_summary(obstacle: Obstacle) -> Str {
+  :no_df           => "No degrees of freedom"
+  :unclear_df      => "Unreadable degrees of freedom"
+  :unclear_number  => "Unreadable number"
+  :negative        => "Negative statistic"
+  :summary         => "Several tests at once"
+  :other_test      => "Another kind of test"
+  :lone_p          => "No statistic beside it"
+  :percentage      => "A percentage"
+  :too_many_digits => "Too many digits"
+}
