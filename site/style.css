@@ -4,12 +4,13 @@
 
 :root {
   --font-serif: Charter, "Iowan Old Style", "Sitka Text", Cambria, Georgia, "Liberation Serif", serif;
-  --font-heading: var(--font-serif);
   --desk: light-dark(#f4f1ea, #151413);
   --paper: light-dark(#fffefb, #201e1c);
 }
 
-body { background: var(--desk); }
+html, body { background: var(--desk); }
+h1, h2 { font-family: var(--font-serif); }
+h1, h2, p, dl, figure { margin: 0; }
 
 /* Each status has a line as well as a color, so that nothing depends on color alone. */
 .is-flagged { --tone: light-dark(#b3321a, #ff9a83); --line: wavy; }
@@ -28,6 +29,7 @@ body { background: var(--desk); }
 }
 
 .paper {
+  --background: var(--paper);
   background: var(--paper);
   border: 1px solid var(--border);
   border-radius: 0.6rem;

@@ -13,10 +13,3 @@
 @media (width >= 60rem) {
   .desk { grid-template-columns: minmax(0, 1fr) min(35rem, 46%); }
 }
-
-.findings { overflow: hidden; }
-.pane { padding: 1rem clamp(0.75rem, 2vw, 1.25rem); }
-
-@media (width >= 60rem) {
-  .findings { max-height: calc(100dvh - 5.25rem); overflow-y: auto; position: sticky; top: 1rem; }
-}

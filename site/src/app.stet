@@ -2,10 +2,9 @@ import icons { Icon }
 import widgets/dialog
 import ./desk
 import ./views/editor { Editor }
+import ./views/findings { Findings }
 import ./views/guide { Guide }
 import ./views/manuscript { Manuscript }
-import ./views/panel { Working }
-import ./views/results { Results }
 
 view Page() {
   <div class="app">
@@ -20,13 +19,7 @@ view Page() {
         <Guide/>
       } else {
         <Manuscript/>
-        <aside class="findings paper" aria-label="Findings">
-          if desk.open_result is some(result) {
-            <Working result={result}/>
-          } else {
-            <div class="pane"><Results/></div>
-          }
-        </aside>
+        <Findings/>
       }
     </main>
     <dialog.ConfirmDialog/>

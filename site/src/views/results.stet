@@ -17,7 +17,7 @@ pub view Results() {
     data_table.column("printed", "As printed", sortable: false),
     data_table.column("status", "Status", sortable: false),
   ]
-  live table = data_table.table(@shown, row => "{row.number}", @columns, is_paged: false)
+  live table = data_table.table(@shown, row => "{row.number}", @columns)
 
   if @rows.is_empty() {
     <NothingFound/>
@@ -60,6 +60,7 @@ pub view Results() {
       }
     }
   </data_table.Table>
+  if @table.page_count > 1 { <data_table.Footer table={@table}/> }
 }
 
 fn row_for(result: Result) -> Row {
