@@ -1,5 +1,6 @@
 import icons { Icon }
 import widgets/dialog
+import widgets/toasts
 import ./desk
 import ./views/editor { Editor }
 import ./views/findings { Findings }
@@ -23,5 +24,6 @@ view Page() {
       }
     </main>
     <dialog.ConfirmDialog/>
+    <toasts.ToastList/>
   </div>
 }

@@ -2,6 +2,7 @@
 import ./example { example }
 import ./review { Notes, Result, Status, results_in }
 import ./rules/ratings { Answer }
+import ./wording/queries
 
 pub var passage = ""
 pub var notes = Notes {}
@@ -16,6 +17,7 @@ pub var filter: Status? = none
 
 pub live results = results_in(@passage)
 pub live open_result = @results.first_where(result => result.number == @open_number)
+pub live wanted_queries = queries.wanted(@results, @notes, @passage)
 live statuses = @results.map(result => @notes.status_of(result))
 
 pub fn status_of(result: Result) -> Status { @statuses.get(result.number - 1) else :unchecked }
@@ -69,4 +71,8 @@ pub fn close() {
 
 pub fn toggle_filter(status: Status) {
   @filter = if @filter == status { none } else { status }
+}
+
+pub fn set_queried(result: Result, is_queried: Bool) {
+  @notes.is_queried[result.identity] = is_queried
 }

@@ -23,6 +23,11 @@ dd { font: 600 1.05rem var(--font-serif); font-variant-numeric: lining-nums; mar
 .remark { color: var(--muted-foreground); display: grid; gap: 0.5rem; grid-template-columns: auto 1fr; }
 .remark :global(svg) { margin-top: 0.15rem; }
 
+.query { background: var(--desk); border-radius: 0.4rem; display: grid; gap: 0.4rem; padding: 0.7rem 0.8rem; }
+.query label { font-weight: 600; }
+.query p { font: 0.98rem/1.45 var(--font-serif); overflow-wrap: anywhere; }
+.query:not(:has(:checked)) p { color: var(--muted-foreground); }
+
 /* With one column, the working is a sheet over the foot of the window, and the passage shows above it. */
 @media (width < 60rem) {
   .working {

@@ -36,6 +36,19 @@ view Details(result: Result) {
     :average(average) => <AverageWorking result={result} average={average}/>
     :unreadable(obstacle) => <Conclusion text={working.obstacle_reason(obstacle)}/>
   }
+  if queries.about(result, desk.notes, desk.passage) is some(query) {
+    <div class="query">
+      <label>
+        <input
+          type="checkbox"
+          checked={queries.is_wanted(result, desk.notes)}
+          on.change={desk.set_queried(result, checked)}
+        />
+        "Ask the authors"
+      </label>
+      <p>{query}</p>
+    </div>
+  }
 }
 
 view TestWorking(reported: Test) {

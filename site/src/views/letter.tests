@@ -1,0 +1,55 @@
+import test_tabs { css }
+import ../steps { open_example, open_with }
+
+with test_tabs
+
+test "what's copied is the numbered list that's shown" {
+  tab = open_example()
+  tab.click("Queries for the authors (2)")
+  [first, second] = tab.texts(css(".letter li")) else panic("there should be two queries")
+  expect first.contains("“t(54) = 1.79, p = .03”") and first.contains("of .0783 to .0799.")
+  expect second.contains("7.52, p < .01”") and second.contains("a p-value of .0232 to .0233.")
+  tab.click("Copy the queries")
+  expect tab.copied() == "{introduction}\n\n1. {first}\n\n2. {second}\n"
+  expect tab.is_visible("Copied 2 queries.")
+  tab.click("Download")
+  expect tab.downloads().size == 1
+}
+
+test "the list warns of averages that haven't been checked, and leads to each" {
+  tab = open_example()
+  tab.click("Queries for the authors (2)")
+  for warning in ["2 averages haven’t", "1 average hasn’t"] {
+    expect tab.has_text(css(".reminder"), warning)
+    tab.click("Review")
+    tab.click("Yes, whole numbers")
+    tab.click("Close the working")
+  }
+
+  expect tab.count(css(".reminder")) == 0 and tab.is_visible("Queries for the authors (3)")
+  expect tab.texts(css(".letter li"))[0].contains("5.1786 and 5.2143")
+}
+
+test "a flagged result can be left out, and an unchecked one put in" {
+  tab = open_with("t(28) = 2.20, p = .003; t = 2.45, p = .018")
+  tab.click(css("#result-1"))
+  expect tab.is_checked("Ask the authors")
+  tab.click("Ask the authors")
+  tab.click("Next result")
+  tab.click("Ask the authors")
+  tab.click("Close the working")
+  tab.click("Queries for the authors (1)")
+  expect tab.has_text(css(".letter li"), "give the degrees of freedom")
+}
+
+test "taking back a confirmation takes back its query" {
+  tab = open_with("M = 5.19, n = 28")
+  tab.click(css(".mark"))
+  tab.click("Yes, whole numbers")
+  tab.click("Ask the authors")
+  tab.click("Ask the authors")
+  tab.click("No, or not sure")
+  tab.click("Close the working")
+  tab.click("Queries for the authors (0)")
+  expect tab.is_visible("No queries for the authors") and not tab.is_visible("Copy the queries")
+}
