@@ -42,3 +42,5 @@ h1, h2, p, dl, figure { margin: 0; }
   letter-spacing: 0.07em;
   text-transform: uppercase;
 }
+
+figcaption { color: var(--muted-foreground); font-size: 0.8rem; margin: 0; text-align: center; }

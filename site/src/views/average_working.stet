@@ -1,5 +1,7 @@
 // Asks about an average's ratings, and shows the working once they're confirmed as whole numbers.
 import ../desk
+import ../drawing/number_lines { RulerLine }
+import ../drawing/scales
 import ../reading/finding { Average }
 import ../review { Result }
 import ../rules/ratings { Answer, Ratings }
@@ -54,6 +56,9 @@ pub view AverageWorking(result: Result, average: Average) {
   </div>
   if @answer.ratings == :whole and @answer.count() is some(count) {
     <Steps steps={average_steps(average, count)}/>
+    if scales.ruler(average.mean, count) is some(ruler) {
+      <RulerLine ruler={ruler} printed={average.text}/>
+    }
   }
 }
 

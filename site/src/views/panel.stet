@@ -1,6 +1,8 @@
 // The panel that an underlined result opens into.
 import icons { Icon }
 import ../desk
+import ../drawing/number_lines { ComparisonLine }
+import ../drawing/scales
 import ../review { Result }
 import ../rules/verdict { Test }
 import ../wording/queries
@@ -54,6 +56,7 @@ view Details(result: Result) {
 view TestWorking(reported: Test) {
   <Conclusion text={working.test_conclusion(reported)}/>
   <Steps steps={working.test_steps(reported)}/>
+  if scales.comparison(reported) is some(comparison) { <ComparisonLine comparison={comparison}/> }
   for remark in working.test_remarks(reported) {
     <p class="remark"><Icon name={icons.info}/>{remark}</p>
   }

@@ -6,7 +6,7 @@ import ../rules/verdict { Test }
 const superscripts: List<Char> = ['⁰', '¹', '²', '³', '⁴', '⁵', '⁶', '⁷', '⁸', '⁹']
 
 // Anything smaller is lost in the margin that's allowed for the computer's own rounding.
-const smallest_p = 1e-290
+pub const smallest_p = 1e-290
 
 // Writes a probability to this many significant digits, as in ".0358" or "1.20 × 10⁻⁷".
 pub fn probability(p: F64, digits: Int) -> Text {
