@@ -44,3 +44,7 @@ test "starting a new passage asks first" {
   tab.click("Clear")
   expect tab.value("Results section") == "" and not tab.is_visible("Discard changes")
 }
+
+test "the first screen works through one test" {
+  expect open_tab("/").texts(css(".specimen strong")) == [".0783 to .0799"]
+}

@@ -4,3 +4,7 @@ aside > p { font-size: 1rem; line-height: 1.55; }
 dl { display: grid; gap: 0.6rem 1.2rem; grid-template-columns: auto 1fr; }
 dt { color: var(--tone); font-weight: 600; }
 dd { color: var(--muted-foreground); margin: 0; }
+
+.specimen { display: grid; gap: 0.9rem; padding: 1.1rem 1.25rem; text-align: center; }
+.excerpt { font: 1.2rem/1.7 var(--font-serif); }
+.specimen strong { color: var(--tone); }

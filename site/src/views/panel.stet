@@ -3,6 +3,7 @@ import icons { Icon }
 import ../desk
 import ../drawing/number_lines { ComparisonLine }
 import ../drawing/scales
+import ../drawing/tail_figure { TailFigure }
 import ../review { Result }
 import ../rules/verdict { Test }
 import ../wording/queries
@@ -55,6 +56,7 @@ view Details(result: Result) {
 
 view TestWorking(reported: Test) {
   <Conclusion text={working.test_conclusion(reported)}/>
+  <TailFigure reported={reported}/>
   <Steps steps={working.test_steps(reported)}/>
   if scales.comparison(reported) is some(comparison) { <ComparisonLine comparison={comparison}/> }
   for remark in working.test_remarks(reported) {
