@@ -9,12 +9,13 @@ pub type Family = t | f | chi_square
 // list is empty if the brackets hold anything else as well.
 pub fn read_bracketed(edit cursor: Cursor) -> List<Text>? {
   if cursor.peek() is not :open { return none }
-  if cursor.peek(ahead: 1) is not :number(_) and not cursor.sees_word(["df"], ahead: 1) {
-    return none
-  }
+  if cursor.peek(ahead: 1) is :word(word) and word != "df" { return none }
 
   rest = cursor.tokens[cursor.at + 1..min(cursor.at + 16, cursor.tokens.size)]
   size = try rest.find_where(token => token.kind is :close)
+  is_before_relation = cursor.peek(ahead: size + 2) is :relation(_)
+  if cursor.peek(ahead: 1) is not :number(_) and not is_before_relation { return none }
+
   var inside = Cursor { tokens: rest[..size] }
   if inside.skip_word(["df"]) { _ = inside.read_relation() }
   texts = read_list(edit inside)

@@ -44,29 +44,41 @@ fn sees_number_with_spread(cursor: Cursor) -> Bool {
 // Skips "M =". Pasting flattens a subscript, which gives "M1 =", "Mcontrol =" or "M control =".
 fn skip_symbol(edit cursor: Cursor) -> Bool {
   :word(word) = cursor.peek() else return false
-  if not word.starts_with("m") or other_summaries.has(word) { return false }
-  is_plain = cursor.is_capital() and word is "m" | "ms"
+  is_plain = (cursor.is_capital() and word is "m" | "ms") or word == "x̄"
+  if not (is_plain or word.starts_with("m")) or other_summaries.has(word) { return false }
   cursor.at += 1
   if cursor.is_touching() { _ = cursor.read_digits() }
   if is_plain and cursor.peek() is :word(label) and not other_summaries.has(label) {
     cursor.at += 1
   }
 
-  cursor.skip(:relation(:equal)) and (is_plain or cursor.sees_word(spreads, ahead: 2))
+  skip_spread_label(edit cursor)
+  if not cursor.skip(:relation(:equal)) { return false }
+  is_plain or cursor.sees_word(spreads, ahead: 2) or cursor.sees_word(spreads, ahead: 3)
+}
+
+// Skips the "(SD)" of "mean (SD) = 3.47 (1.20)".
+fn skip_spread_label(edit cursor: Cursor) {
+  if cursor.peek() is :open
+      and cursor.sees_word(spreads, ahead: 1)
+      and cursor.peek(ahead: 2) is :close {
+    cursor.at += 3
+  }
 }
 
 // Skips words such as "mean =" or "average rating was".
 fn skip_phrase(edit cursor: Cursor) -> Bool {
   if not cursor.skip_word(names) { return false }
+  skip_spread_label(edit cursor)
   if cursor.skip(:relation(:equal)) or sees_decimal(cursor) { return true }
 
-  for _ in 0..max_words {
+  for skipped in 0..max_words {
     :word(word) = cursor.peek() else break
 
     // A single letter is the symbol of some other statistic.
     if other_summaries.has(word) or (word.char_count() == 1 and word != "a") { return false }
     cursor.at += 1
-    if links.has(word) and sees_decimal(cursor) { return true }
+    if (skipped == 0 or links.has(word)) and sees_decimal(cursor) { return true }
   }
 
   (cursor.skip(:relation(:equal)) or cursor.skip(:mark(':'))) and sees_decimal(cursor)

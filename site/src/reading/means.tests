@@ -14,6 +14,11 @@ test "an average is read in each of its usual forms" {
   passage = each(
     "(M = 3.47, SD = 1.20)",
     "M1=3.47",
+    "x̄ = 3.47",
+    "M (SD) = 3.47 (1.20)",
+    "The mean (SD) score was 3.47 (1.20)",
+    "mean score 3.47",
+    "Mage = 3.47 years, SD = 1",
     "Mcontrol = 3.47, SD = 1.20",
     "M control = 3.47",
     "(mean = 3.47)",
@@ -42,6 +47,7 @@ test "other summaries aren't taken for averages" {
   expect averages_in(passage).is_empty()
 }
 
+expect averages_in("Ms = 3.47 vs. 4.12") == ["3.47", "4.12"]
 expect averages_in("The means were 3.47 and 4.12.") == ["3.47", "4.12"]
 
 expect averages_in("M = 3,47; M = 45.2%; M = 3.1415926")

@@ -9,7 +9,6 @@ type Cue = one_tailed | adjusted | estimated_error_df | sphericity
 
 table cue_of(word: Str, next: Str) -> Cue? {
   "one" or "1"                            | "tailed" or "tail" or "sided"          => :one_tailed
-  "directional"                           | _                                      => :one_tailed
   "bonferroni" or "holm" or "tukey" or "hsd" or "dunnett" or "howell" | _          => :adjusted
   "sidak" or "šidák" or "scheffe" or "scheffé" or "fdr" or "fwe" or "hochberg" | _ => :adjusted
   "corrected" or "correction" or "padj" or "p_adj" | _                             => :adjusted

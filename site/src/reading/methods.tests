@@ -17,7 +17,7 @@ test "a one-tailed label belongs to its own test" {
 
 test "a general remark lets any test be one-tailed" {
   expect sides("It rose, {halved}. Planned tests were one-tailed.") == [Sidedness.either]
-  expect sides("It rose in one group, {halved}, two-tailed.") == [Sidedness.two]
+  expect sides("It rose in one group, {halved}, two-tailed and non-directional.") == [Sidedness.two]
 }
 
 test "a p-value that may be adjusted is left unchecked, and not flagged" {

@@ -31,14 +31,9 @@ pub fn seek(edit cursor: Cursor) -> Bool {
   var depth = 0
   while not cursor.is_done() and cursor.at < start + max_distance and depth >= 0 {
     if skip_name(edit cursor) { return true }
-    match cursor.peek() {
-      :word(word) if not between_words.has(word) => break
-      :mark('.') => break
-      :open => depth += 1
-      :close => depth -= 1
-      else => {}
-    }
-
+    if starts_something_else(cursor, depth > 0) { break }
+    if cursor.peek() is :open { depth += 1 }
+    if cursor.peek() is :close { depth -= 1 }
     cursor.at += 1
   }
 
@@ -46,12 +41,25 @@ pub fn seek(edit cursor: Cursor) -> Bool {
   false
 }
 
+fn starts_something_else(cursor: Cursor, is_in_brackets: Bool) -> Bool {
+  match cursor.peek() {
+    // R² is an effect size, but a correlation has a p-value of its own.
+    :word("r") => cursor.peek(ahead: 1) is not :number("2")
+    :word(word) => not between_words.has(word)
+    :number(_) =>
+      not is_in_brackets and cursor.follows_joiner() and cursor.peek(ahead: 1) is not :mark('%')
+    :mark(';') => cursor.sees_word(["b", "w", "β"], ahead: 1)
+    :mark('.') => true
+    else => false
+  }
+}
+
 // Reads the "= .036" of a p-value. In "p = .036 and .004" it isn't clear which is whose.
 pub fn read(edit cursor: Cursor) -> Reported? {
   reported = try cursor.read_reported()
   is_joined = cursor.peek() is :mark(',') or cursor.sees_word(["and", "to"])
-  has_another =
-    cursor.peek(ahead: 1) is :number(next) and next.has('.') or cursor.sees_word(["p"], ahead: 1)
+  has_another = cursor.peek(ahead: 1) is :number(next) and (next.has('.') or next.starts_with("0"))
+    or cursor.sees_word(["p"], ahead: 1)
   if (is_joined and has_another) or cursor.peek() is :mark('%') { return none }
   reported
 }

@@ -58,8 +58,7 @@ fn read_results(tokens: [Token]) -> List<Found> {
 // Whether the cursor is at the second number of "means were 3.47 and 4.12".
 fn continues_averages(cursor: Cursor, results: [Found]) -> Bool {
   last = results.last() else return false
-  is_joined = cursor.sees_word(["and"], ahead: -1) or cursor.peek(ahead: -1) is :mark(',')
-  is_joined
+  cursor.follows_joiner()
     and last.subject is :average(_)
     and cursor.tokens[cursor.at - 2].span.end == last.span.end
 }

@@ -23,6 +23,7 @@ test "a t test is read in each of its usual forms" {
   passage = each(
     "It rose, t(28) = 2.20, p = .036.",
     "(t(28)=2.20,p=.036)",
+    "t = 2.20, d.f. = 28, P = .036",
     "t (28) = 2.20; P = .036",
     "t28 = 2.20 (p = .036)",
     "t = 2.20, df = 28, p-value = .036",
@@ -40,6 +41,7 @@ test "an F test is read in each of its usual forms" {
     "F(2, 57) = 3.16, p < .05",
     "F(2,57) = 3.16, p = < .05",
     "F2,57 = 3.16, p < .05",
+    "F(2, 57) = 3.16, R² = .10, p < .05",
     "F1[2, 57] = 3.16, p < .05",
     "F(2, 57) = 3.16, MSE = 1.2, η2p = .10, p < .05",
     "F(2, 57) = 3.16, ηp² = .10, p < .05",
@@ -49,7 +51,15 @@ test "an F test is read in each of its usual forms" {
 }
 
 test "a chi-square test is read in each of its usual forms" {
-  name = each("χ2(1)", "χ²(1, N = 1,234)", "X2 (1, n=90)", "chi-square(1)", "χ^2(1, 90)", "Chi2(1)")
+  name = each(
+    "χ2(1)",
+    "χ²(1, N = 1,234)",
+    "X2 (1, n=90)",
+    "chi-square(1)",
+    "χ^2(1, 90)",
+    "Chi2(1)",
+    "χ(1)",
+  )
   expect readings("{name} = 1,004.1, p < 2.2e-16") == ["chi 1 = 1,004.1 p < 2.2e−16"]
   expect readings("X-squared = 4.1, df = 1, p-value = 0.04") == ["chi 1 = 4.1 p = 0.04"]
 }
@@ -66,6 +76,8 @@ test "a p-value isn't given to a statistic that it may not belong to" {
     == ["t 28 = 2.20 p missing", "other_test: r = .4, p = .01"]
   expect readings("t(28) = 2.20 and t(30) = 3.1, p = .036 and .004")
     == ["t 28 = 2.20 p missing", "unclear_number: t(30) = 3.1, p = .036"]
+  expect readings("t(28) = 2.20 and 3.10, p = .004")[0] == "t 28 = 2.20 p missing"
+  expect readings("F(1, 28) < 1; b = .3, p = .01")[0] == "F 1 28 < 1 p missing"
   expect readings("F(1, 28) < 1, ns") == ["F 1 28 < 1 p missing"]
 }
 
@@ -77,6 +89,7 @@ test "a damaged number is never read as a shorter one" {
     "t(28) 2.20, p = .036",
     "χ2(1) = 1 234.5, p < .001",
     "t(28) = 9.1, p < 10-5",
+    "t(28) = 9.1, p = 7.5 × 1010",
     "t(28) = 9.1, p < 10^-5",
     "t(28) = 2.20, p = .03–.05",
     "t(28) =\n114\n2.20, p = .036",
@@ -85,7 +98,7 @@ test "a damaged number is never read as a shorter one" {
 }
 
 test "doubtful degrees of freedom aren't guessed at" {
-  passage = "{each("F(2)", "t(1, 28)", "t(0)", "t(1,234)", "F(1,1,234)", "t(2B)", "t(99999999999)")} = 2.2, p = .03"
+  passage = "{each("F(2)", "t(1, 28)", "t(0)", "t(1,234)", "F(1,1,234)", "t(2B)", "t(??)", "t(99999999999)")} = 2.2, p = .03"
   expect readings(passage) == ["unclear_df: {passage}"]
 }
 

@@ -1,7 +1,7 @@
 // Groups tokens into sentences. No result is read across the end of one.
 import ./tokens { Token }
 
-const abbreviations: List<Text> = ["al", "cf", "e", "exp", "fig", "g", "vs"]
+const abbreviations: List<Text> = ["al", "cf", "e", "exp", "fig", "g"]
 
 pub fn split(take tokens: List<Token>) -> List<List<Token>> {
   var sentences = List<List<Token>>(), sentence = List<Token>()

@@ -48,6 +48,7 @@ fn read_family(edit cursor: Cursor) -> Family? {
   if not cursor.skip_word(["χ", "δχ", "x", "chi", "chisq"]) { return none }
 
   is_abbreviated = cursor.sees_word(["chisq"], ahead: -1)
+    or (cursor.sees_word(["χ"], ahead: -1) and cursor.peek() is :open)
   _ = cursor.skip(:mark('^'))
   is_squared = cursor.skip(:number("2")) or cursor.skip_suffix(["square", "squared"])
   if is_abbreviated or is_squared { :chi_square } else { none }

@@ -23,6 +23,9 @@ pub type Gap = touching | space | line | paragraph
 
 pub data Token { kind: Kind, span: Span, gap: Gap, is_capital: Bool }
 
+// The accent that makes x̄, the symbol for a mean.
+const bar_above: Char = '\u{304}'
+
 type Scanner { chars: List<Char>, at: Size = 0 }
 
 pub fn tokenize(passage: Str) -> List<Token> {
@@ -91,11 +94,17 @@ fn Scanner.read_kind(edit self, follows_relation: Bool) -> Kind {
 
 fn Scanner.read_word(edit self) -> Text {
   var word = ""
-  while unicode.is_letter(@peek()) or @peek() == '_' {
+  while unicode.is_letter(@peek()) or @peek() == '_' or @peek() == bar_above {
     word.push_char(unicode.lower_char(@peek()))
     @at += 1
   }
 
+  if word == "d" and @peek() == '.' and @peek(ahead: 1) == 'f' {
+    word = "df"
+    @at += 2
+  }
+
+  if word is "df" | "vs" { _ = @skip('.') }
   word
 }
 
@@ -145,6 +154,7 @@ fn Scanner.skip_times_ten(edit self) -> Bool {
   if not (@skip('×') or @skip('x') or @skip('*')) { return false }
   _ = @read_gap()
   if not (@skip('1') and @skip('0')) { return false }
-  _ = @skip('^')
-  true
+
+  // "× 1010" has lost its superscript, and perhaps a minus sign with it.
+  @skip('^') or not @peek().is_digit()
 }
