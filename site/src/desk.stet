@@ -1,14 +1,24 @@
 // The page's state, and the only functions that change it.
+import storage
 import ./example { example }
 import ./review { Notes, Result, Status, results_in }
 import ./rules/ratings { Answer }
 import ./wording/queries
 
-pub var passage = ""
-pub var notes = Notes {}
+// A manuscript is confidential, so it's saved for this tab alone, and not for a later visit.
+live saved_passage = storage.slot<Text>("passage", "", area: :tab)
+live saved_notes = storage.slot("notes", Notes {}, area: :tab)
+live saved_draft = storage.slot<Text?>("draft", none, area: :tab)
+
+pub live passage = @saved_passage.value
+pub live notes = @saved_notes.value
 
 // What's in the editor, while that's open.
-pub var draft: Text? = ""
+pub live draft: Text? = if @passage.is_empty() {
+  @saved_draft.value else ""
+} else {
+  @saved_draft.value
+}
 
 var open_number: Int? = none
 
@@ -22,11 +32,11 @@ live statuses = @results.map(result => @notes.status_of(result))
 
 pub fn status_of(result: Result) -> Status { @statuses.get(result.number - 1) else :unchecked }
 
-pub fn write(text: Str) { @draft = text }
+pub fn write(text: Str) { @saved_draft.set(Text(text)) }
 
-pub fn start_editing() { @draft = @passage }
+pub fn start_editing() { write(@passage) }
 
-pub fn cancel_editing() { @draft = none }
+pub fn drop_draft() { @saved_draft.set(none) }
 
 pub fn check_draft() {
   if @draft is some(text) and not text.is_blank() { check(copy text) }
@@ -35,19 +45,19 @@ pub fn check_draft() {
 pub fn check_example() { check(example) }
 
 fn check(text: Str) {
-  @passage = text
+  @saved_passage.set(text)
   @filter = none
   @open_number = none
-  @notes.keep_only(@results)
-  @draft = none
+  present = @results
+  @saved_notes.change(it => it.keep_only(present))
+  drop_draft()
 }
 
-pub fn start_over() {
-  check("")
-  start_editing()
-}
+pub fn start_over() { check("") }
 
-pub fn answer(result: Result, given: Answer) { @notes.answers[result.identity] = given }
+pub fn answer(result: Result, given: Answer) {
+  @saved_notes.change(it => it.answers[result.identity] = given)
+}
 
 pub fn open(number: Int) {
   @open_number = number
@@ -74,5 +84,5 @@ pub fn toggle_filter(status: Status) {
 }
 
 pub fn set_queried(result: Result, is_queried: Bool) {
-  @notes.is_queried[result.identity] = is_queried
+  @saved_notes.change(it => it.is_queried[result.identity] = is_queried)
 }

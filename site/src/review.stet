@@ -1,4 +1,5 @@
 // Puts the results in a passage together with what the user has said about them.
+import json { Json }
 import ./reading/finding { Found, Subject }
 import ./reading/passage { find_results }
 import ./reading/tokens { Span }
@@ -16,6 +17,7 @@ pub data Result { key number: Int, identity: Text, span: Span, sentence: Span, s
 
 // What the user has said, by each result's identity.
 pub data Notes { answers: Map<Text, Answer> = Map(), is_queried: Map<Text, Bool> = Map() }
+pub Notes is Json
 
 pub fn results_in(passage: Str) -> List<Result> {
   all_found = find_results(passage)

@@ -1,10 +1,12 @@
 // Decides whether an average is flagged, given what the user has said about its ratings.
+import json { Json }
 import ./averages { Count, Items, Mean, People, fitting_totals, rounds_to }
 
 pub type Ratings = unanswered | whole | not_whole
 
 // `items` is how many ratings were averaged to give each person's score.
 pub data Answer { ratings: Ratings = :unanswered, people: People? = none, items: Items? }
+pub Answer is Json
 
 pub fn Answer.count(self) -> Count? { (try @people) * (try @items) }
 

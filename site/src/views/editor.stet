@@ -14,7 +14,7 @@ pub view Editor(draft: Str) {
     <div class="row">
       <button class="primary" disabled={draft.is_blank()}>"Check the passage"</button>
       if not desk.passage.is_empty() {
-        <button type="button" on.click={desk.cancel_editing()}>"Discard changes"</button>
+        <button type="button" on.click={desk.drop_draft()}>"Discard changes"</button>
       } else if draft.is_blank() {
         <button type="button" on.click={desk.check_example()}>"Try an example"</button>
       }

@@ -1,0 +1,42 @@
+import test_tabs { css, open_tab }
+import ./steps { open_with }
+
+with test_tabs
+
+test "a reload keeps the passage, the answers and an unfinished edit" {
+  tab = open_with("M = 5.19")
+  tab.click(css(".mark"))
+  tab.type("Sample size", "28")
+  tab.click("Yes, whole numbers")
+  tab.click("Edit text")
+  tab.type("Results section", "Half typ")
+  tab.reload()
+  expect tab.value("Results section") == "Half typ"
+  tab.click("Discard changes")
+  tab.reload()
+  expect tab.texts(css("td small")) == ["Not possible with 28 ratings"]
+}
+
+test "the text stays in its own tab, and a new passage erases it" {
+  tab = open_with("A secret, M = 5.19")
+  tab.click(css(".mark"))
+  tab.click("Yes, whole numbers")
+  expect open_tab("/").value("Results section") == ""
+  expect (tab.stored(:tab, "notes") else "").contains("secret")
+  tab.click("New passage")
+  tab.click("Clear")
+  for name in ["passage", "notes", "draft"] {
+    expect not (tab.stored(:tab, name) else "").contains("secret")
+  }
+}
+
+test "the page still checks a passage when nothing can be saved" {
+  tab = open_tab("/")
+  tab.set_storage_full(true)
+  tab.click("Try an example")
+  tab.click(css("#result-1"))
+  tab.click("Yes, whole numbers")
+  tab.click("Next result")
+  tab.click("Yes, whole numbers")
+  expect tab.count(css(".mark.is-flagged")) == 3 and tab.count(css(".mark.is-waiting")) == 0
+}
