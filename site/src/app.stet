@@ -2,13 +2,14 @@ import icons { Icon }
 import widgets/dialog
 import widgets/toasts
 import ./desk
+import ./keys
 import ./views/editor { Editor }
 import ./views/findings { Findings }
 import ./views/guide { Guide }
 import ./views/manuscript { Manuscript }
 
 view Page() {
-  <div class="app">
+  <div class="app" on.keydown={keys.press(event)}>
     <header class="masthead">
       <img src="/icon.svg" alt="" width="34" height="34"/>
       <h1>"Reported Statistics Checker"</h1>

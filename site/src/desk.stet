@@ -60,8 +60,13 @@ pub fn answer(result: Result, given: Answer) {
 }
 
 pub fn open(number: Int) {
-  @open_number = number
+  show(number)
   Window.focus("working")
+}
+
+fn show(number: Int) {
+  @open_number = number
+  Window.scroll("working", 0, 0)
   Window.scroll_into_view("result-{number}")
 }
 
@@ -69,9 +74,7 @@ pub fn open(number: Int) {
 pub fn step(direction: Int) {
   if @results.is_empty() { return }
   from = @open_number else return open(if direction > 0 { 1 } else { @results.size })
-  number = (from - 1 + direction).floor_mod(@results.size) + 1
-  @open_number = number
-  Window.scroll_into_view("result-{number}")
+  show((from - 1 + direction).floor_mod(@results.size) + 1)
 }
 
 pub fn close() {

@@ -1,5 +1,6 @@
 section { outline: none; }
 header { border-bottom: 1px solid var(--border); padding: 0.55rem 0.75rem 0.55rem clamp(1rem, 3.5vw, 2.75rem); }
+footer { border-top: 1px solid var(--border); font-size: 0.85rem; padding: 0.7rem clamp(1rem, 3.5vw, 2.75rem); }
 
 .passage {
   font: 1.15rem/1.95 var(--font-serif);

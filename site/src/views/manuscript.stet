@@ -36,6 +36,14 @@ pub view Manuscript() {
       }
       {desk.passage[end_of(desk.results.size)..]}
     </div>
+    if not desk.results.is_empty() {
+      <footer class="muted">
+        "Select an underlined result to see its working."
+        <span class="wide-only">
+          " " <kbd>"J"</kbd> " and " <kbd>"K"</kbd> " step through them."
+        </span>
+      </footer>
+    }
   </section>
 }
 
