@@ -48,3 +48,16 @@ test "starting a new passage asks first" {
 test "the first screen works through one test" {
   expect open_tab("/").texts(css(".specimen strong")) == [".0783 to .0799"]
 }
+
+test "every screen fits a phone, and an open result shows above its working" {
+  set_time_limit(2m)
+  tab = open_tab("/")
+  tab.resize(360, 740)
+  expect not tab.overflows_horizontally(css("html"))
+  tab.click("Try an example")
+  expect not tab.overflows_horizontally(css("html"))
+  tab.click("Open M = 5.19")
+  tab.click("Yes, whole numbers")
+  expect not tab.overflows_horizontally(css("#working"))
+  expect 0.0 <= tab.bounding_box(css("#result-1")).y < tab.bounding_box(css("#working")).y
+}

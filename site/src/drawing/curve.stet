@@ -52,7 +52,7 @@ fn outline(distribution: Distribution, window: Range) -> List<Point> {
   peak = chances[2..].max() else panic("there are many columns")
   List.filled_by(columns, at => Point {
     x: 100.0 * F64(at) / F64(columns - 1),
-    y: 100.0 - 96.0 * min(1.0, chances[at] / peak),
+    y: 100.0 - 96.0 * min(2.0, chances[at] / peak),
   })
 }
 

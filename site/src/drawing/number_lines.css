@@ -1,5 +1,5 @@
 .comparison { display: grid; gap: 0.9rem; grid-template-columns: auto 1fr; margin: 0 0.9rem 1.9rem 0; }
-.names { align-items: center; display: grid; font-size: 0.8rem; font-weight: 600; padding-block: 0.25rem; }
+.names { align-items: center; display: grid; font-size: 0.8rem; font-weight: 600; padding-block: 0.25rem; text-align: start; }
 
 .track { border-bottom: 1px solid var(--muted-foreground); height: 3.5rem; position: relative; }
 .track > * { position: absolute; }

@@ -3,7 +3,7 @@ header { border-bottom: 1px solid var(--border); padding: 0.55rem 0.75rem 0.55re
 footer { border-top: 1px solid var(--border); font-size: 0.85rem; padding: 0.7rem clamp(1rem, 3.5vw, 2.75rem); }
 
 .passage {
-  font: 1.15rem/1.95 var(--font-serif);
+  font: clamp(1.05rem, 2vw, 1.15rem)/1.9 var(--font-serif);
   overflow-wrap: anywhere;
   padding: clamp(1rem, 2.5vw, 2rem) clamp(1rem, 3.5vw, 2.75rem) 2.5rem;
   white-space: pre-wrap;
