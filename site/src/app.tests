@@ -61,3 +61,8 @@ test "every screen fits a phone, and an open result shows above its working" {
   expect not tab.overflows_horizontally(css("#working"))
   expect 0.0 <= tab.bounding_box(css("#result-1")).y < tab.bounding_box(css("#working")).y
 }
+
+test "random use never breaks the page" {
+  set_time_limit(2m)
+  open_example().run_random_steps(80)
+}

@@ -1,3 +1,5 @@
+import ./rules/distributions { Distribution }
+
 fn statuses(notes: Notes, passage: Str) -> List<Status> {
   results_in(passage).map(result => notes.status_of(result))
 }
@@ -48,5 +50,30 @@ test "any jumble of fragments gives results that are in order and have a status"
     expect end <= result.span.start < result.span.end <= result.sentence.end <= passage.size
     expect result.subject is :test(_) or Notes {}.status_of(result) is :waiting | :unchecked
     end = result.span.end
+  }
+}
+
+type SmallDf = Int where 1 <= it <= 500
+type Thousandths = Int where 0 <= it <= 9_000
+type FewPlaces = Int where 1 <= it <= 4
+
+test "an honest test passes however it's rounded, and a p-value that's far off doesn't" (
+  a: SmallDf,
+  b: SmallDf,
+  thousandths: Thousandths,
+  places: FewPlaces,
+  p_places: FewPlaces,
+) {
+  size = F64(thousandths) / 1000.0
+  designs: List<(Text, Distribution)> = [
+    ("t({a})", :t(F64(a))),
+    ("F({a}, {b})", :f(F64(a), F64(b))),
+    ("χ²({a})", :chi_square(F64(a))),
+  ]
+  for (heading, distribution) in designs {
+    p = distribution.p_value(size)
+    honest = "{heading} = {size.to_fixed(places)}, p = {p.to_fixed(p_places)}"
+    mistaken = "{heading} = {size.to_fixed(4)}, p = {(p + 0.02).to_fixed(3)}"
+    expect statuses(Notes {}, "{honest}; {mistaken}") == [Status.consistent, :flagged]
   }
 }
