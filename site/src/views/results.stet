@@ -10,6 +10,8 @@ import ./badge { Badge }
 pub data Row { number: Int, printed: Text, summary: Text, status: Status }
 pub Row is fields.Fields
 
+const rows_on_a_page = data_table.Query {}.page_size
+
 pub view Results() {
   live rows = desk.results.map(result => row_for(result))
   live shown = @rows.filter(row => desk.filter is none or desk.filter == row.status)
@@ -60,7 +62,7 @@ pub view Results() {
       }
     }
   </data_table.Table>
-  if @table.page_count > 1 { <data_table.Footer table={@table}/> }
+  if @rows.size > rows_on_a_page { <data_table.Footer table={@table} class="paging"/> }
 }
 
 fn row_for(result: Result) -> Row {

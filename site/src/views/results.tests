@@ -49,3 +49,12 @@ test "a tally filters the table, until it's pressed again or the text changes" {
 test "a passage with no results says that nothing was checked" {
   expect open_with("It went well.").is_visible("No results were found")
 }
+
+test "a long list has pages, and a filter chosen on a later one still shows its rows" {
+  tab = open_with("M = 3.5; {"p = .1; ".repeat(25)}")
+  expect tab.count(css("td .row-link")) == 25
+  tab.click("Next page")
+  expect tab.texts(css("td .row-link")) == ["p = .1"]
+  tab.click("1 To confirm")
+  expect tab.texts(css("td .row-link")) == ["M = 3.5"]
+}

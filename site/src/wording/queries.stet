@@ -48,8 +48,9 @@ pub fn quote(result: Result, passage: Str) -> Text {
 
 fn place_of(result: Result, passage: Str) -> Text {
   words = unicode.words(passage[result.sentence.start..result.span.start].first_bytes(200))
-  opening = words[..min(words.size, 6)].join(" ")
-  shown = opening.cut('(').0.trim_end_chars(ascii_set(" ,;:"))
+  before_brackets = words.find_where(word => word.has('(')) else words.size
+  opening = words[..min(before_brackets, 6)].join(" ")
+  shown = opening.trim_end_chars(ascii_set(" ,;:"))
   if shown.is_empty() { "The text" } else { "The sentence beginning “{shown}…”" }
 }
 

@@ -39,3 +39,8 @@ test "an unchecked result is queried only on request, and a consistent one never
     "The text reports “t = 2.2, p = .03”. Could you please give the degrees of freedom for this test?",
   ]
 }
+
+test "a sentence's opening words stop short of an earlier result" {
+  expect queries_about("It rose, F(1, 9) = 3, and fell, t(28) = 2.20, p = .5")[0]
+    .contains("“It rose…”")
+}
