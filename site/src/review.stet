@@ -74,6 +74,11 @@ pub fn Notes.status_of(self, item: Result) -> Status {
       and (result == :flagged) == (ratings.verdict(average.mean, answer) == :impossible)
   }
 
+  // And a confirmed average isn't left waiting.
+  claim if item.subject is :average(_) and @answers.get(item.identity) is some(answer) {
+    (result is :flagged | :consistent) == (answer.ratings == :whole and answer.count() is not none)
+  }
+
   match item.subject {
     :unreadable(_) => :unchecked
     :test(reported) => match reported.verdict() {
