@@ -29,3 +29,10 @@ test "the shaded share of F's curve is the p-value" {
   tab.click(css(".mark"))
   expect (area(tab, ".tail") / area(tab, ".plot polyline")).is_near(0.435, 0.005)
 }
+
+// The box runs from -5 to 5.
+test "a negative t is marked on the left" {
+  tab = open_with("t(54) = −4.00, p < .001")
+  tab.click(css(".mark"))
+  expect (tab.attribute(css(".marker"), "style") else "").replace(" ", "").contains("left:10%")
+}

@@ -46,3 +46,19 @@ test "the keyboard opens a result, and closing it brings the focus back" {
   tab.click("Close the working")
   expect tab.count(css("#working")) == 0 and tab.is_focused(css("#result-10"))
 }
+
+test "the working names the degrees of freedom and the tails that it used" {
+  (passage, words) = each(
+    (
+      "F(1.45, 40.6) = 5.2, p = .017",
+      "With df = 1.445 to 1.455 and 40.55 to 40.65, that gives a p-value of",
+    ),
+    (
+      "We used Greenhouse–Geisser. F(2, 41) = 5.2, p = .017",
+      "With df = 1.5 to 2.5 and 40.5 to 41.5, that gives a p-value of",
+    ),
+    ("Welch’s F(2, 41) = 5.2, p = .01", "With df = 2 and 40.5 to 41.5, that gives a p-value of"),
+    ("t(28) = 2.20, p = .018, one-tailed", "With df = 28, that gives a one-tailed p-value of"),
+  )
+  expect working_for(passage).texts(css(".steps dt"))[1] == words
+}
