@@ -66,3 +66,15 @@ test "random use never breaks the page" {
   set_time_limit(2m)
   open_example().run_random_steps(80)
 }
+
+// The first p-value is exp(-3.76), and the second comes from mpmath.
+test "the browser's arithmetic copes with the longest numbers and the largest samples" {
+  tab = open_with(
+    "χ²(2) = 7.5200000000000001, p = .023283740374897009; t(10000000) = 1.960000, p = .0499958; M = 999.999999, n = 999,999"
+  )
+  tab.click(css("#result-3"))
+  tab.click("Yes, whole numbers")
+  tab.type("Ratings per person", "1000")
+  expect tab.count(css(".mark.is-consistent")) == 3
+  expect tab.texts(css(".steps dd"))[2] == "999,998,998,501 to 999,998,999,500"
+}

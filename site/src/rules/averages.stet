@@ -22,6 +22,10 @@ pub table units_in_one(places: Places) -> Int {
   else => 1_000_000
 }
 
+// The code and its claims share that table, so it has a claim of its own.
+claim units_in_one(0) == 1
+  and every places in 1..=6 { units_in_one(places) == 10 * units_in_one(places - 1) }
+
 // Whether total / count is within half a unit of the mean. A tie counts in both directions, since
 // programs differ in how they round one.
 pub spec fn rounds_to(total: Int, count: Int, mean: Mean) -> Bool {
