@@ -37,6 +37,12 @@ test "answers about results that have gone are forgotten" {
   expect notes == Notes {}
 }
 
+test "a label that follows a t test's p-value makes it one-tailed" {
+  expect statuses(Notes {}, "Recall rose, t(28) = 2.20, p = .036 (one-tailed).") == [Status.flagged]
+  expect statuses(Notes {}, "Recall rose, t(28) = 2.20, p = .018 (one-tailed).")
+    == [Status.consistent]
+}
+
 const fragments: List<Text> = [
   "t", "F", "χ²", "M", "n", "p", "r", "df", "SD", "mean of", "and", "one-tailed", "Welch", "(", ")",
   ",", ";", ". ", " ", "\n", "=", "<", "−", "±", "0", "1", "28", "2.20", ".05", "1e99", "9999999",

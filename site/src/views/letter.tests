@@ -53,3 +53,11 @@ test "taking back a confirmation takes back its query" {
   tab.click("Queries for the authors (0)")
   expect tab.is_visible("No queries for the authors") and not tab.is_visible("Copy the queries")
 }
+
+test "a test isn't queried for giving its one-tailed p-value as well" {
+  second = each(" (one-tailed p = .018)", ", one-sided p = .018")
+  tab = open_with("Recall rose, t(28) = 2.20, p = .036{second}.")
+  expect tab.texts(css(".mark.is-consistent")) == ["t(28) = 2.20, p = .036"]
+  expect tab.texts(css(".mark.is-unchecked")) == ["p = .018"]
+  expect tab.is_visible("Queries for the authors (0)")
+}
