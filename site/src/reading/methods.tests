@@ -1,3 +1,6 @@
+import sim
+import ../rules/distributions { Distribution }
+import ../rules/verdict { Verdict }
 import ./passage { find_results }
 
 fn tests_in(passage: Str) -> List<Test> {
@@ -19,6 +22,53 @@ test "a general remark lets any test be one-tailed" {
   expect sides("It rose, {halved}. Planned tests were one-tailed.") == [Sidedness.either]
   expect sides("It rose in one group, {halved}, two-tailed and non-directional.") == [Sidedness.two]
 }
+
+// Ways of giving a test's p-values. ONE stands for the one-tailed value, and TWO for the
+// two-tailed.
+const layouts: List<Text> = [
+  "LABEL p = ONE",
+  "p = ONE (LABEL)",
+  "p = ONE (LABEL p-value)",
+  "p = ONE, LABEL test",
+  "p = ONE, LABEL, p = TWO, two-tailed",
+  "p = ONE (LABEL), p = TWO (two-tailed)",
+  "p = ONE (LABEL; p = TWO two-tailed)",
+  "p = ONE, LABEL (p = TWO two-tailed)",
+  "LABEL p = ONE (two-tailed p = TWO)",
+  "two-tailed p = TWO, LABEL p = ONE",
+  "p = TWO (LABEL p = ONE)",
+  "p = TWO; LABEL\nP ≤ ONE",
+  "p = TWO [LABEL p-value = ONE]",
+  "p = TWO (LABEL p value of ONE)",
+  "p = TWO (LABEL: p = ONE)",
+  "p = TWO (LABEL, p = ONE)",
+  "p = TWO (LABEL test, p = ONE)",
+  "p = TWO, d = 0.81 (LABEL p = ONE)",
+]
+
+// The effect is in the predicted direction, and big enough that the two p-values print differently.
+type Hundredths = Int where 100 <= it <= 350
+type SmallDf = Int where 1 <= it <= 500
+
+test "a test passes if each p-value is what its label says, and is flagged if they're swapped" (
+  df: SmallDf,
+  hundredths: Hundredths,
+) {
+  size = F64(hundredths) / 100.0
+  p = Distribution.t(F64(df)).p_value(size)
+  (one, two) = ((p / 2.0).to_fixed(5), p.to_fixed(5))
+  label = sim.one_of(["one-tailed", "one-sided", "One tailed", "1-tailed", "one‐tail"])
+  for layout in layouts {
+    form = "It rose, t({df}) = {size.to_fixed(2)}, {layout.replace("LABEL", label)}."
+    honest = form.replace("ONE", one).replace("TWO", two)
+    swapped = form.replace("ONE", two).replace("TWO", one)
+    unlabelled = "It fell, t({df}) = {size.to_fixed(2)}, p = {one}."
+    passage = "{honest} {swapped} {unlabelled}"
+    expect verdicts(passage) is [:agrees(_), :disagrees, :disagrees]
+  }
+}
+
+fn verdicts(passage: Str) -> List<Verdict> { tests_in(passage).map(reported => reported.verdict()) }
 
 test "a p-value that may be adjusted is left unchecked, and not flagged" {
   expect tests_in("t(28) = 2.20, p = .11 (Holm).")[0].verdict() is :adjusted
