@@ -3,6 +3,7 @@ import ../rules/significance { Design, Df }
 import ../rules/verdict { Sidedness, Test }
 import ./cursor { Cursor }
 import ./finding { Found }
+import ./p_values
 import ./tokens { Span, Token }
 
 type Cue = one_tailed | adjusted | estimated_error_df | sphericity
@@ -21,25 +22,45 @@ table cue_of(word: Str, next: Str) -> Cue? {
   _                                       | _                                      => none
 }
 
-pub data Mention { cue: Cue, span: Span }
+// In "p = .036 (one-tailed p = .018)", `second_p_of` is the test that the first p-value belongs to.
+pub data Mention { cue: Cue, span: Span, second_p_of: Span? }
 
-pub fn mentions(sentence: [Token]) -> List<Mention> {
+pub fn mentions(sentence: [Token], results: [Found]) -> List<Mention> {
   var found = List<Mention>()
   for at, token in sentence {
-    cursor = Cursor { tokens: sentence, at }
-    next = cursor.peek(ahead: if cursor.peek(ahead: 1) is :mark('-') { 2 } else { 1 })
-    if cue_of(token.kind.spelling(), next.spelling()) is some(cue) {
-      found.push(Mention { cue, span: token.span })
-    }
+    var cursor = Cursor { tokens: sentence, at: at + 1 }
+    opens_brackets = cursor.peek(ahead: -2) is :open
+    _ = cursor.skip(:mark('-'))
+    cue = cue_of(token.kind.spelling(), cursor.peek().spelling()) else continue
+    cursor.at += 1
+    has_own_p = cue == :one_tailed and leads_to_p(edit cursor, opens_brackets)
+    second_p_of = if has_own_p { test_with_p_before(token.span, results) } else { none }
+    found.push(Mention { cue, span: token.span, second_p_of })
   }
 
   found
+}
+
+// Whether the label that ends at the cursor introduces a p-value. It does in "(one-tailed, p =
+// .018)", but without the brackets a comma closes it, as in "p = .018, one-tailed, p = .036, …".
+fn leads_to_p(edit cursor: Cursor, opens_brackets: Bool) -> Bool {
+  _ = cursor.skip_word(["test"])
+  _ = cursor.skip(:mark(':')) or (opens_brackets and cursor.skip(:mark(',')))
+  p_values.is_next(cursor)
+}
+
+// The last result before `label`, if that's a test which already has its p-value.
+fn test_with_p_before(label: Span, results: [Found]) -> Span? {
+  last = try results.get(results.partition_point(found => found.span.start < label.start) - 1)
+  :test(reported) = last.subject else return none
+  if reported.p is not none and last.span.end <= label.start { last.span } else { none }
 }
 
 const joining_marks = ascii_set(" ,;([\r\n")
 
 // Whether the mention comes straight after the result, as in "p = .018 (one-tailed)", or inside it.
 fn Mention.labels(self, result: Span, passage: Str) -> Bool {
+  if @second_p_of is not none { return false }
   if @span.start < result.end { return @span.start >= result.start }
   passage[result.end..@span.start].trim_start_chars(joining_marks).is_empty()
 }
@@ -52,16 +73,21 @@ pub fn Methods.new() -> Methods { Methods { cues: Set<Cue>() } }
 pub fn Methods.note(edit self, mentioned: [Mention], results: [Found], passage: Str) {
   for mention in mentioned {
     is_about_one_test = mention.cue == :one_tailed
-      and results.any(found => found.subject is :test(_) and mention.labels(found.span, passage))
+      and (mention.second_p_of is not none
+        or results.any(found => found.subject is :test(_) and mention.labels(found.span, passage)))
     if not is_about_one_test { _ = @cues.add(mention.cue) }
   }
 }
 
 // Applies what the passage says, and what's `nearby` in its own sentence, to the test at `span`.
 pub fn Methods.apply(self, edit reported: Test, span: Span, nearby: [Mention], passage: Str) {
+  // A label may be meant for its neighbours too, but not for one that gives that p-value
+  // separately.
+  may_share_label = nearby.any(mention => mention.cue == :one_tailed)
+    and not nearby.any(mention => mention.second_p_of == span)
   if nearby.any(mention => mention.cue == :one_tailed and mention.labels(span, passage)) {
     reported.sidedness = :one
-  } else if @cues.has(:one_tailed) or nearby.any(mention => mention.cue == :one_tailed) {
+  } else if @cues.has(:one_tailed) or may_share_label {
     reported.sidedness = :either
   }
 

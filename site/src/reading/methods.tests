@@ -18,6 +18,13 @@ test "a one-tailed label belongs to its own test" {
   expect sides("It rose, {halved}, and fell, {halved}, 1-tailed.") == [Sidedness.either, :one]
 }
 
+test "a test that adds a one-tailed p-value is two-tailed, unless there's a general remark" {
+  both = "t(28) = 2.20, p = .036 (one-tailed p = .018)"
+  expect sides("It rose, {both}, and fell, {both}.") == [Sidedness.two, :two]
+  expect sides("It rose, {both}, and fell, {halved}.") == [Sidedness.two, :either]
+  expect sides("Planned tests were one-tailed. It rose, {both}.") == [Sidedness.either]
+}
+
 test "a general remark lets any test be one-tailed" {
   expect sides("It rose, {halved}. Planned tests were one-tailed.") == [Sidedness.either]
   expect sides("It rose in one group, {halved}, two-tailed and non-directional.") == [Sidedness.two]

@@ -6,7 +6,7 @@ import ./cursor { Cursor }
 const between_words: List<Text> = [
   "adjusted", "and", "b", "bf", "ci", "cohen", "corrected", "cramer", "cramér", "d", "dz", "eta",
   "g", "ges", "hedges", "mse", "n", "one", "p", "partial", "phi", "s", "se", "sided", "squared",
-  "tailed", "to", "two", "v", "w", "with", "β", "ε", "η", "ηg", "ηp", "φ", "ϕ", "ω", "ωp",
+  "tail", "tailed", "to", "two", "v", "w", "with", "β", "ε", "η", "ηg", "ηp", "φ", "ϕ", "ω", "ωp",
 ]
 
 // No more tokens than this may come between a statistic and its p-value.
@@ -23,6 +23,14 @@ pub fn skip_name(edit cursor: Cursor) -> Bool {
   if cursor.peek() is :relation(_) { return true }
   cursor.at = start
   false
+}
+
+// Whether a p-value is given next, either as "p = .018" or in words, as "p-value of .018".
+pub fn is_next(take cursor: Cursor) -> Bool {
+  if skip_name(edit cursor) { return true }
+  if not cursor.skip_word(["p"]) { return false }
+  _ = cursor.skip_suffix(["value"])
+  cursor.skip_word(["is", "of", "was"]) and cursor.peek() is :number(_) | :relation(_)
 }
 
 // Moves to the relation of the p-value that follows a statistic, or stays put if there isn't one.
@@ -46,6 +54,7 @@ fn starts_something_else(cursor: Cursor, is_in_brackets: Bool) -> Bool {
     // R² is an effect size, but a correlation has a p-value of its own.
     :word("r") => cursor.peek(ahead: 1) is not :number("2")
     :word(word) => not between_words.has(word)
+    :number("1") if cursor.sees_word(["sided", "tail", "tailed"], ahead: 2) => false
     :number(_) =>
       not is_in_brackets and cursor.follows_joiner() and cursor.peek(ahead: 1) is not :mark('%')
     :mark(';') => cursor.sees_word(["b", "w", "β"], ahead: 1)

@@ -11,10 +11,9 @@ import ./tokens { Span, Token, tokenize }
 type Sentence { results: List<Found>, mentions: List<Mention>, sizes: Stated }
 
 pub fn find_results(passage: Str) -> List<Found> {
-  all_sentences = sentences.split(tokenize(passage)).map(tokens => Sentence {
-    results: read_results(tokens),
-    mentions: methods.mentions(tokens),
-    sizes: Stated(tokens),
+  all_sentences = sentences.split(tokenize(passage)).map(tokens => {
+    found = read_results(tokens)
+    Sentence { mentions: methods.mentions(tokens, found), results: found, sizes: Stated(tokens) }
   })
 
   // A method may be named after the tests that used it, so all of them are gathered first.
