@@ -50,6 +50,11 @@ test "other summaries aren't taken for averages" {
 expect averages_in("Ms = 3.47 vs. 4.12") == ["3.47", "4.12"]
 expect averages_in("The means were 3.47 and 4.12.") == ["3.47", "4.12"]
 
+test "a list of averages ends where their standard deviations begin" {
+  expect averages_in("Ms = 3.47, 4.12, 4.53, and 5.01, SDs = 1.10, 1.20, 1.25, and 1.30")
+    == ["3.47", "4.12", "4.53", "5.01"]
+}
+
 expect averages_in("M = 3,47; M = 45.2%; M = 3.1415926")
   == ["unclear_number", "percentage", "too_many_digits"]
 

@@ -63,3 +63,20 @@ test "a confirmation outlasts an edit elsewhere, but not a new passage" {
   change_text(tab, passage)
   expect tab.count(css(".mark.is-waiting")) == 2
 }
+
+fn confirm_next(tab: BrowserTab) {
+  tab.click("Next result")
+  expect status(tab) == "To confirm"
+  tab.click("Yes, whole numbers")
+}
+
+test "the last average of a list is checked too" {
+  tab = confirm_first("Means were 3.47, 4.12, and 5.01 (n = 17).")
+  expect tab.texts(css(".mark")) == ["Means were 3.47", "4.12", "5.01"]
+  expect status(tab) == "Consistent" and tab.texts(css(".steps dd"))[2] == "59"
+  confirm_next(tab)
+  expect status(tab) == "Consistent" and tab.texts(css(".steps dd"))[2] == "70"
+  confirm_next(tab)
+  expect status(tab) == "Flagged" and tab.value("Sample size") == "17"
+  expect tab.texts(css(".steps dd"))[2..] == ["none", "5.0000", "5.0588"]
+}
