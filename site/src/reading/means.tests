@@ -1,3 +1,4 @@
+import sim
 import ./passage { find_results }
 
 // Each average that's found, with the sample size that's suggested for it.
@@ -71,3 +72,91 @@ test "each average is offered the size of its own group" {
 }
 
 expect averages_in("M = 3.4, n = 0, n = 2.5") == ["3.4"]
+
+// Averages in hundredths.
+type Hundredths = Int where 0 <= it <= 900
+type Listed = List<Hundredths> where it.size >= 2
+
+const openings: List<Text> = ["Means were ", "Ms = ", "The mean ratings were ", "Scores averaged "]
+
+// What comes between two items, and what comes before the last.
+const joiners: List<(Text, Text)> = [
+  (", ", ", and "), (", ", " and "), (", ", ", "), (",\n", ", or "), (", ", ", & "),
+  ("; ", "; and "), ("; ", "; "), (" vs. ", " vs. "), (" and ", " and "),
+]
+
+// What's said of each item.
+const details: List<Text> = [
+  "",
+  " (1.20)",
+  " (SD = 1.20)",
+  " ± 1.20",
+  " (95% CI [1.10, 1.30])",
+  " points",
+  " for the low-dose group",
+  " (1.20) at Time 2",
+]
+
+const endings: List<Text> = [
+  "",
+  ".",
+  ", respectively.",
+  " on the seven-point scale.",
+  ", SDs = 1.10, 1.20, and 1.30.",
+  " (SDs = 1.10, 1.20, and 1.30).",
+  ", and SDs were 1.10, 1.20, and 1.30.",
+  " with standard deviations of 1.10, 1.20, and 1.30.",
+  "; SDs 1.10, 1.20, and 1.30.",
+]
+
+fn written_as_list(items: [Text]) -> Text {
+  (between, before_last) = sim.one_of(joiners)
+  "{items[..items.size - 1].join(between)}{before_last}{items[items.size - 1]}"
+}
+
+test "a list gives all of its averages, and no other number" (listed: Listed) {
+  printed = listed.map(units => (F64(units) / 100.0).to_fixed(2))
+  for detail in details {
+    list = written_as_list(printed.map(number => "{number}{detail}"))
+    expect averages_in("{sim.one_of(openings)}{list}{sim.one_of(endings)}") == printed
+  }
+
+  // Only its end shows that this one is a list of averages.
+  expect averages_in("Ratings were {written_as_list(printed)} (SD = 1.20).") == printed
+}
+
+test "an item that's whole, or can't be checked, doesn't hide the others" (listed: Listed) {
+  (odd, reading) = sim.one_of([
+    ("4", "4"), ("4.1234567", "too_many_digits"), ("4.1O", "unclear_number"),
+    ("41.2%", "percentage"),
+  ])
+  var printed = listed.map(units => (F64(units) / 100.0).to_fixed(2)), expected = copy printed
+  at = Sim.below(listed.size)
+  printed[at] = odd
+  expected[at] = reading
+  expect averages_in("Ms = {written_as_list(printed)}.") == expected
+}
+
+test "a number that begins something else doesn't continue a list" {
+  rest = each(
+    ", and 52.5% were women",
+    "; 52.5% were women",
+    " (SD = 1.20), and 12 (40%) were women",
+    " years, and 52.5% in the control group were women",
+    ", and 2.5 hours later it had fallen",
+    " and 12 with depression left",
+    ", 95% CI [3.10, 3.84]",
+    ", 1 = low",
+    ", 1–7",
+    ", 2 SDs above the norm",
+    " in Studies 1, 2, and 3",
+    " at 1, 2.5, and 4.5 months",
+    " with standard deviations, 1.10 and 1.20",
+  )
+  expect averages_in("The mean was 3.47{rest}.") == ["3.47"]
+}
+
+test "a number that ends something else doesn't begin a list" {
+  start = each("SD = 1.10", "With a median of 3.00", "α = .85", "On 1.0–7.0", "From 1.0 to 7.0")
+  expect averages_in("{start}, 3.47 (SD = 1.20).") == ["3.47"]
+}
