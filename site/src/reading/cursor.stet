@@ -18,6 +18,8 @@ pub fn Cursor.sees_word(self, words: [Text], ahead: Int = 0) -> Bool {
   @peek(ahead: ahead) is :word(word) and words.has(word)
 }
 
+pub fn Cursor.sees_decimal(self) -> Bool { @peek() is :number(text) and text.has('.') }
+
 // Whether the last token is one that joins the items of a list.
 pub fn Cursor.follows_joiner(self) -> Bool {
   @peek(ahead: -1) is :mark(',') or @sees_word(["and", "vs", "versus"], ahead: -1)

@@ -2,6 +2,7 @@
 import ../rules/averages { Mean, Places, Units }
 import ./cursor { Cursor }
 import ./finding { Average, Subject }
+import ./lists
 
 const names: List<Text> = ["mean", "means", "average", "averages", "averaged"]
 const links: List<Text> = ["averaged", "is", "of", "was", "were"]
@@ -16,14 +17,19 @@ const other_summaries: List<Text> = [
 // No more words than this may come between "mean" and its number.
 const max_words = 8
 
-// If this returns none, the cursor may be left anywhere.
-pub fn read_average(edit cursor: Cursor, follows_average: Bool) -> Subject? {
+// `listed` has the positions of numbers that are averages because their list began with one, and
+// gains those of any list that begins here. If this returns none, the cursor may be left anywhere.
+pub fn read_average(edit cursor: Cursor, edit listed: Set<Size>) -> Subject? {
   start = cursor.at
-  if not (follows_average and sees_decimal(cursor))
-      and not sees_number_with_spread(cursor)
-      and not skip_symbol(edit cursor) {
-    cursor.at = start
-    if not skip_phrase(edit cursor) { return none }
+  if not listed.has(start) {
+    if not sees_number_with_spread(cursor)
+        and not sees_list_with_spread(cursor)
+        and not skip_symbol(edit cursor) {
+      cursor.at = start
+      if not skip_phrase(edit cursor) { return none }
+    }
+
+    for at in lists.later_items(cursor) { _ = listed.add(at) }
   }
 
   number = cursor.read_number() else return :unreadable(:unclear_number)
@@ -33,12 +39,26 @@ pub fn read_average(edit cursor: Cursor, follows_average: Bool) -> Subject? {
   :average(Average { mean: Mean { units, places }, text: number.text })
 }
 
-fn sees_decimal(cursor: Cursor) -> Bool { cursor.peek() is :number(text) and text.has('.') }
-
 fn sees_number_with_spread(cursor: Cursor) -> Bool {
-  if not sees_decimal(cursor) or cursor.peek(ahead: -1) is :relation(_) { return false }
+  if not cursor.sees_decimal() or cursor.peek(ahead: -1) is :relation(_) { return false }
   cursor.peek(ahead: 1) is :mark('±')
     or (cursor.peek(ahead: 1) is :open and cursor.sees_word(["sd"], ahead: 2))
+}
+
+// In "ratings were 3.47 and 4.12 (SD = 1.20)", only a later item shows that these are averages.
+fn sees_list_with_spread(cursor: Cursor) -> Bool {
+  if not cursor.sees_decimal() or lists.follows_joiner(cursor) { return false }
+  is_in_range = cursor.peek(ahead: -1) is :mark('-' | '±')
+    or cursor.peek(ahead: 1) is :mark('-')
+    or cursor.sees_word(["between", "to"], ahead: -1)
+  is_named = [-1, -2].any(ahead => cursor.peek(ahead: ahead) is :word(word) and names_other(word))
+  if is_in_range or is_named { return false }
+  lists.later_items(cursor).any(at => sees_number_with_spread(Cursor { ..cursor, at }))
+}
+
+// A single letter is the symbol of some other statistic.
+fn names_other(word: Str) -> Bool {
+  other_summaries.has(word) or (word.char_count() == 1 and word != "a")
 }
 
 // Skips "M =". Pasting flattens a subscript, which gives "M1 =", "Mcontrol =" or "M control =".
@@ -70,16 +90,14 @@ fn skip_spread_label(edit cursor: Cursor) {
 fn skip_phrase(edit cursor: Cursor) -> Bool {
   if not cursor.skip_word(names) { return false }
   skip_spread_label(edit cursor)
-  if cursor.skip(:relation(:equal)) or sees_decimal(cursor) { return true }
+  if cursor.skip(:relation(:equal)) or cursor.sees_decimal() { return true }
 
   for skipped in 0..max_words {
     :word(word) = cursor.peek() else break
-
-    // A single letter is the symbol of some other statistic.
-    if other_summaries.has(word) or (word.char_count() == 1 and word != "a") { return false }
+    if names_other(word) { return false }
     cursor.at += 1
-    if (skipped == 0 or links.has(word)) and sees_decimal(cursor) { return true }
+    if (skipped == 0 or links.has(word)) and cursor.sees_decimal() { return true }
   }
 
-  (cursor.skip(:relation(:equal)) or cursor.skip(:mark(':'))) and sees_decimal(cursor)
+  (cursor.skip(:relation(:equal)) or cursor.skip(:mark(':'))) and cursor.sees_decimal()
 }

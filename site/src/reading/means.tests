@@ -54,6 +54,8 @@ expect averages_in("The means were 3.47 and 4.12.") == ["3.47", "4.12"]
 test "a list of averages ends where their standard deviations begin" {
   expect averages_in("Ms = 3.47, 4.12, 4.53, and 5.01, SDs = 1.10, 1.20, 1.25, and 1.30")
     == ["3.47", "4.12", "4.53", "5.01"]
+  expect averages_in("Means and SDs were 3.47, 4.12, and 5.01, and 1.10, 1.20, and 1.30.")
+    == ["3.47", "4.12", "5.01"]
 }
 
 expect averages_in("M = 3,47; M = 45.2%; M = 3.1415926")
@@ -159,4 +161,8 @@ test "a number that begins something else doesn't continue a list" {
 test "a number that ends something else doesn't begin a list" {
   start = each("SD = 1.10", "With a median of 3.00", "α = .85", "On 1.0–7.0", "From 1.0 to 7.0")
   expect averages_in("{start}, 3.47 (SD = 1.20).") == ["3.47"]
+}
+
+test "a list may be very long" {
+  expect averages_in("Ms = {"3.47, ".repeat(2_000)}and 5.01 seconds.").size == 2_001
 }

@@ -41,10 +41,10 @@ pub fn find_results(passage: Str) -> List<Found> {
 
 fn read_results(tokens: [Token]) -> List<Found> {
   sentence = Span { start: tokens[0].span.start, end: tokens[tokens.size - 1].span.end }
-  var cursor = Cursor { tokens }, results = List<Found>()
+  var cursor = Cursor { tokens }, results = List<Found>(), listed = Set<Size>()
   while not cursor.is_done() {
     start = cursor.at
-    if read_result(edit cursor, continues_averages(cursor, results)) is some(subject) {
+    if read_result(edit cursor, edit listed) is some(subject) {
       results.push(Found { span: cursor.span_from(start), sentence, subject })
     } else {
       cursor.at = start + 1
@@ -54,19 +54,11 @@ fn read_results(tokens: [Token]) -> List<Found> {
   results
 }
 
-// Whether the cursor is at the second number of "means were 3.47 and 4.12".
-fn continues_averages(cursor: Cursor, results: [Found]) -> Bool {
-  last = results.last() else return false
-  cursor.follows_joiner()
-    and last.subject is :average(_)
-    and cursor.tokens[cursor.at - 2].span.end == last.span.end
-}
-
-fn read_result(edit cursor: Cursor, follows_average: Bool) -> Subject? {
+fn read_result(edit cursor: Cursor, edit listed: Set<Size>) -> Subject? {
   start = cursor.at
   if test_results.read_test(edit cursor) is some(subject) { return subject }
   cursor.at = start
-  if means.read_average(edit cursor, follows_average) is some(subject) { return subject }
+  if means.read_average(edit cursor, edit listed) is some(subject) { return subject }
   cursor.at = start
   if test_results.read_other_test(edit cursor) is some(subject) { return subject }
   cursor.at = start
