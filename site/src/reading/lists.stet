@@ -1,5 +1,6 @@
-// Follows a list of numbers, such as "3.47, 4.12, and 5.01" or "3.47 (1.20) for cats and 4.12 (1.10)
-// for dogs". It ends where the sentence turns to something else, as in "3.47, and 12 dropped out".
+// Follows a list of numbers, such as "3.47, 4.12, and 5.01" or "3.47 (1.20) for cats and 4.12
+// (1.10) for dogs". It ends where the sentence turns to something else, as in "3.47, and 12 dropped
+// out".
 import ./cursor { Cursor }
 
 const conjunctions: List<Text> = ["and", "or", "versus", "vs"]

@@ -37,6 +37,21 @@ test "the sign and the places are kept" {
   expect average.mean == Mean { units: -50, places: 2 }
 }
 
+test "a dash that joins or punctuates doesn't make a negative average" {
+  start = each(
+    "Scores spanned 1.50–",
+    "Scores spanned 1.50−",
+    "Scores spanned 1.50 – ",
+    "Scores spanned 1.50 − ",
+    "Scores spanned 1.50 (low)–",
+    "At post-",
+    "Scores were high – ",
+    "Scores were high--",
+    "Scores were\n- ",
+  )
+  expect averages_in("{start}4.50 (SD = 1.20).") == ["4.50"]
+}
+
 test "other summaries aren't taken for averages" {
   passage = each(
     "Mdn = 3.5, SD = 1.2",

@@ -80,3 +80,25 @@ test "the last average of a list is checked too" {
   expect status(tab) == "Flagged" and tab.value("Sample size") == "17"
   expect tab.texts(css(".steps dd"))[2..] == ["none", "5.0000", "5.0588"]
 }
+
+test "a negative average is checked in either place of a list" {
+  (list, first, second) = each(("−0.45 and 0.35", "−9", "7"), ("0.35 and -0.45", "7", "−9"))
+  tab = confirm_first("The means were {list} (n = 20).")
+  expect tab.count(css(".mark")) == 2
+  expect status(tab) == "Consistent" and tab.texts(css(".steps dd"))[2] == first
+  confirm_next(tab)
+  expect status(tab) == "Consistent" and tab.texts(css(".steps dd"))[2] == second
+}
+
+test "a negative average keeps its sign in the underline, the working and the query" {
+  printed = "{each("−", "-", "–")}0.47"
+  tab = confirm_first("Ratings of 20 participants were {printed} (SD = 1.20).")
+  expect tab.texts(css(".mark.is-flagged")) == [printed]
+  expect tab.texts(css(".steps dt"))[0] == "−0.47 stands for an average of"
+  expect tab.texts(css(".steps dd"))
+    == ["−0.475 to −0.465", "−9.5 to −9.3", "none", "−0.5000", "−0.4500"]
+  tab.click("Close the working")
+  tab.click("Queries for the authors (1)")
+  expect tab.has_text(css(".letter li"), "participants were…” reports “{printed}”.")
+  expect tab.has_text(css(".letter li"), "are −0.5000 and −0.4500.")
+}
