@@ -91,7 +91,31 @@ test "each average is offered the size of its own group" {
 expect averages_in("M = 3.4, n = 0, n = 2.5") == ["3.4"]
 
 // Averages in hundredths.
-type Hundredths = Int where 0 <= it <= 900
+type Hundredths = Int where -900 <= it <= 900
+
+fn written(units: Hundredths) -> Text { (F64(units) / 100.0).to_fixed(2).replace("-", "−") }
+
+// Each has its last average where the # is.
+const settings: List<Text> = [
+  "M = #", "M (SD) = # (1.20)", "Mage = #, SD = 1.20", "(mean #)", "Mean score: #",
+  "The mean rating was #.", "Ratings averaged\n#.", "They rated it # (SD = 1.20).", "# ± 1.20",
+  "Cats (# ± 1.20)", "It was low—# (SD = 1.20)", "Ms = 0.35 vs. #", "Ms = −0.45, 0.35, and #",
+  "They spanned −9.50–# (SD = 1.20)",
+]
+
+test "an average is underlined and read as it was printed, wherever it stands" (units: Hundredths) {
+  sign = if units < 0 { sim.one_of(["−", "-", "–", "‒", "− "]) } else { sim.one_of(["", "+"]) }
+  printed = "{sign}{written(units.abs())}"
+  for setting in settings {
+    passage = setting.replace("#", printed)
+    found = find_results(passage).last() else panic("nothing was found in {passage}")
+    :average(average) = found.subject else panic("no average was found in {passage}")
+    expect found.span.text_in(passage).ends_with(printed)
+    expect average.mean == Mean { units, places: 2 }
+    expect average.text.trim_prefix("+") == written(units)
+  }
+}
+
 type Listed = List<Hundredths> where it.size >= 2
 
 const openings: List<Text> = ["Means were ", "Ms = ", "The mean ratings were ", "Scores averaged "]
@@ -132,7 +156,7 @@ fn written_as_list(items: [Text]) -> Text {
 }
 
 test "a list gives all of its averages, and no other number" (listed: Listed) {
-  printed = listed.map(units => (F64(units) / 100.0).to_fixed(2))
+  printed = listed.map(written)
   for detail in details {
     list = written_as_list(printed.map(number => "{number}{detail}"))
     expect averages_in("{sim.one_of(openings)}{list}{sim.one_of(endings)}") == printed
@@ -147,7 +171,7 @@ test "an item that's whole, or can't be checked, doesn't hide the others" (liste
     ("4", "4"), ("4.1234567", "too_many_digits"), ("4.1O", "unclear_number"),
     ("41.2%", "percentage"),
   ])
-  var printed = listed.map(units => (F64(units) / 100.0).to_fixed(2)), expected = copy printed
+  var printed = listed.map(written), expected = copy printed
   at = Sim.below(listed.size)
   printed[at] = odd
   expected[at] = reading
