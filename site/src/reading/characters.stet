@@ -1,7 +1,7 @@
 // Word processors and PDFs have many spellings of the same symbol.
 
 pub table plain(c: Char) -> Char {
-  '−' or '–' or '‐' or '‑' or '⁻' => '-'
+  '−' or '–' or '‒' or '‐' or '‑' or '⁻' => '-'
   '\u{a0}' or '\u{2000}'..='\u{200b}' or '\u{202f}' or '\u{205f}' or '\t' or '\r' => ' '
   '·'                             => '.'
   '⩽' or '≦'                      => '≤'

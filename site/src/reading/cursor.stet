@@ -20,6 +20,10 @@ pub fn Cursor.sees_word(self, words: [Text], ahead: Int = 0) -> Bool {
 
 pub fn Cursor.sees_decimal(self) -> Bool { @peek() is :number(text) and text.has('.') }
 
+pub fn Cursor.sees_signed(self, ahead: Int = 0) -> Bool {
+  @peek(ahead: ahead) is :number(text) and text[0] is '-' | '+'
+}
+
 // Whether the last token is one that joins the items of a list.
 pub fn Cursor.follows_joiner(self) -> Bool {
   @peek(ahead: -1) is :mark(',') or @sees_word(["and", "vs", "versus"], ahead: -1)
@@ -70,7 +74,7 @@ fn Cursor.sees_more_of_number(self) -> Bool {
   is_whole = @peek(ahead: -1) is :number(text) and not text.has('.')
   match @peek() {
     // A number on the next line may be a manuscript's line number.
-    :number(_) => is_whole or @tokens[@at].gap != :line
+    :number(_) => is_whole or @sees_signed() or @tokens[@at].gap != :line
     :word(word) => @is_touching() or (word == "x" and is_before_number)
     :mark('-' | '^' | '/' | '×' | '*') =>
       is_before_number or @peek(ahead: 1) is :mark('-' | '¹' | '³' | '⁴'..='⁹')

@@ -4,7 +4,7 @@ import ../rules/printed { Digits, Exponent, Printed }
 // Reads "2.20", ".036", "1,234.5" or "1.2e-5". A decimal comma is refused, and not guessed at.
 pub fn parse(text: Str) -> Printed? {
   (mantissa, power) = text.cut('e')
-  (whole, after_point) = mantissa.trim_prefix("-").cut('.')
+  (whole, after_point) = mantissa.trim_prefix("-").trim_prefix("+").cut('.')
   if whole.has(',') and not is_in_thousands(whole) { return none }
 
   fraction = after_point else ""

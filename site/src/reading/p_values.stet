@@ -39,7 +39,7 @@ pub fn seek(edit cursor: Cursor) -> Bool {
   var depth = 0
   while not cursor.is_done() and cursor.at < start + max_distance and depth >= 0 {
     if skip_name(edit cursor) { return true }
-    if starts_something_else(cursor, depth > 0) { break }
+    if starts_something_else(cursor, start, depth > 0) { break }
     if cursor.peek() is :open { depth += 1 }
     if cursor.peek() is :close { depth -= 1 }
     cursor.at += 1
@@ -49,12 +49,15 @@ pub fn seek(edit cursor: Cursor) -> Bool {
   false
 }
 
-fn starts_something_else(cursor: Cursor, is_in_brackets: Bool) -> Bool {
+// The statistic ends just before `start`.
+fn starts_something_else(cursor: Cursor, start: Size, is_in_brackets: Bool) -> Bool {
   match cursor.peek() {
     // R² is an effect size, but a correlation has a p-value of its own.
     :word("r") => cursor.peek(ahead: 1) is not :number("2")
     :word(word) => not between_words.has(word)
     :number("1") if cursor.sees_word(["sided", "tail", "tailed"], ahead: 2) => false
+    // This ends the interval in "CI −0.50, −0.05", unless it's a second statistic.
+    :number(_) if cursor.sees_signed() and cursor.peek(ahead: -1) is :mark(',') => cursor.at == start + 1
     :number(_) =>
       not is_in_brackets and cursor.follows_joiner() and cursor.peek(ahead: 1) is not :mark('%')
     :mark(';') => cursor.sees_word(["b", "w", "β"], ahead: 1)
@@ -69,6 +72,6 @@ pub fn read(edit cursor: Cursor) -> Reported? {
   is_joined = cursor.peek() is :mark(',') or cursor.sees_word(["and", "to"])
   has_another = cursor.peek(ahead: 1) is :number(next) and (next.has('.') or next.starts_with("0"))
     or cursor.sees_word(["p"], ahead: 1)
-  if (is_joined and has_another) or cursor.peek() is :mark('%') { return none }
+  if (is_joined and has_another and not cursor.sees_signed(ahead: 1)) or cursor.peek() is :mark('%') { return none }
   reported
 }

@@ -30,7 +30,10 @@ test "a t test is read in each of its usual forms" {
     "t = 2.20 (df = 28), p = .036",
     "t(df = 28) =\n2.20, p\n= .036\n114 The next line",
     "t(28) = 2.20, Cohen’s d = 0.81, 95% CI [−0.05, 1.55], p = .036",
+    "t(28) = 2.20, 95% CI −0.05, +1.55, p = .036",
+    "t(28) = 2.20, d = −0.81, −1.55 to −0.05, p = .036",
     "t(28) = 2.20, p = .036, 95% CI [0.1, 0.9]",
+    "t(28) = 2.20, p = .036, −0.9 to −0.1",
     "t(28) ¼ 2.20, p ¼ .036*",
   )
   expect readings(passage) == ["t 28 = 2.20 p = .036"]
@@ -76,7 +79,8 @@ test "a p-value isn't given to a statistic that it may not belong to" {
     == ["t 28 = 2.20 p missing", "other_test: r = .4, p = .01"]
   expect readings("t(28) = 2.20 and t(30) = 3.1, p = .036 and .004")
     == ["t 28 = 2.20 p missing", "unclear_number: t(30) = 3.1, p = .036"]
-  expect readings("t(28) = 2.20 and 3.10, p = .004")[0] == "t 28 = 2.20 p missing"
+  expect readings("t(28) = 2.20{each(" and 3.10", " and −3.10", ", −3.10")}, p = .004")[0]
+    == "t 28 = 2.20 p missing"
   expect readings("F(1, 28) < 1; b = .3, p = .01")[0] == "F 1 28 < 1 p missing"
   expect readings("F(1, 28) < 1, ns") == ["F 1 28 < 1 p missing"]
 }
@@ -92,6 +96,7 @@ test "a damaged number is never read as a shorter one" {
     "t(28) = 9.1, p = 7.5 × 1010",
     "t(28) = 9.1, p < 10^-5",
     "t(28) = 2.20, p = .03–.05",
+    "t(28) = 2.20, p = .03\n–.05",
     "t(28) =\n114\n2.20, p = .036",
   )
   expect readings(passage) == ["unclear_number: {passage}"]

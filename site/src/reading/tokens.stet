@@ -26,10 +26,12 @@ pub data Token { kind: Kind, span: Span, gap: Gap, is_capital: Bool }
 // The accent that makes x̄, the symbol for a mean.
 const bar_above: Char = '\u{304}'
 
-type Scanner { chars: List<Char>, at: Size = 0 }
+// `chars` has the plain spelling of each of the `printed` characters.
+type Scanner { printed: List<Char>, chars: List<Char>, at: Size = 0 }
 
 pub fn tokenize(passage: Str) -> List<Token> {
-  var scanner = Scanner { chars: passage.char_list().map(plain) }
+  printed = passage.char_list()
+  var scanner = Scanner { chars: printed.map(plain), printed }
   var offsets = List<Size>()
   for (offset, _) in unicode.char_indices(passage) { offsets.push(offset) }
   offsets.push(passage.size)
@@ -40,7 +42,7 @@ pub fn tokenize(passage: Str) -> List<Token> {
     start = scanner.at
     if start == scanner.chars.size { return tokens }
     is_capital = unicode.is_upper(scanner.peek())
-    kind = scanner.read_kind(tokens.last()?.kind is some(:relation(_)))
+    kind = scanner.read_kind(scanner.sees_sign(tokens, gap))
     tokens.push(Token {
       kind,
       span: Span { start: offsets[start], end: offsets[scanner.at] },
@@ -73,8 +75,34 @@ fn Scanner.read_gap(edit self) -> Gap {
   gap
 }
 
-fn Scanner.read_kind(edit self, follows_relation: Bool) -> Kind {
-  if @read_number(follows_relation) is some(number) { return :number(number) }
+// Whether a number that came after the next character would have that as its sign.
+fn Scanner.sees_sign(self, earlier: [Token], gap: Gap) -> Bool {
+  if @peek() is not '-' | '+' { return false }
+  last = earlier.last()?.kind else :mark('\0')
+  if last is :relation(_) { return true }
+  if @sees_joining_dash() { return false }
+  if @peek(ahead: 1) != ' ' { return true }
+
+  // A PDF may put a space after a sign, but so does punctuation, a bullet or the range "1 – 7".
+  match last {
+    :number(_) | :close => false
+    :open | :mark(',') | :word("and" | "of" | "or" | "vs" | "was" | "were")
+      if gap is :touching | :space => true
+    else => @printed[@at] == '−'
+  }
+}
+
+// Whether the dash is attached to what's before it, as in "1.50–4.50", "post-4.50" or "high--4.50".
+fn Scanner.sees_joining_dash(self) -> Bool {
+  before = @peek(ahead: -1)
+
+  // In "−2.50–−0.50" the first dash joins, and the second is a sign.
+  if before == '-' { return not @peek(ahead: -2).is_digit() }
+  unicode.is_letter(before) or lowered(before).is_digit() or before is ')' | ']' | '%'
+}
+
+fn Scanner.read_kind(edit self, has_sign: Bool) -> Kind {
+  if @read_number(has_sign) is some(number) { return :number(number) }
   if unicode.is_letter(@peek()) { return :word(@read_word()) }
 
   c = @peek()
@@ -108,12 +136,11 @@ fn Scanner.read_word(edit self) -> Text {
   word
 }
 
-// A dash is a minus sign only after a relation. Elsewhere it's likelier to join a range or a name.
-fn Scanner.read_number(edit self, may_have_sign: Bool) -> Text? {
+fn Scanner.read_number(edit self, has_sign: Bool) -> Text? {
   start = @at
   var number = ""
-  if may_have_sign and @peek() is '-' | '+' {
-    if @peek() == '-' { number.add("-") }
+  if has_sign {
+    number.push_char(@peek())
     @at += 1
     _ = @skip(' ')
   }
