@@ -3,19 +3,19 @@
 pub table plain(c: Char) -> Char {
   '−' or '–' or '‒' or '‐' or '‑' or '⁻' => '-'
   '\u{a0}' or '\u{2000}'..='\u{200b}' or '\u{202f}' or '\u{205f}' or '\t' or '\r' => ' '
-  '·'                             => '.'
-  '⩽' or '≦'                      => '≤'
-  '⩾' or '≧'                      => '≥'
-  '＜'                            => '<'
-  '＞'                            => '>'
+  '·'                                    => '.'
+  '⩽' or '≦'                             => '≤'
+  '⩾' or '≧'                             => '≥'
+  '＜'                                   => '<'
+  '＞'                                   => '>'
   // Some publishers' PDFs give "¼" when "=" is copied.
-  '＝' or '¼'                     => '='
-  '₀'..='₉'                       => shifted(c, '₀', '0')
-  '𝑎'..='𝑧'                       => shifted(c, '𝑎', 'a')
-  '𝐴'..='𝑍'                       => shifted(c, '𝐴', 'A')
-  '𝜒'                             => 'χ'
-  '𝜂'                             => 'η'
-  else                            => c
+  '＝' or '¼'                            => '='
+  '₀'..='₉'                              => shifted(c, '₀', '0')
+  '𝑎'..='𝑧'                              => shifted(c, '𝑎', 'a')
+  '𝐴'..='𝑍'                              => shifted(c, '𝐴', 'A')
+  '𝜒'                                    => 'χ'
+  '𝜂'                                    => 'η'
+  else                                   => c
 }
 
 // The ordinary digit for a superscript one.

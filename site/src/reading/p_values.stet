@@ -57,7 +57,8 @@ fn starts_something_else(cursor: Cursor, start: Size, is_in_brackets: Bool) -> B
     :word(word) => not between_words.has(word)
     :number("1") if cursor.sees_word(["sided", "tail", "tailed"], ahead: 2) => false
     // This ends the interval in "CI −0.50, −0.05", unless it's a second statistic.
-    :number(_) if cursor.sees_signed() and cursor.peek(ahead: -1) is :mark(',') => cursor.at == start + 1
+    :number(_) if cursor.sees_signed() and cursor.peek(ahead: -1) is :mark(',') =>
+      cursor.at == start + 1
     :number(_) =>
       not is_in_brackets and cursor.follows_joiner() and cursor.peek(ahead: 1) is not :mark('%')
     :mark(';') => cursor.sees_word(["b", "w", "β"], ahead: 1)
@@ -72,6 +73,10 @@ pub fn read(edit cursor: Cursor) -> Reported? {
   is_joined = cursor.peek() is :mark(',') or cursor.sees_word(["and", "to"])
   has_another = cursor.peek(ahead: 1) is :number(next) and (next.has('.') or next.starts_with("0"))
     or cursor.sees_word(["p"], ahead: 1)
-  if (is_joined and has_another and not cursor.sees_signed(ahead: 1)) or cursor.peek() is :mark('%') { return none }
+  if (is_joined and has_another and not cursor.sees_signed(ahead: 1))
+      or cursor.peek() is :mark('%') {
+    return none
+  }
+
   reported
 }

@@ -1,5 +1,5 @@
 import test_tabs { css }
-import ../steps { open_example, open_with }
+import ../steps { change_text, open_example, open_with }
 
 with test_tabs
 
@@ -59,5 +59,17 @@ test "a test isn't queried for giving its one-tailed p-value as well" {
   tab = open_with("Recall rose, t(28) = 2.20, p = .036{second}.")
   expect tab.texts(css(".mark.is-consistent")) == ["t(28) = 2.20, p = .036"]
   expect tab.texts(css(".mark.is-unchecked")) == ["p = .018"]
+  expect tab.is_visible("Queries for the authors (0)")
+}
+
+test "a regression's change in F is checked, and is quoted with its whole name" {
+  heading = each("ΔF(1, 97)", "Fchange(1, 97)", "F change(1, 97)", "F-change (1, 97)")
+  opening = "Step 2 improved the fit, ΔR² = .04, {heading} = 4.10"
+  tab = open_with("{opening}, p = .002.")
+  expect tab.count(css(".mark")) == 1 and tab.count(css(".mark.is-flagged")) == 1
+  tab.click("Queries for the authors (1)")
+  expect tab.has_text(css(".letter li"), "reports “{heading} = 4.10, p = .002”.")
+  change_text(tab, "{opening}, p = .046.")
+  expect tab.count(css(".mark")) == 1 and tab.count(css(".mark.is-consistent")) == 1
   expect tab.is_visible("Queries for the authors (0)")
 }
