@@ -1,3 +1,4 @@
+import sim
 import ../rules/verdict { Test }
 
 // What was read, in a plain form that's easy to compare.
@@ -51,6 +52,37 @@ test "an F test is read in each of its usual forms" {
     "F(2, 57) = 3.16, p < .05, η² p = .10",
   )
   expect readings(passage) == ["F 2 57 = 3.16 p < .05"]
+}
+
+const change_names: List<Text> = [
+  "ΔF", "∆F", "Δ F", "Δ𝐹", "FΔ", "Fchange", "FChange", "F change", "F-change", "F–change",
+  "F_change",
+]
+
+// Degrees of freedom that are missing or unusable are drawn too.
+test "a change in F is read just as a plain F is, with its whole name" (
+  effect: u8,
+  error: u16,
+  size: u16,
+) {
+  (df, statistic) = ("{effect}, {error}", (F64(size) / 100.0).to_fixed(2))
+  numbers = sim.one_of([
+    "({df}) = {statistic}", " [{df}] < {statistic}", "{effect},{error} = {statistic}",
+    " = {statistic}, df = {df}", " = {statistic}",
+  ])
+  rest = "{numbers}{sim.one_of([", p = .002", ", R² = .10, p < .05", ""])}"
+  for name in change_names {
+    passage = "It fit better, ΔR² = .04, {name}{rest}."
+    results = find_results(passage)
+    expect results.map(found => Text(found.span.text_in(passage))) == ["{name}{rest}"]
+    expect results[0].subject == find_results("F{rest}")[0].subject
+  }
+}
+
+test "a change in R² may stand before the p-value of a change in F, but not of a model's own F" {
+  rest = "(1, 97) = 4.10, {each("ΔR²", "Δ R2", "R²change", "R2-change")} = .04, p = .046"
+  expect readings("ΔF{rest}") == ["F 1 97 = 4.10 p = .046"]
+  expect readings("F{rest}") == ["F 1 97 = 4.10 p missing", "lone_p: p = .046"]
 }
 
 test "a chi-square test is read in each of its usual forms" {
@@ -117,5 +149,6 @@ test "other results are listed with the reason that they can't be checked" {
 
 test "ordinary prose has no results" {
   expect readings("").is_empty()
+  expect readings("The F change was small, and so was ΔF (see Table 2).").is_empty()
   expect readings("At T1 = 3.2 and t2 = 4, F1 = .87 (see p. 12), but most don’t (14).").is_empty()
 }
