@@ -9,6 +9,9 @@ const between_words: List<Text> = [
   "tail", "tailed", "to", "two", "v", "w", "with", "β", "ε", "η", "ηg", "ηp", "φ", "ϕ", "ω", "ωp",
 ]
 
+// A change in R² shares its p-value with the change in F, and with no other statistic.
+const change_words: List<Text> = ["change", "δ", "δr"]
+
 // No more tokens than this may come between a statistic and its p-value.
 const max_distance = 40
 
@@ -34,11 +37,12 @@ pub fn is_next(take cursor: Cursor) -> Bool {
 }
 
 // Moves to the relation of the p-value that follows a statistic, or stays put if there isn't one.
-pub fn seek(edit cursor: Cursor) -> Bool {
+pub fn seek(edit cursor: Cursor, is_of_change: Bool = false) -> Bool {
   start = cursor.at
   var depth = 0
   while not cursor.is_done() and cursor.at < start + max_distance and depth >= 0 {
     if skip_name(edit cursor) { return true }
+    if is_of_change and cursor.skip_word(change_words) { continue }
     if starts_something_else(cursor, start, depth > 0) { break }
     if cursor.peek() is :open { depth += 1 }
     if cursor.peek() is :close { depth -= 1 }

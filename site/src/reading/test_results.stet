@@ -8,11 +8,12 @@ import ./p_values
 
 // Reads a t, F or chi-square test. If this returns none, the cursor may be left anywhere.
 pub fn read_test(edit cursor: Cursor) -> Subject? {
-  is_plural = cursor.sees_word(["ts", "fs"])
+  is_plural = cursor.sees_word(["ts", "fs", "δfs"])
+  is_change = sees_change_in_f(cursor)
   (family, leading_df) = try read_heading(edit cursor)
   statistic = cursor.read_reported()
   df = if leading_df is none { degrees.read_trailing(edit cursor) } else { leading_df }
-  has_p = p_values.seek(edit cursor)
+  has_p = p_values.seek(edit cursor, is_of_change: is_change)
   is_summary = is_plural or (has_p and cursor.sees_word(["ps", "values"], ahead: -1))
   p: Reported? = if has_p { p_values.read(edit cursor) } else { none }
 
@@ -44,7 +45,7 @@ fn read_family(edit cursor: Cursor) -> Family? {
   // The "t" of "don't (12)" isn't a test.
   if cursor.is_touching() and cursor.peek(ahead: -1) is :mark('\'' | '’') { return none }
   if cursor.skip_word(["t", "ts"]) { return :t }
-  if cursor.skip_word(["f", "fs"]) { return :f }
+  if skip_change_in_f(edit cursor) or cursor.skip_word(["f", "fs"]) { return :f }
   if not cursor.skip_word(["χ", "δχ", "x", "chi", "chisq"]) { return none }
 
   is_abbreviated = cursor.sees_word(["chisq"], ahead: -1)
@@ -52,6 +53,20 @@ fn read_family(edit cursor: Cursor) -> Family? {
   _ = cursor.skip(:mark('^'))
   is_squared = cursor.skip(:number("2")) or cursor.skip_suffix(["square", "squared"])
   if is_abbreviated or is_squared { :chi_square } else { none }
+}
+
+fn sees_change_in_f(take cursor: Cursor) -> Bool { skip_change_in_f(edit cursor) }
+
+// Skips the name of a regression's change in F, or stays put if there isn't one.
+fn skip_change_in_f(edit cursor: Cursor) -> Bool {
+  if cursor.skip_word(["δf", "δfs", "fδ", "fchange", "f_change"]) { return true }
+
+  // The increment sign looks like a delta, but isn't a letter.
+  start = cursor.at
+  has_delta = cursor.skip_word(["δ"]) or cursor.skip(:mark('∆'))
+  if cursor.skip_word(["f"]) and (cursor.skip_suffix(["change"]) or has_delta) { return true }
+  cursor.at = start
+  false
 }
 
 const other_statistics: List<Text> = [
