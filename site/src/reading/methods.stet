@@ -34,7 +34,7 @@ pub fn mentions(sentence: [Token], results: [Found]) -> List<Mention> {
     cue = cue_of(token.kind.spelling(), cursor.peek().spelling()) else continue
     cursor.at += 1
     has_own_p = cue == :one_tailed and leads_to_p(edit cursor, opens_brackets)
-    second_p_of = if has_own_p { test_with_p_before(token.span, results) } else { none }
+    second_p_of = if has_own_p { test_just_before(sentence[..=at], results) } else { none }
     found.push(Mention { cue, span: token.span, second_p_of })
   }
 
@@ -49,11 +49,14 @@ fn leads_to_p(edit cursor: Cursor, opens_brackets: Bool) -> Bool {
   p_values.is_next(cursor)
 }
 
-// The last result before `label`, if that's a test which already has its p-value.
-fn test_with_p_before(label: Span, results: [Found]) -> Span? {
+// The test that the last of these tokens follows, if it has its p-value and no prose comes between.
+fn test_just_before(tokens: [Token], results: [Found]) -> Span? {
+  label = tokens[tokens.size - 1].span
   last = try results.get(results.partition_point(found => found.span.start < label.start) - 1)
   :test(reported) = last.subject else return none
-  if reported.p is not none and last.span.end <= label.start { last.span } else { none }
+  if reported.p is none or label.start < last.span.end { return none }
+  end = tokens.partition_point(token => token.span.start < last.span.end)
+  if p_values.has_prose(tokens[end..]) { none } else { last.span }
 }
 
 const joining_marks = ascii_set(" ,;([\r\n")

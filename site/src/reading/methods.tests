@@ -27,6 +27,8 @@ test "a test that adds a one-tailed p-value is two-tailed, unless there's a gene
 
 test "a general remark lets any test be one-tailed" {
   expect sides("It rose, {halved}. Planned tests were one-tailed.") == [Sidedness.either]
+  expect sides("It rose, {halved}, with significance set at one-tailed p < .05. It fell, {halved}.")
+    == [Sidedness.either, :either]
   expect sides("It rose in one group, {halved}, two-tailed and non-directional.") == [Sidedness.two]
 }
 

@@ -2,6 +2,7 @@
 // this gives up at the first word that isn't part of an effect size or the like.
 import ../rules/printed { Reported }
 import ./cursor { Cursor }
+import ./tokens { Token }
 
 const between_words: List<Text> = [
   "adjusted", "and", "b", "bf", "ci", "cohen", "corrected", "cramer", "cramér", "d", "dz", "eta",
@@ -34,6 +35,11 @@ pub fn is_next(take cursor: Cursor) -> Bool {
   if not cursor.skip_word(["p"]) { return false }
   _ = cursor.skip_suffix(["value"])
   cursor.skip_word(["is", "of", "was"]) and cursor.peek() is :number(_) | :relation(_)
+}
+
+// Whether there's a word that isn't part of an effect size or the like.
+pub fn has_prose(tokens: [Token]) -> Bool {
+  tokens.any(token => token.kind is :word(word) and not between_words.has(word))
 }
 
 // Moves to the relation of the p-value that follows a statistic, or stays put if there isn't one.
