@@ -11,8 +11,9 @@ const prepositions: List<Text> = [
 ]
 
 // These may begin a list of something else.
-const other_headings: List<Text> = [
-  "ci", "deviation", "deviations", "median", "medians", "range", "sd", "sds", "se", "sem",
+pub const other_headings: List<Text> = [
+  "ci", "deviation", "deviations", "median", "medians", "range", "sd", "sds", "se", "sem", "sems",
+  "ses",
 ]
 
 // A bracket that's still open after this many tokens is taken to have lost its other half.
@@ -27,6 +28,8 @@ type Item {
   is_percentage: Bool,
   // Whether brackets or a "±" come straight after the number.
   has_aside: Bool,
+  // As in "3.47, SD = 1.20", where the next number may be another standard deviation.
+  has_loose_sd: Bool,
   first_word: Text? = none,
   // As in "3.47 at Time 1", where the next number may be another time.
   ends_in_number: Bool = false,
@@ -40,6 +43,7 @@ pub fn later_items(take cursor: Cursor) -> List<Size> {
     at = cursor.at
     item = read_item(edit cursor) else break
     belongs = match (last_joiner, joiner) {
+      (_, _) if last.has_loose_sd => item.has_loose_sd
       // After "3.47, 4.12" there's more to come, and after "3.47 and 4.12" the list is complete.
       (some(:comma | :semicolon), :conjunction | :serial) => true
       (some(:comma | :semicolon), _) if item.is_decimal => true
@@ -56,8 +60,10 @@ pub fn later_items(take cursor: Cursor) -> List<Size> {
   positions
 }
 
-pub fn follows_joiner(take cursor: Cursor) -> Bool {
-  if cursor.at == 0 { return false }
+// Whether the number at the cursor may be a later item of some list.
+pub fn may_be_midway(take cursor: Cursor) -> Bool {
+  earlier = cursor.tokens[..cursor.at]
+  if earlier.find_last_where(token => token.kind.spelling().has('.')) is none { return false }
   cursor.at -= 1
   read_joiner(edit cursor) is not none
 }
@@ -93,13 +99,15 @@ fn read_item(edit cursor: Cursor) -> Item? {
   if not is_decimal and (not is_readable or cursor.peek() is :relation(_)) { return none }
 
   is_percentage = cursor.skip(:mark('%'))
-  var item = Item { is_decimal, is_percentage, has_aside: skip_aside(edit cursor) }
+  has_aside = skip_aside(edit cursor)
+  var item = Item { is_decimal, is_percentage, has_aside, has_loose_sd: skip_loose_sd(edit cursor) }
   loop {
     if skip_aside(edit cursor) or cursor.skip_word(["respectively"]) { continue }
     match cursor.peek() {
       :word(word) if not conjunctions.has(word) => {
         if item.first_word is none { item.first_word = word }
-        if other_headings.has(word) { return item }
+        is_standard_error = word == "standard" and cursor.sees_word(["error", "errors"], ahead: 1)
+        if other_headings.has(word) or is_standard_error { return item }
       }
       :number(_) if not cursor.sees_decimal() => {}
       :mark('-' | '/' | '%' | '\'' | '’') => {}
@@ -111,9 +119,20 @@ fn read_item(edit cursor: Cursor) -> Item? {
   }
 }
 
-// Skips "± 1.20", or a pair of brackets and all that's in them.
+fn skip_loose_sd(edit cursor: Cursor) -> Bool {
+  start = cursor.at
+  if cursor.skip(:mark(',')) and cursor.skip_word(["sd"]) and cursor.read_reported() is not none {
+    return true
+  }
+
+  cursor.at = start
+  false
+}
+
+// Skips "± 1.20", "+/- 1.20", or a pair of brackets and all that's in them.
 fn skip_aside(edit cursor: Cursor) -> Bool {
-  if cursor.skip(:mark('±')) {
+  if cursor.skip(:mark('±')) or cursor.skip(:mark('+')) {
+    _ = cursor.skip(:mark('/')) and cursor.skip(:mark('-'))
     _ = cursor.read_digits()
     return true
   }

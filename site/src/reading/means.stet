@@ -39,6 +39,13 @@ pub fn read_average(edit cursor: Cursor, edit listed: Set<Size>) -> Subject? {
   :average(Average { mean: Mean { units, places }, text: number.text })
 }
 
+// A whole number is likelier to be a count, except at the head of a list, as in "were 4 and 4.12".
+fn sees_value(cursor: Cursor) -> Bool {
+  if cursor.sees_decimal() { return true }
+  cursor.sees_word(["were"], ahead: -1)
+    and lists.later_items(cursor).any(at => Cursor { ..cursor, at }.sees_decimal())
+}
+
 fn sees_number_with_spread(cursor: Cursor) -> Bool {
   if not cursor.sees_decimal() or cursor.peek(ahead: -1) is :relation(_) { return false }
   cursor.peek(ahead: 1) is :mark('±')
@@ -47,11 +54,14 @@ fn sees_number_with_spread(cursor: Cursor) -> Bool {
 
 // In "ratings were 3.47 and 4.12 (SD = 1.20)", only a later item shows that these are averages.
 fn sees_list_with_spread(cursor: Cursor) -> Bool {
-  if not cursor.sees_decimal() or lists.follows_joiner(cursor) { return false }
+  if not sees_value(cursor) or lists.may_be_midway(cursor) { return false }
   is_in_range = cursor.peek(ahead: -1) is :mark('-' | '±')
     or cursor.peek(ahead: 1) is :mark('-')
     or cursor.sees_word(["between", "to"], ahead: -1)
-  is_named = [-1, -2].any(ahead => cursor.peek(ahead: ahead) is :word(word) and names_other(word))
+  is_named = [-1, -2].any(
+    ahead => cursor.peek(ahead: ahead) is :word(word)
+      and (names_other(word) or lists.other_headings.has(word))
+  )
   if is_in_range or is_named { return false }
   lists.later_items(cursor).any(at => sees_number_with_spread(Cursor { ..cursor, at }))
 }
@@ -96,7 +106,7 @@ fn skip_phrase(edit cursor: Cursor) -> Bool {
     :word(word) = cursor.peek() else break
     if names_other(word) { return false }
     cursor.at += 1
-    if (skipped == 0 or links.has(word)) and cursor.sees_decimal() { return true }
+    if (skipped == 0 or links.has(word)) and sees_value(cursor) { return true }
   }
 
   (cursor.skip(:relation(:equal)) or cursor.skip(:mark(':'))) and cursor.sees_decimal()

@@ -132,6 +132,9 @@ const details: List<Text> = [
   " (1.20)",
   " (SD = 1.20)",
   " ± 1.20",
+  " +/- 1.20",
+  " +/-1.20",
+  ", SD = 1.20",
   " (95% CI [1.10, 1.30])",
   " points",
   " for the low-dose group",
@@ -193,13 +196,29 @@ test "a number that begins something else doesn't continue a list" {
     " in Studies 1, 2, and 3",
     " at 1, 2.5, and 4.5 months",
     " with standard deviations, 1.10 and 1.20",
+    " with standard errors, 0.10 and 0.20",
+    ", SD = 1.10 and 1.20",
   )
   expect averages_in("The mean was 3.47{rest}.") == ["3.47"]
 }
 
 test "a number that ends something else doesn't begin a list" {
-  start = each("SD = 1.10", "With a median of 3.00", "α = .85", "On 1.0–7.0", "From 1.0 to 7.0")
+  start = each(
+    "SD = 1.10",
+    "A standard deviation of 1.10",
+    "With a median of 3.00",
+    "α = .85",
+    "On 1.0–7.0",
+    "From 1.0 to 7.0",
+  )
   expect averages_in("{start}, 3.47 (SD = 1.20).") == ["3.47"]
+}
+
+test "a list may begin with a whole number, or after a comma" {
+  expect averages_in("{each("Means", "Ratings")} were 4, 4.12, and 5.01 (SD = 1.20).")
+    == ["4", "4.12", "5.01"]
+  expect averages_in("Ratings were, in turn, 3.47 and 4.12 (SD = 1.20).") == ["3.47", "4.12"]
+  expect averages_in("In Study 2, 3.47 (SD = 1.20).") == ["3.47"]
 }
 
 test "a list may be very long" {
