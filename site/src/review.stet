@@ -20,6 +20,14 @@ pub data Notes { answers: Map<Text, Answer> = Map(), is_queried: Map<Text, Bool>
 pub Notes is Json
 
 pub fn results_in(passage: Str) -> List<Result> {
+  // Everything that the reader finds is listed as it was found, under a number of its own.
+  claim result.size == find_results(passage).size
+  claim every at, item in result {
+    item.number == at + 1
+      and Found { span: item.span, sentence: item.sentence, subject: item.subject }
+        == find_results(passage)[at]
+  }
+
   all_found = find_results(passage)
   contexts = all_found.map(found => context_of(found, passage))
   var totals = Map<Text, Int>(), seen = Map<Text, Int>(), results = List<Result>()

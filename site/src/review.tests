@@ -83,3 +83,10 @@ test "an honest test passes however it's rounded, and a p-value that's far off d
     expect statuses(Notes {}, "{honest}; {mistaken}") == [Status.consistent, :flagged]
   }
 }
+
+const twins: List<Text> = ["M = 5.19", "M = 5.19 (1 of 1)", "p = .03", ". It was ", "\n\n", " "]
+
+test "no two results share an identity, and so an answer or a tick" (picks: List<u8>) {
+  results = results_in(picks.map(pick => twins[pick % twins.size]).join(" "))
+  expect Set.of(results.map(result => result.identity)).size == results.size
+}

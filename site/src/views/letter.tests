@@ -1,4 +1,4 @@
-import test_tabs { css }
+import test_tabs { BrowserTab, css }
 import ../steps { change_text, open_example, open_with }
 
 with test_tabs
@@ -13,7 +13,7 @@ test "what's copied is the numbered list that's shown" {
   expect tab.copied() == "{introduction}\n\n1. {first}\n\n2. {second}\n"
   expect tab.is_visible("Copied 2 queries.")
   tab.click("Download")
-  expect tab.downloads().size == 1
+  expect tab.downloads().map(file => file.text()) == [tab.copied() else ""]
 }
 
 test "the list warns of averages that haven't been checked, and leads to each" {
@@ -72,4 +72,46 @@ test "a regression's change in F is checked, and is quoted with its whole name" 
   change_text(tab, "{opening}, p = .046.")
   expect tab.count(css(".mark")) == 1 and tab.count(css(".mark.is-consistent")) == 1
   expect tab.is_visible("Queries for the authors (0)")
+}
+
+// A result of each kind, and whether it offers a query once any ratings are confirmed.
+const kinds: List<(Text, Bool)> = [
+  ("t(28) = 2.20, p = .036", false),
+  ("t(28) = 2.20, p = .003", true),
+  ("t(28) = 2.20, padj = .11", true),
+  ("F(1, 28) < 1", true),
+  ("t = 2.45, p = .018", true),
+  ("r(58) = .31, p = .016", false),
+  ("M = 5.18", false),
+  ("M = 5.19", true),
+]
+
+fn quoted_results(tab: BrowserTab) -> List<Text> {
+  tab.texts(css(".letter li"))
+    .map(query => Text(query.split_text("reports “").list()[1].cut_text("”").0))
+}
+
+test "a tick changes its own result's query and not its twin's, and outlasts a reload" {
+  set_time_limit(2m)
+  sentences = kinds.map(((printed, _)) => "Of 28 people, {printed}.").join(" ")
+  tab = open_with("{sentences} {sentences}")
+  tab.click(css("#result-1"))
+  for round in 0..2 {
+    for (printed, has_query) in kinds {
+      if printed.starts_with("M") { tab.click("Yes, whole numbers") }
+      expect tab.count(css(".query")) == Int(has_query)
+      if round == 0 and has_query { tab.click("Ask the authors") }
+      tab.click("Next result")
+    }
+  }
+
+  tab.reload()
+  tab.click("Queries for the authors (5)")
+  expect quoted_results(tab) == [
+    "t(28) = 2.20, padj = .11",
+    "F(1, 28) < 1",
+    "t = 2.45, p = .018",
+    "t(28) = 2.20, p = .003",
+    "M = 5.19",
+  ]
 }

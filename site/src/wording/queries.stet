@@ -15,10 +15,43 @@ pub fn is_wanted(result: Result, notes: Notes) -> Bool {
   notes.is_queried.get(result.identity) else (notes.status_of(result) == :flagged)
 }
 
+// The page has no question about another kind of test, or about an average that it can't check.
+spec fn can_be_asked_about(item: Result) -> Bool {
+  item.subject is not :average(_) | :unreadable(:other_test | :percentage | :too_many_digits)
+}
+
+spec fn is_due(item: Result, notes: Notes) -> Bool {
+  choice = notes.is_queried.get(item.identity)
+  match notes.status_of(item) {
+    :flagged => choice is not some(false)
+    :unchecked => choice is some(true) and can_be_asked_about(item)
+    :consistent | :waiting => false
+  }
+}
+
 pub fn wanted(results: [Result], notes: Notes, passage: Str) -> List<Query> {
-  results.filter_map(result => {
-    if not is_wanted(result, notes) { return none }
-    Query { number: result.number, text: try about(result, notes, passage) }
+  // There's one query for each result that's due one, in the passage's order, and no other.
+  claim result.map(query => query.number)
+    == results.filter(item => is_due(item, notes)).map(item => item.number)
+
+  // Whatever was ticked, the authors are never asked about a result that passed or awaits its
+  // check.
+  claim every query in result {
+    any item in results {
+      item.number == query.number
+        and about(item, notes, passage) == query.text
+        and notes.status_of(item) is :flagged | :unchecked
+    }
+  }
+
+  // And no result is asked about twice.
+  claim if every at, item in results { item.number == at + 1 } {
+    every later in 1..result.size { result[later - 1].number < result[later].number }
+  }
+
+  results.filter_map(item => {
+    if not is_wanted(item, notes) { return none }
+    Query { number: item.number, text: try about(item, notes, passage) }
   })
 }
 
@@ -31,14 +64,20 @@ pub fn letter(queries: [Query]) -> Text {
 }
 
 // Returns none if there's nothing to ask about this result.
-pub fn about(result: Result, notes: Notes, passage: Str) -> Text? {
-  question = try match result.subject {
+pub fn about(item: Result, notes: Notes, passage: Str) -> Text? {
+  claim (result is not none) == match notes.status_of(item) {
+    :flagged => true
+    :unchecked => can_be_asked_about(item)
+    :consistent | :waiting => false
+  }
+
+  question = try match item.subject {
     :test(reported) => test_question(reported)
-    :average(average) => average_question(average.mean, notes.answer_for(result))
+    :average(average) => average_question(average.mean, notes.answer_for(item))
     :unreadable(obstacle) => obstacle_question(obstacle).map(text => Text(text))
   }
 
-  "{place_of(result, passage)} reports “{quote(result, passage)}”. {question}"
+  "{place_of(item, passage)} reports “{quote(item, passage)}”. {question}"
 }
 
 // The result as it was printed, on one line.
