@@ -21,3 +21,20 @@ test "a doubtful or enormous number is refused" {
     )
   ) is none
 }
+
+type Millionths = Int where -5_000_000_000 <= it <= 5_000_000_000
+type FewPlaces = Int where 0 <= it <= 5
+
+test "a number stands for the value that it was rounded from, and for none over a unit from that" (
+  millionths: Millionths,
+  places: FewPlaces,
+) {
+  (value, unit) = (F64(millionths) / 1e6, F64.from_decimal(1, -places))
+  plain = value.to_fixed(places)
+  for text in [plain, plain.with_commas(), "{(value / unit).to_fixed(0)}e-{places}"] {
+    number = parse(text) else panic("{text} wasn't read")
+    expect number.rounding().has(value)
+    expect not number.rounding().has(value + 1.01 * unit)
+    expect not number.rounding().has(value - 1.01 * unit)
+  }
+}

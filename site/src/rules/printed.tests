@@ -38,3 +38,8 @@ test "some printed p-values can't be true at all" {
   expect reported(:equal, each(12, -3), -1).probabilities().is_empty()
   expect not reported(:below, 1, -400).probabilities().is_empty()
 }
+
+test "a threshold just short of 1 can be true, though no float is that near" {
+  expect not reported(:above, 99_999_999_999_999_999, -17).probabilities().is_empty()
+  expect reported(:above, 100_000_000_000_000_000, -17).probabilities().is_empty()
+}
