@@ -71,6 +71,13 @@ fn single_df(text: Str) -> Df? {
 }
 
 fn parse_df(text: Str) -> Df? {
+  // They're taken as printed, and as exact only if their last digit is in the units' place.
+  claim if result is some(df) {
+    numbers.parse(text) == df.number
+      and df.is_rounded == (df.number.exponent != 0)
+      and 1.0 <= df.number.value() <= 1e7
+  }
+
   number = try numbers.parse(text)
   if not usable_df.has(number.value()) { return none }
   Df { number, is_rounded: number.exponent != 0 }

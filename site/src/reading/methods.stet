@@ -84,6 +84,25 @@ pub fn Methods.note(edit self, mentioned: [Mention], results: [Found], passage: 
 
 // Applies what the passage says, and what's `nearby` in its own sentence, to the test at `span`.
 pub fn Methods.apply(self, edit reported: Test, span: Span, nearby: [Mention], passage: Str) {
+  // The printed numbers stay as they were read.
+  claim reported.statistic == old reported.statistic and reported.p == old reported.p
+  claim reported.design == @with_estimates(old reported.design)
+
+  // Only a correction in the test's own sentence can excuse it.
+  claim reported.may_be_adjusted == any mention in nearby { mention.cue is :adjusted | :sphericity }
+
+  // A test keeps its two tails unless one-tailed tests are mentioned, and is held to one tail only
+  // by a label of its own.
+  spec labels = nearby.filter(mention => mention.cue == :one_tailed)
+  claim if labels.is_empty() and not @cues.has(:one_tailed) {
+    reported.sidedness == old reported.sidedness
+  }
+
+  claim if @cues.has(:one_tailed) { reported.sidedness != :two }
+  claim if old reported.sidedness == :two {
+    (reported.sidedness == :one) == any label in labels { label.labels(span, passage) }
+  }
+
   // A label may be meant for its neighbours too, but not for one that gives that p-value
   // separately.
   may_share_label = nearby.any(mention => mention.cue == :one_tailed)
@@ -101,12 +120,27 @@ pub fn Methods.apply(self, edit reported: Test, span: Span, nearby: [Mention], p
 
 // Estimated degrees of freedom may have been rounded to whole numbers.
 fn Methods.with_estimates(self, design: Design) -> Design {
+  // Welch's method and its kin estimate the error's, and a sphericity correction both of an F's.
+  spec error_is_estimated = @cues.has(:estimated_error_df)
+  spec both_are = @cues.has(:sphericity)
+  claim match (design, result) {
+    (:t(before), :t(after)) => is_read_as(before, after, error_is_estimated)
+    (:f(effect, error), :f(new_effect, new_error)) => is_read_as(effect, new_effect, both_are)
+      and is_read_as(error, new_error, both_are or error_is_estimated)
+    (:chi_square(before), :chi_square(after)) => after == before
+    else => false
+  }
+
   match design {
     :f(effect, error) if @cues.has(:sphericity) => :f(rounded(effect), rounded(error))
     :f(effect, error) if @cues.has(:estimated_error_df) => :f(effect, rounded(error))
     :t(df) if @cues.has(:estimated_error_df) => :t(rounded(df))
     else => design
   }
+}
+
+spec fn is_read_as(before: Df, after: Df, is_estimated: Bool) -> Bool {
+  after.number == before.number and after.is_rounded == (before.is_rounded or is_estimated)
 }
 
 fn rounded(df: Df) -> Df { Df { ..df, is_rounded: true } }

@@ -21,7 +21,15 @@ fn Printed.bounds(self) -> Bounds {
   Bounds { low: 10 * @digits - 5, high: 10 * @digits + 5 }
 }
 
-pub fn Printed.rounding(self) -> Range { @bounds().range(@exponent) }
+pub fn Printed.rounding(self) -> Range {
+  claim every value: Fraction {
+    every float: F64 {
+      if @is_rounded_from(value) and is_float_for(float, value, @exponent) { result.has(float) }
+    }
+  }
+
+  @bounds().range(@exponent)
+}
 
 spec fn ten_to(power: Int) -> Int {
   claim result >= 1

@@ -16,6 +16,12 @@ const absolute_margin = 1e-300
 pub data Df { number: Printed, is_rounded: Bool }
 
 pub fn Df.range(self) -> Range {
+  // A count stands for itself, and an estimate for whatever rounds to it, though none is below 1.
+  claim every df: F64 {
+    result.has(df)
+      == if @is_rounded { df >= 1.0 and @number.rounding().has(df) } else { df == @number.value() }
+  }
+
   if not @is_rounded { return Range.only(@number.value()) }
   rounding = @number.rounding()
   Range { low: max(usable_df.low, rounding.low), high: rounding.high }
@@ -55,9 +61,21 @@ pub fn Design.p_values(self, sizes: Range) -> Range {
     :f(effect, error) => f_p_values(effect.range(), error.range(), sizes)
   }
 
+  with_margin(exact)
+}
+
+fn with_margin(computed: Range) -> Range {
+  // Each end allows for the one part in ten million by which the tests let it miss a true p-value.
+  claim if 0.0 <= computed.low <= 1.0 { result.low <= computed.low * (1.0 - 2e-7) }
+  claim if 0.0 <= computed.high <= 1.0 { result.high >= min(1.0, computed.high * (1.0 + 2e-7)) }
+
+  // And it's too narrow to hide a mistake.
+  claim if 0.0 <= computed.low <= 1.0 { result.low >= computed.low * (1.0 - 2e-6) - 1e-299 }
+  claim if 0.0 <= computed.high <= 1.0 { result.high <= computed.high * (1.0 + 2e-6) + 1e-299 }
+
   Range {
-    low: max(0.0, exact.low * (1.0 - relative_margin) - absolute_margin),
-    high: min(1.0, exact.high * (1.0 + relative_margin) + absolute_margin),
+    low: max(0.0, computed.low * (1.0 - relative_margin) - absolute_margin),
+    high: min(1.0, computed.high * (1.0 + relative_margin) + absolute_margin),
   }
 }
 
@@ -90,7 +108,27 @@ fn f_p_values(effect_df: Range, error_df: Range, sizes: Range) -> Range {
 // others are for a one-tailed test, whose effect went the predicted way or the opposite way.
 pub type Tails = usual | predicted | opposite
 
+// The p-value on this reading, of a statistic whose usual one is `p`.
+pub spec fn Tails.p_value(self, p: F64) -> F64 {
+  claim if 0.0 <= p <= 1.0 { 0.0 <= result <= 1.0 }
+
+  match self {
+    :usual => p
+    :predicted => p / 2.0
+    :opposite => 1.0 - p / 2.0
+  }
+}
+
 pub fn Tails.share_of(self, usual: Range) -> Range {
+  claim every p: F64 {
+    if usual.has(p) { result.has(@p_value(p)) }
+  }
+
+  // It's no wider than it has to be.
+  claim every end in [result.low, result.high] {
+    identical(end, @p_value(usual.low)) or identical(end, @p_value(usual.high))
+  }
+
   match self {
     :usual => usual
     :predicted => Range { low: usual.low / 2.0, high: usual.high / 2.0 }

@@ -1,4 +1,5 @@
 // Decides whether a reported test is flagged.
+import ./bounds { Fraction, is_float_for }
 import ./printed { Reported }
 import ./range { Range }
 import ./significance { Design, Recomputed, Tails, first_agreeing }
@@ -22,8 +23,21 @@ pub fn Test.recomputed(self, tails: Tails) -> Recomputed {
   Recomputed { tails, p: tails.share_of(@design.p_values(@statistic.sizes())) }
 }
 
+// Whether the authors may have counted the tails in this way, going by what the passage says.
+pub spec fn Test.may_count(self, tails: Tails) -> Bool {
+  match (@design, tails) {
+    (:t(_), :usual) => @sidedness != :one
+    (_, :usual) => true
+    (:t(_), _) => @sidedness != :two
+    (:f(df, _) | :chi_square(df), _) => @sidedness != :two and df.number.value() == 1.0
+  }
+}
+
 // The ways of counting the tails that the passage allows, with the likeliest first.
 pub fn Test.allowed_tails(self) -> List<Tails> {
+  claim every tails: Tails { result.has(tails) == @may_count(tails) }
+  claim result.size > 0 and result[0] == if @may_count(:usual) { :usual } else { :predicted }
+
   if @sidedness == :two or not @design.has_direction() { return [:usual] }
 
   // "One-tailed" is also said of the usual F or chi-square test, which counts one tail of its
@@ -45,12 +59,56 @@ pub fn Test.verdict(self) -> Verdict {
   claim (result is :agrees(_))
     == (@p is some(printed)
       and @readings().any(reading => reading.p.overlaps(printed.probabilities())))
+
+  // So it passes exactly when the numbers agree on a way of counting tails that the passage allows.
+  claim (result is :agrees(_))
+    == (@p is some(printed) and any tails: Tails {
+      @may_count(tails) and @recomputed(tails).p.overlaps(printed.probabilities())
+    })
+
   claim (result is :no_p_value) == (@p is none)
   claim if @may_be_adjusted { result is not :disagrees } else { result is not :adjusted }
 
   reported = @p else return :no_p_value
   if first_agreeing(@readings(), reported.probabilities()) is some(found) { return :agrees(found) }
   if @may_be_adjusted { :adjusted } else { :disagrees }
+}
+
+// Authors who print a statistic and its p-value truthfully, whether rounded or as thresholds, are
+// never flagged. Each true value is given both exactly and as a float.
+pub proof fn an_honest_test_passes(
+  reported: Test,
+  statistic: Fraction,
+  size: F64,
+  usual_p: F64,
+  tails: Tails,
+  p: Fraction,
+) {
+  require reported.statistic.is_true_of_statistic(statistic)
+  require is_float_for(size, statistic.size(), reported.statistic.number.exponent)
+
+  // That the distributions give the right p-values is only tested.
+  require 0.0 <= usual_p <= 1.0
+  require if reported.statistic.sizes().has(size) {
+    reported.design.p_values(reported.statistic.sizes()).has(usual_p)
+  }
+
+  require reported.may_count(tails)
+  require reported.p is some(printed)
+    and printed.number.is_probability(p)
+    and printed.is_true_of(p)
+    and is_float_for(tails.p_value(usual_p), p, printed.number.exponent)
+
+  claim if reported.verdict() returns verdict { verdict is :agrees(_) }
+
+  spec counted = tails.p_value(usual_p)
+  prove reported.statistic.sizes().has(size)
+  prove reported.recomputed(tails).p.has(counted)
+  prove 0.0 <= counted <= 1.0
+  prove if reported.p is some(printed) { printed.probabilities().has(counted) }
+  prove if reported.p is some(printed) {
+    reported.recomputed(tails).p.overlaps(printed.probabilities())
+  }
 }
 
 // The reading to show: the one that agrees, or else the likeliest.
