@@ -1,3 +1,5 @@
+import ./areas { true_p }
+
 // These p-values were worked out independently, to 40 digits, with the Python library mpmath.
 const references: List<(Distribution, F64, F64)> = [
   (:t(1.0), 0.001, 0.99936338044),
@@ -65,4 +67,35 @@ test "with two degrees of freedom, p has a closed form" (df: Df, hundredths: u16
   expect (Distribution.chi_square(2.0).p_value(size) / (-size / 2.0).exp()).is_near(1.0, 1e-7)
   expected = (-error_df / 2.0 * (2.0 * size / error_df).log1p()).exp()
   expect (Distribution.f(2.0, error_df).p_value(size) / expected).is_near(1.0, 1e-7)
+}
+
+test "the model that other tests rely on matches the references too" {
+  for (distribution, size, expected) in references {
+    is_small = match distribution {
+      :t(df) | :chi_square(df) | :f(_, df) => df <= 500.0
+    }
+
+    if is_small {
+      expect (true_p(distribution, size) / expected).is_near(1.0, 1e-9)
+    }
+  }
+}
+
+type DfThousandths = Int where 1_000 <= it <= 500_000
+
+test "p-values match the model to seven digits, for fractional degrees of freedom too" (
+  a: DfThousandths,
+  b: DfThousandths,
+  thousandths: u16,
+) {
+  (first, second, size) = (F64(a) / 1000.0, F64(b) / 1000.0, F64(thousandths) / 1000.0)
+  cases: List<(Distribution, F64)> = [
+    (:t(first), size / 4.0),
+    (:f(first, second), size / 8.0),
+    (:chi_square(first), size),
+    (:chi_square(first), first + size),
+  ]
+  for (distribution, statistic) in cases {
+    expect (distribution.p_value(statistic) / true_p(distribution, statistic)).is_near(1.0, 1e-7)
+  }
 }
