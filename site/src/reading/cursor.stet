@@ -18,7 +18,7 @@ pub fn Cursor.sees_word(self, words: [Text], ahead: Int = 0) -> Bool {
   @peek(ahead: ahead) is :word(word) and words.has(word)
 }
 
-pub fn Cursor.sees_decimal(self) -> Bool { @peek() is :number(text) and text.has('.') }
+pub fn Cursor.sees_decimal(self) -> Bool { @peek().is_decimal() }
 
 pub fn Cursor.sees_signed(self, ahead: Int = 0) -> Bool {
   @peek(ahead: ahead) is :number(text) and text[0] is '-' | '+'

@@ -10,6 +10,7 @@ pub type Family = t | f | chi_square
 pub fn read_bracketed(edit cursor: Cursor) -> List<Text>? {
   if cursor.peek() is not :open { return none }
   if cursor.peek(ahead: 1) is :word(word) and word != "df" { return none }
+  if skip_unclosed(edit cursor) { return some([]) }
 
   rest = cursor.tokens[cursor.at + 1..min(cursor.at + 16, cursor.tokens.size)]
   size = try rest.find_where(token => token.kind is :close)
@@ -24,6 +25,15 @@ pub fn read_bracketed(edit cursor: Cursor) -> List<Text>? {
 
   cursor.at += size + 2
   if is_clear { texts } else { [] }
+}
+
+// Skips the "(28" of "t(28 = 2.20", which has lost its closing bracket.
+fn skip_unclosed(edit cursor: Cursor) -> Bool {
+  var after = Cursor { ..cursor, at: cursor.at + 1 }
+  if read_list(edit after).is_empty() or after.peek() is not :relation(_) { return false }
+  if after.peek(ahead: 1) is not :number(_) { return false }
+  cursor.at = after.at
+  true
 }
 
 // Reads the ", df = 28" that may follow a statistic.

@@ -63,7 +63,7 @@ pub fn later_items(take cursor: Cursor) -> List<Size> {
 // Whether the number at the cursor may be a later item of some list.
 pub fn may_be_midway(take cursor: Cursor) -> Bool {
   earlier = cursor.tokens[..cursor.at]
-  if earlier.find_last_where(token => token.kind.spelling().has('.')) is none { return false }
+  if earlier.find_last_where(token => token.kind.is_decimal()) is none { return false }
   cursor.at -= 1
   read_joiner(edit cursor) is not none
 }
@@ -109,7 +109,7 @@ fn read_item(edit cursor: Cursor) -> Item? {
         is_standard_error = word == "standard" and cursor.sees_word(["error", "errors"], ahead: 1)
         if other_headings.has(word) or is_standard_error { return item }
       }
-      :number(_) if not cursor.sees_decimal() => {}
+      :number(text) if not text.has('.') => {}
       :mark('-' | '/' | '%' | '\'' | '’') => {}
       else => return item
     }

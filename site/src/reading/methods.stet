@@ -46,7 +46,7 @@ pub fn mentions(sentence: [Token], results: [Found]) -> List<Mention> {
 fn leads_to_p(edit cursor: Cursor, opens_brackets: Bool) -> Bool {
   _ = cursor.skip_word(["test"])
   _ = cursor.skip(:mark(':')) or (opens_brackets and cursor.skip(:mark(',')))
-  p_values.is_next(cursor)
+  p_values.skip_name_or_phrase(edit cursor)
 }
 
 // The test that the last of these tokens follows, if it has its p-value and no prose comes between.

@@ -16,21 +16,26 @@ const change_words: List<Text> = ["change", "δ", "δr"]
 // No more tokens than this may come between a statistic and its p-value.
 const max_distance = 40
 
+// The "p" of "η2p = .12" is a subscript, and a PDF may put a space before it.
+fn follows_square(cursor: Cursor) -> Bool {
+  cursor.peek(ahead: -1) is :number("2")
+    and cursor.sees_word(["η", "ω", "eta", "n"], ahead: -2)
+    and cursor.peek(ahead: 1) is :relation(_)
+}
+
 // Skips "p", "ps", "p-value" or "padj", if a relation comes next.
 pub fn skip_name(edit cursor: Cursor) -> Bool {
-  // The "p" of "η2p = .12" is a subscript, and a PDF may put a space before it.
-  follows_square =
-    cursor.peek(ahead: -1) is :number("2") and cursor.sees_word(["η", "ω", "eta", "n"], ahead: -2)
   start = cursor.at
-  if follows_square or not cursor.skip_word(["p", "ps", "padj", "p_adj"]) { return false }
+  if follows_square(cursor) or not cursor.skip_word(["p", "ps", "padj", "p_adj"]) { return false }
   _ = cursor.skip_suffix(["value", "values"])
   if cursor.peek() is :relation(_) { return true }
   cursor.at = start
   false
 }
 
-// Whether a p-value is given next, either as "p = .018" or in words, as "p-value of .018".
-pub fn is_next(take cursor: Cursor) -> Bool {
+// Skips the start of "p = .018", or of one in words, such as "p-value of .018". If this returns
+// false, the cursor may be left anywhere.
+pub fn skip_name_or_phrase(edit cursor: Cursor) -> Bool {
   if skip_name(edit cursor) { return true }
   if not cursor.skip_word(["p"]) { return false }
   _ = cursor.skip_suffix(["value"])

@@ -42,8 +42,7 @@ fn read_heading(edit cursor: Cursor) -> (Family, List<Text>?)? {
 }
 
 fn read_family(edit cursor: Cursor) -> Family? {
-  // The "t" of "don't (12)" isn't a test.
-  if cursor.is_touching() and cursor.peek(ahead: -1) is :mark('\'' | '’') { return none }
+  if follows_apostrophe(cursor) { return none }
   if cursor.skip_word(["t", "ts"]) { return :t }
   if skip_change_in_f(edit cursor) or cursor.skip_word(["f", "fs"]) { return :f }
   if not cursor.skip_word(["χ", "δχ", "x", "chi", "chisq"]) { return none }
@@ -53,6 +52,14 @@ fn read_family(edit cursor: Cursor) -> Family? {
   _ = cursor.skip(:mark('^'))
   is_squared = cursor.skip(:number("2")) or cursor.skip_suffix(["square", "squared"])
   if is_abbreviated or is_squared { :chi_square } else { none }
+}
+
+// The "t" of "don't (12)" isn't a test, but one that follows an opening quotation mark may be.
+fn follows_apostrophe(cursor: Cursor) -> Bool {
+  cursor.is_touching()
+    and cursor.peek(ahead: -1) is :mark('\'' | '’')
+    and cursor.peek(ahead: -2) is :word(_)
+    and cursor.tokens[cursor.at - 1].gap == :touching
 }
 
 fn sees_change_in_f(take cursor: Cursor) -> Bool { skip_change_in_f(edit cursor) }
@@ -77,14 +84,15 @@ const other_statistics: List<Text> = [
 pub fn read_other_test(edit cursor: Cursor) -> Subject? {
   if not cursor.skip_word(other_statistics) { return none }
   has_df = degrees.read_bracketed(edit cursor) is not none
-  _ = try cursor.read_reported()
+  if cursor.peek() is not :relation(_) { return none }
+  _ = cursor.read_reported()
   if p_values.seek(edit cursor) { _ = cursor.read_reported() } else if not has_df { return none }
 
   :unreadable(:other_test)
 }
 
 pub fn read_lone_p(edit cursor: Cursor) -> Subject? {
-  if not p_values.skip_name(edit cursor) { return none }
+  if not p_values.skip_name_or_phrase(edit cursor) { return none }
   _ = cursor.read_reported()
   :unreadable(:lone_p)
 }

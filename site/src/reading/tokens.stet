@@ -2,6 +2,7 @@
 import unicode
 import ../rules/printed { Relation }
 import ./characters { lowered, plain }
+import ./numbers
 
 // A run of the passage's bytes.
 pub data Span { start: Size, end: Size }
@@ -16,6 +17,12 @@ pub fn Kind.spelling(self) -> Str {
     :word(text) | :number(text) => text
     else => ""
   }
+}
+
+// A decimal comma counts too. The page won't read such a number, but has to list it as unchecked.
+pub fn Kind.is_decimal(self) -> Bool {
+  :number(text) = self else return false
+  text.has('.') or (text.has(',') and numbers.parse(text) is none)
 }
 
 // The white space that comes before a token.
