@@ -26,6 +26,13 @@ test "a confirmation follows its sentence through an edit, and goes to no other"
   expect statuses(confirming_first("{cats} {cats}"), cats) == [Status.waiting]
 }
 
+test "a confirmation is lost if the words on either side of its average change" {
+  passage = "Cats scored 5.19 (SD = 1.20) for grace, n = 28."
+  edited = each(passage.replace("Cats", "Dogs"), passage.replace("grace", "speed"))
+  expect statuses(confirming_first(passage), passage) == [Status.flagged]
+  expect statuses(confirming_first(passage), edited) == [Status.waiting]
+}
+
 test "a new sample size in an earlier sentence needs a new confirmation" {
   passage = "We had 28 participants. They scored well (M = 5.19)."
   expect statuses(confirming_first(passage), passage.replace("28", "27")) == [Status.waiting]

@@ -93,3 +93,37 @@ test "whole degrees of freedom are exact, unless the passage says that they were
   expect tests_in("We used Welch’s test. It rose, t(5) = 3.00, p = .020.")[0].verdict()
     is :disagrees
 }
+
+const corrections: List<Text> = [
+  "Bonferroni", "Holm’s method", "Tukey", "HSD", "Dunnett", "Games–Howell", "Sidak", "Šidák",
+  "Scheffe", "Scheffé", "FDR", "FWE", "Benjamini–Hochberg", "corrected", "a correction",
+  "a permutation test", "the bootstrap", "bootstrapped", "adjusted p", "multiple comparisons",
+  "multiple testing", "Greenhouse–Geisser", "Huynh–Feldt",
+]
+
+test "a correction excuses a mismatch in its own sentence, and in no other" {
+  (wrong, right) = ("t(28) = 2.20, p = .11", "t(28) = 2.20, p = .036")
+  for name in corrections {
+    expect verdicts("It rose, {wrong}. With {name}, {wrong}, and {right}. It fell, {wrong}.")
+      is [:disagrees, :adjusted, :agrees(_), :disagrees]
+  }
+}
+
+fn rounded_dfs(passage: Str) -> List<Bool> {
+  tests_in(passage).flat_map(reported => match reported.design {
+    :t(df) | :chi_square(df) => [df.is_rounded]
+    :f(effect, error) => [effect.is_rounded, error.is_rounded]
+  })
+}
+
+test "each method rounds just the degrees of freedom that it estimates, wherever it's named" {
+  results = "It rose, t(5) = 3, F(2, 9) = 3, χ²(2) = 3."
+  expect rounded_dfs(results) == [false, false, false, false]
+  for name in ["Welch", "Satterthwaite", "Kenward–Roger", "unequal variance", "unequal variances"] {
+    expect rounded_dfs("{results} See {name}.") == [true, false, true, false]
+  }
+
+  for name in ["Greenhouse–Geisser", "Huynh-Feldt"] {
+    expect rounded_dfs("See {name}. {results}") == [false, true, true, false]
+  }
+}

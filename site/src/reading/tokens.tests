@@ -22,3 +22,8 @@ test "tokens cover all but the white space, in order" (passage: Text) {
 }
 
 fn visible(text: Str) -> List<Char> { text.char_list().filter(c => plain(c) is not ' ' | '\n') }
+
+test "each other spelling of a symbol is read as the plain one" {
+  expect kinds("＜ ＞ ＝ ¼ ≦ ⩽ ≧ ⩾ ≤ ≥ 𝜒 𝜂 𝑀") == kinds("< > = = <= <= >= >= <= >= χ η M")
+  expect kinds("1 × 10⁻¹²³⁴ 2 × 10⁻⁰⁵⁶⁷⁸⁹") == kinds("1e-1234 2e-056789")
+}
