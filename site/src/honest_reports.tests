@@ -104,11 +104,11 @@ fn ways_to_print(p: F64) -> List<Text> {
     "= {scientific(p, 1 + Sim.below(6))}",
   ]
   if levels.first_where(level => p < level.1) is some((text, _)) {
-    ways.push("{sim.one_of(["<", "≤", "<="])} {text}")
+    ways.push("{sim.one_of(["<", "≤", "<=", "= <"])} {text}")
   }
 
   if levels.last_where(level => p > level.1) is some((text, _)) {
-    ways.push("{sim.one_of([">", "≥", ">="])} {text}")
+    ways.push("{sim.one_of([">", "≥", ">=", "= >"])} {text}")
   }
 
   ways

@@ -40,6 +40,10 @@ test "a new sample size in an earlier sentence needs a new confirmation" {
 
 test "answers about results that have gone are forgotten" {
   var notes = confirming_first(cats)
+  notes.is_queried[results_in(cats)[0].identity] = false
+  before = copy notes
+  notes.keep_only(results_in(cats))
+  expect notes == before
   notes.keep_only(results_in("Nothing here."))
   expect notes == Notes {}
 }

@@ -88,6 +88,8 @@ test "each average is offered the size of its own group" {
   expect averages_in(passage) == ["3.4 of 20", "2.9 of 22"]
 }
 
+expect averages_in("We had 20 participants. They came. They liked it (M = 3.4).") == ["3.4 of 20"]
+expect averages_in("M = 3.4e2") == ["too_many_digits"]
 expect averages_in("M = 3.4, n = 0, n = 2.5") == ["3.4"]
 
 // Averages in hundredths.

@@ -104,6 +104,8 @@ test "a p-value isn't given to a statistic that it may not belong to" {
     "t(28) = 2.20, but age mattered, p = .2",
     "t(28) = 2.20. P = .2",
     "(t(28) = 2.20), (p = .2)",
+    "t(28) = 2.20. p = .2",
+    "t(28) = 2.20, {"d = 0.81, ".repeat(12)}p = .2",
   )
   expect readings(passage).map(text => text.lower_ascii())
     == ["t 28 = 2.20 p missing", "lone_p: p = .2"]
@@ -145,6 +147,18 @@ test "other results are listed with the reason that they can't be checked" {
   expect readings("all Fs < 1.2, ps > .28") == ["summary: Fs < 1.2, ps > .28"]
   expect readings("r(58) = .31 and z = 2.1, p = .04")
     == ["other_test: r(58) = .31", "other_test: z = 2.1, p = .04"]
+}
+
+test "a p-value for several tests, or one that's a percentage, isn't checked" {
+  expect readings("t(28) = 2.20, p-values < .01") == ["summary: t(28) = 2.20, p-values < .01"]
+  expect readings("t(28) = 2.20, p < 5%") == ["unclear_number: t(28) = 2.20, p < 5"]
+}
+
+test "each other kind of test is listed, and keeps its p-value from the test before it" {
+  for name in ["B", "beta", "H", "OR", "Q", "r", "rho", "rs", "tau", "U", "W", "z", "β", "ρ", "τ"] {
+    expect readings("t(28) = 2.20; {name} = 3, p = .2")
+      == ["t 28 = 2.20 p missing", "other_test: {name} = 3, p = .2"]
+  }
 }
 
 test "ordinary prose has no results" {

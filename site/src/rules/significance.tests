@@ -1,3 +1,5 @@
+import ./areas { true_p }
+
 fn estimated(digits: Int, places: u8) -> Df {
   Df { number: Printed { digits, exponent: -Int(places), text: "" }, is_rounded: true }
 }
@@ -50,5 +52,17 @@ test "the true p-value is in the range, however the rest was rounded" (
     expect Design.chi_square(first)
       .p_values(range)
       .has(Distribution.chi_square(true_a).p_value(true_size))
+  }
+}
+
+// With the statistic exact, nothing but the degrees of freedom can widen the range.
+test "an F's range holds the true p-value at each end of its degrees of freedom" {
+  (effect, error) = (each(1, 2, 30), each(1, 3, 200))
+  for size in [0.001, 0.2, 1.0, 3.0, 40.0] {
+    p = Design.f(estimated(effect, 0), estimated(error, 0)).p_values(Range.only(size))
+    for (first, second) in [(-0.5, -0.5), (-0.5, 0.5), (0.5, -0.5), (0.5, 0.5)] {
+      distribution = Distribution.f(max(1.0, F64(effect) + first), max(1.0, F64(error) + second))
+      expect p.has(true_p(distribution, size))
+    }
   }
 }

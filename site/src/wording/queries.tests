@@ -40,6 +40,22 @@ test "an unchecked result is queried only on request, and a consistent one never
   ]
 }
 
+test "each kind of unchecked result has its own question" {
+  (passage, question) = each(
+    ("t(28) = 2.20", "give the exact p-value for this test"),
+    ("t(28) = 2.20, padj = .11", "confirm whether this p-value was adjusted, and how"),
+    ("t(1, 28) = 2.20", "confirm the degrees of freedom for this test"),
+    ("M = 3,47", "confirm the values that are meant here"),
+    ("F(1, 9) = −3.2", "confirm the sign of this statistic"),
+    ("Fs < 1", "give each of these tests in full"),
+    ("p = .03", "give the test statistic that goes with this p-value"),
+  )
+  var notes = Notes {}
+  notes.is_queried[results_in(passage)[0].identity] = true
+  expect queries_about(passage, notes: notes)
+    == ["The text reports “{passage}”. Could you please {question}?"]
+}
+
 test "a sentence's opening words stop short of an earlier result" {
   expect queries_about("It rose, F(1, 9) = 3, and fell, t(28) = 2.20, p = .5")[0]
     .contains("“It rose…”")
