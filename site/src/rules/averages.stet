@@ -71,5 +71,6 @@ pub proof fn an_honest_average_is_possible(ratings: [i32], count: Count, mean: M
 
   claim not fitting_totals(mean, count).is_empty()
 
+  // Their own total is one that fits.
   prove rounds_to(total, count, mean)
 }
