@@ -166,3 +166,8 @@ test "ordinary prose has no results" {
   expect readings("The F change was small, and so was ΔF (see Table 2).").is_empty()
   expect readings("At T1 = 3.2 and t2 = 4, F1 = .87 (see p. 12), but most don’t (14).").is_empty()
 }
+
+test "a pasted table of whole-number ratings doesn't hold up the results" {
+  passage = "t(28) = 2.20, p = .036\n\n{"4\t7\t2\t5\t1\n".repeat(20_000)}"
+  expect readings(passage) == ["t 28 = 2.20 p = .036"]
+}
