@@ -171,3 +171,15 @@ test "a pasted table of whole-number ratings doesn't hold up the results" {
   passage = "t(28) = 2.20, p = .036\n\n{"4\t7\t2\t5\t1\n".repeat(20_000)}"
   expect readings(passage) == ["t 28 = 2.20 p = .036"]
 }
+
+const repeats: List<Text> = ["1 ", "1.5 ", "1-", "were ", "mean ", ", ", "(", "t = "]
+
+// Each of these takes a fraction of a second. If the reader went back over the sentence from
+// each of its words, one alone would outlast the test's time limit.
+test "one enormous sentence is read to its end in good time, whatever it repeats" {
+  first = repeats[each(0..repeats.size)]
+  for second in repeats {
+    passage = "{"{first}{second}".repeat(25_000)}; t(28) = 2.20, p = .036"
+    expect find_results(passage).last()?.span.end == passage.size
+  }
+}
