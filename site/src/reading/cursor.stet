@@ -3,6 +3,9 @@ import ../rules/printed { Printed, Relation, Reported }
 import ./numbers
 import ./tokens { Kind, Span, Token }
 
+// A damaged number runs on for no more tokens than this. A pasted table could run on for pages.
+const max_damage = 8
+
 pub data Cursor { tokens: [Token], at: Size = 0 }
 
 pub fn Cursor.is_done(self) -> Bool { @at >= @tokens.size }
@@ -65,7 +68,8 @@ pub fn Cursor.read_number(edit self) -> Printed? {
   text = try @read_digits()
   if not @sees_more_of_number() { return numbers.parse(text) }
 
-  while @sees_more_of_number() { @at += 1 }
+  end = @at + max_damage
+  while @at < end and @sees_more_of_number() { @at += 1 }
   none
 }
 

@@ -17,6 +17,9 @@ const other_summaries: List<Text> = [
 // No more words than this may come between "mean" and its number.
 const max_words = 8
 
+// A list that begins with a whole number has to come to a decimal one within this many tokens.
+const max_lead = 100
+
 // `listed` has the positions of numbers that are averages because their list began with one, and
 // gains those of any list that begins here. If this returns none, the cursor may be left anywhere.
 pub fn read_average(edit cursor: Cursor, edit listed: Set<Size>) -> Subject? {
@@ -42,8 +45,9 @@ pub fn read_average(edit cursor: Cursor, edit listed: Set<Size>) -> Subject? {
 // A whole number is likelier to be a count, except at the head of a list, as in "were 4 and 4.12".
 fn sees_value(cursor: Cursor) -> Bool {
   if cursor.sees_decimal() { return true }
-  cursor.sees_word(["were"], ahead: -1)
-    and lists.later_items(cursor).any(at => Cursor { ..cursor, at }.sees_decimal())
+  if not cursor.sees_word(["were"], ahead: -1) { return false }
+  near = Cursor { ..cursor, tokens: cursor.tokens[..min(cursor.at + max_lead, cursor.tokens.size)] }
+  lists.later_items(near).any(at => Cursor { ..cursor, at }.sees_decimal())
 }
 
 fn sees_number_with_spread(cursor: Cursor) -> Bool {
