@@ -54,6 +54,17 @@ test "a label that follows a t test's p-value makes it one-tailed" {
     == [Status.consistent]
 }
 
+test "a number that pasting has damaged is neither flagged nor passed" {
+  passage = each(
+    "t(28) = 2.20, p = 3.6 · 10−2",
+    "t(28) = 2.20, p = 3.6 E-02",
+    "χ2(1) = 1’234.5, p < .001",
+    "t(28) ¼ 2:70, p ¼ 0:92",
+    "t(28) = 0.50, p < 05",
+  )
+  expect statuses(Notes {}, passage) == [Status.unchecked]
+}
+
 const fragments: List<Text> = [
   "t", "F", "χ²", "M", "n", "p", "r", "df", "SD", "mean of", "and", "one-tailed", "Welch", "(", ")",
   ",", ";", ". ", " ", "\n", "=", "<", "−", "±", "0", "1", "28", "2.20", ".05", "1e99", "9999999",
