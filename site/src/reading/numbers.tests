@@ -1,3 +1,6 @@
+import unicode
+import ./passage { find_results }
+
 fn parts(text: Str) -> (Int, Int)? {
   parse(text).map(number => (Int(number.digits), Int(number.exponent)))
 }
@@ -37,4 +40,45 @@ test "a number stands for the value that it was rounded from, and for none over 
     expect not number.rounding().has(value + 1.01 * unit)
     expect not number.rounding().has(value - 1.01 * unit)
   }
+}
+
+// Every ASCII, Latin-1, punctuation or mathematical character that isn't a letter, a digit or one
+// with a meaning of its own beside a number.
+fn stray_marks() -> List<Char> {
+  var marks = List<Char>()
+  for (first, last) in [(0x21, 0xff), (0x2b9, 0x2ff), (0x2000, 0x206f), (0x2200, 0x22ff)] {
+    for code in first..=last {
+      c = Char.of(u32(code)) else panic("these are all characters")
+      if not unicode.is_letter(c) and not c.is_digit() and not ",;()[]<=>≤≥≦≧¼±".chars.has(c) {
+        marks.push(c)
+      }
+    }
+  }
+
+  marks
+}
+
+// The values that the page would check, in the passage's order.
+fn values_in(passage: Str) -> List<F64> {
+  find_results(passage).flat_map(found => match found.subject {
+    :test(reported) => [reported.statistic.number.value(), reported.p?.number.value() else 0.0]
+    :average(average) => [F64.from_decimal(average.mean.units, -average.mean.places)]
+    :unreadable(_) => List<F64>()
+  })
+}
+
+test "whatever stands for a point or a times sign, a number is read in full or not at all" {
+  (form, values) = each(
+    ("t(28) = 2#70, p = .012", [2.7, 0.012][..]),
+    ("t(28) = 2.70, p = 0#012", [2.7, 0.012][..]),
+    ("t(28) = 2.70, p = #012", [2.7, 0.012][..]),
+    ("t(28) = 2.70, p = 1.2#10−2", [2.7, 0.012][..]),
+    ("t(28) = 2.70, p = 1.2 # 10⁻²", [2.7, 0.012][..]),
+    ("t(28) = 2.70, p = 1.2 # 10^-2", [2.7, 0.012][..]),
+    ("t(28) = 2.70, p = 1.2 # 10 −2", [2.7, 0.012][..]),
+    ("M = 3#47", [3.47][..]),
+  )
+  passages = stray_marks().map(mark => form.replace("#", "{mark}"))
+  expect passages.filter(passage => values_in(passage) is [_, ..] and values_in(passage) != values)
+    == []
 }
