@@ -79,12 +79,27 @@ fn Cursor.sees_more_of_number(self) -> Bool {
   match @peek() {
     // A number on the next line may be a manuscript's line number.
     :number(_) => is_whole or @sees_signed() or @tokens[@at].gap != :line
+    :word("e") if @peek(ahead: 1) is :mark('-') or @sees_signed(ahead: 1) => true
     :word(word) => @is_touching() or (word == "x" and is_before_number)
     :mark('-' | '^' | '/' | '×' | '*') =>
       is_before_number or @peek(ahead: 1) is :mark('-' | '¹' | '³' | '⁴'..='⁹')
-    :mark('.') => is_whole and is_before_number
+    :mark('.') if is_whole and is_before_number => true
+    :mark(',' | ';' | '±') => false
+    // Any other mark may stand for a point, as in "2:70", or for a times sign.
+    :mark(_) => (is_whole and @sees_touching_digits(ahead: 1)) or @sees_power_of_ten(ahead: 1)
     else => false
   }
+}
+
+fn Cursor.sees_touching_digits(self, ahead: Int = 0) -> Bool {
+  @peek(ahead: ahead) is :number(_) and @tokens[@at + ahead].gap == :touching
+}
+
+// The "10-" of "10-year-olds" isn't one.
+fn Cursor.sees_power_of_ten(self, ahead: Int = 0) -> Bool {
+  @peek(ahead: ahead) is :number("10")
+    and (@peek(ahead: ahead + 1) is :mark('-' | '^') or @sees_signed(ahead: ahead + 1))
+    and @peek(ahead: ahead + 2) is not :word(_)
 }
 
 pub fn Cursor.read_relation(edit self) -> Relation? {

@@ -85,6 +85,11 @@ fn starts_something_else(cursor: Cursor, start: Size, is_in_brackets: Bool) -> B
 // Reads the "= .036" of a p-value. In "p = .036 and .004" it isn't clear which is whose.
 pub fn read(edit cursor: Cursor) -> Reported? {
   reported = try cursor.read_reported()
+
+  // "p < 05" has lost its point, and would let in any p-value.
+  text = reported.number.text
+  if not (text.has('.') or text.has('e') or text is "0" | "1") { return none }
+
   is_joined = cursor.peek() is :mark(',') or cursor.sees_word(["and", "to"])
   has_another = cursor.peek(ahead: 1) is :number(next) and (next.has('.') or next.starts_with("0"))
     or cursor.sees_word(["p"], ahead: 1)
