@@ -65,6 +65,12 @@ test "a number that pasting has damaged is neither flagged nor passed" {
   expect statuses(Notes {}, passage) == [Status.unchecked]
 }
 
+test "a decimal comma before three digits isn't taken to mark thousands" {
+  passage =
+    each("t(28) = 2,201, p = .036", "F(1,450, 40,600) = 5.20, p = .017", "M = 3,471, n = 28")
+  expect statuses(Notes {}, passage) == [Status.unchecked]
+}
+
 const fragments: List<Text> = [
   "t", "F", "χ²", "M", "n", "p", "r", "df", "SD", "mean of", "and", "one-tailed", "Welch", "(", ")",
   ",", ";", ". ", " ", "\n", "=", "<", "−", "±", "0", "1", "28", "2.20", ".05", "1e99", "9999999",
