@@ -82,3 +82,28 @@ test "whatever stands for a point or a times sign, a number is read in full or n
   expect passages.filter(passage => values_in(passage) is [_, ..] and values_in(passage) != values)
     == []
 }
+
+type Whole = Int where 0 <= it <= 1_200
+type SomePlaces = Int where 1 <= it <= 5
+
+test "a number with a decimal comma is listed and isn't checked, whatever its places" (
+  whole: Whole,
+  fraction: u16,
+  places: SomePlaces,
+) {
+  number = "{whole},{Int(fraction).zero_pad(5)[..places]}"
+  forms = [
+    "t(28) = #, p = .036", "F(1, 28) < #", "χ² = #, df = 2, p < .05", "t(#) = 2.20",
+    "F(#, 40.6) = 5.20", "M = #", "The mean was #.", "Ms = # and #", "It was # (SD = 1.20).",
+  ]
+  for form in forms {
+    results = find_results(form.replace("#", number))
+    expect (form, results.size) == (form, form.bytes.count(c => c == '#'))
+    expect (form, results.all(found => found.subject is :unreadable(_))) == (form, true)
+  }
+}
+
+test "a comma still marks thousands in a count, or in a number that has a point" {
+  expect values_in("F(1, 1,234) = 1,004.1, p < .001; χ²(1, N = 1,234) = 1,000,000, p < .001")
+    == [1004.1, 0.001, 1e6, 0.001]
+}
