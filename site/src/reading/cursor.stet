@@ -21,7 +21,11 @@ pub fn Cursor.sees_word(self, words: [Text], ahead: Int = 0) -> Bool {
   @peek(ahead: ahead) is :word(word) and words.has(word)
 }
 
-pub fn Cursor.sees_decimal(self) -> Bool { @peek().is_decimal() }
+// "1,200" is a count if a word follows it, as in "the mean of 1,200 items".
+pub fn Cursor.sees_decimal(self) -> Bool {
+  :number(text) = @peek() else return false
+  @peek().is_decimal() or (numbers.may_have_decimal_comma(text) and @peek(ahead: 1) is not :word(_))
+}
 
 pub fn Cursor.sees_signed(self, ahead: Int = 0) -> Bool {
   @peek(ahead: ahead) is :number(text) and text[0] is '-' | '+'
@@ -102,6 +106,12 @@ fn Cursor.sees_power_of_ten(self, ahead: Int = 0) -> Bool {
     and @peek(ahead: ahead + 2) is not :word(_)
 }
 
+// Reads a number that needn't be whole, and so can't be trusted to use its comma for thousands.
+pub fn Cursor.read_measure(edit self) -> Printed? {
+  number = try @read_number()
+  if numbers.may_have_decimal_comma(number.text) { none } else { number }
+}
+
 pub fn Cursor.read_relation(edit self) -> Relation? {
   :relation(relation) = @peek() else return none
   @at += 1
@@ -118,6 +128,6 @@ pub fn Cursor.read_relation(edit self) -> Relation? {
 // Reads "= 2.20" or "< .05", and passes over whichever half is there.
 pub fn Cursor.read_reported(edit self) -> Reported? {
   relation = @read_relation()
-  number = @read_number()
+  number = @read_measure()
   Reported { relation: try relation, number: try number }
 }

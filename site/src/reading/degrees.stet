@@ -66,7 +66,7 @@ pub fn design(family: Family, texts: [Text]) -> Design? {
     (:t, [df]) => :t(try single_df(df))
     // The second number in "χ2(1, 90)" is the sample size.
     (:chi_square, [df]) | (:chi_square, [df, _]) => :chi_square(try single_df(df))
-    (:f, [effect, error]) => :f(try parse_df(effect), try parse_df(error))
+    (:f, [effect, error]) => :f(try single_df(effect), try parse_df(error))
     (:f, [both]) => {
       (effect, error) = both.cut(',')
       :f(try parse_df(effect), try single_df(try error))

@@ -35,7 +35,7 @@ pub fn read_average(edit cursor: Cursor, edit listed: Set<Size>) -> Subject? {
     for at in lists.later_items(cursor) { _ = listed.add(at) }
   }
 
-  number = cursor.read_number() else return :unreadable(:unclear_number)
+  number = cursor.read_measure() else return :unreadable(:unclear_number)
   if cursor.skip(:mark('%')) { return :unreadable(:percentage) }
   units = Units.of(number.digits) else return :unreadable(:too_many_digits)
   places = Places.of(-number.exponent) else return :unreadable(:too_many_digits)

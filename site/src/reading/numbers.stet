@@ -17,6 +17,11 @@ pub fn parse(text: Str) -> Printed? {
   }
 }
 
+// "2,201" may be two thousand or just over two, but "2,201.5" and "2,201,000" leave no doubt.
+pub fn may_have_decimal_comma(text: Str) -> Bool {
+  text.bytes.count(c => c == ',') == 1 and not text.has('.')
+}
+
 fn is_in_thousands(whole: Str) -> Bool {
   groups = whole.split(',').list()
   groups[0].size <= 3 and not whole.starts_with("0") and groups[1..].all(group => group.size == 3)
