@@ -71,6 +71,21 @@ test "a decimal comma before three digits isn't taken to mark thousands" {
   expect statuses(Notes {}, passage) == [Status.unchecked]
 }
 
+test "a sound test isn't flagged for a number that belongs to something else" {
+  passage = each(
+    "F(1, 28) = 4.84, η²_p = .15 (p = .036).",
+    "F(2, 57) = 9.16, R² = .24, β = .31, p = .012.",
+    "F(2, 57) = 1.16\n* p < .05, ** p < .01",
+    "t(28) = 2.20 to 3.10, p = .004",
+    "t(28) = 2.20 vs. t(30) = 3.10, p = .036 vs. .004",
+  )
+  expect not statuses(Notes {}, passage).has(:flagged)
+}
+
+test "an average between a statistic and its p-value is listed" {
+  expect statuses(Notes {}, "t(28) = 2.20 (3.47 ± 1.20), p = .036").has(:waiting)
+}
+
 const fragments: List<Text> = [
   "t", "F", "χ²", "M", "n", "p", "r", "df", "SD", "mean of", "and", "one-tailed", "Welch", "(", ")",
   ",", ";", ". ", " ", "\n", "=", "<", "−", "±", "0", "1", "28", "2.20", ".05", "1e99", "9999999",
