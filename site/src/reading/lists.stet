@@ -78,6 +78,8 @@ fn Item.goes_with(self, last: Item, joiner: Joiner) -> Bool {
   word == last.first_word or (@is_decimal and (@has_aside or prepositions.has(word)))
 }
 
+pub fn skip_joiner(edit cursor: Cursor) -> Bool { read_joiner(edit cursor) is not none }
+
 fn read_joiner(edit cursor: Cursor) -> Joiner? {
   is_comma = cursor.peek() is :mark(',')
   has_separator = cursor.skip_separator()

@@ -50,7 +50,7 @@ fn sees_value(cursor: Cursor) -> Bool {
   lists.later_items(near).any(at => Cursor { ..cursor, at }.sees_decimal())
 }
 
-fn sees_number_with_spread(cursor: Cursor) -> Bool {
+pub fn sees_number_with_spread(cursor: Cursor) -> Bool {
   if not cursor.sees_decimal() or cursor.peek(ahead: -1) is :relation(_) { return false }
   cursor.peek(ahead: 1) is :mark('±')
     or (cursor.peek(ahead: 1) is :open and cursor.sees_word(["sd"], ahead: 2))

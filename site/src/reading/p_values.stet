@@ -2,7 +2,11 @@
 // this gives up at the first word that isn't part of an effect size or the like.
 import ../rules/printed { Reported }
 import ./cursor { Cursor }
+import ./lists
+import ./means
 import ./tokens { Token }
+
+const p_names: List<Text> = ["p", "p_adj", "padj", "ps"]
 
 const between_words: List<Text> = [
   "adjusted", "and", "b", "bf", "ci", "cohen", "corrected", "cramer", "cramér", "d", "dz", "eta",
@@ -10,7 +14,16 @@ const between_words: List<Text> = [
   "tail", "tailed", "to", "two", "v", "w", "with", "β", "ε", "η", "ηg", "ηp", "φ", "ϕ", "ω", "ωp",
 ]
 
-// A change in R² shares its p-value with the change in F, and with no other statistic.
+// Which other figures may share a statistic's p-value, and so stand before it.
+pub data Sharing {
+  // A change in R² shares its p-value with the change in F, and with no other statistic.
+  change: Bool = false,
+  // A coefficient, b or β, shares one with a test of that coefficient alone.
+  coefficient: Bool = true,
+  // After a chi-square, w is an effect size. Elsewhere it's Wilcoxon's statistic.
+  w: Bool = true,
+}
+
 const change_words: List<Text> = ["change", "δ", "δr"]
 
 // No more tokens than this may come between a statistic and its p-value.
@@ -26,7 +39,7 @@ fn follows_square(cursor: Cursor) -> Bool {
 // Skips "p", "ps", "p-value" or "padj", if a relation comes next.
 pub fn skip_name(edit cursor: Cursor) -> Bool {
   start = cursor.at
-  if follows_square(cursor) or not cursor.skip_word(["p", "ps", "padj", "p_adj"]) { return false }
+  if follows_square(cursor) or not cursor.skip_word(p_names) { return false }
   _ = cursor.skip_suffix(["value", "values"])
   if cursor.peek() is :relation(_) { return true }
   cursor.at = start
@@ -48,13 +61,12 @@ pub fn has_prose(tokens: [Token]) -> Bool {
 }
 
 // Moves to the relation of the p-value that follows a statistic, or stays put if there isn't one.
-pub fn seek(edit cursor: Cursor, is_of_change: Bool = false) -> Bool {
+pub fn seek(edit cursor: Cursor, sharing: Sharing = Sharing {}) -> Bool {
   start = cursor.at
   var depth = 0
   while not cursor.is_done() and cursor.at < start + max_distance and depth >= 0 {
-    if skip_name(edit cursor) { return true }
-    if is_of_change and cursor.skip_word(change_words) { continue }
-    if starts_something_else(cursor, start, depth > 0) { break }
+    if starts_something_else(cursor, start, depth > 0, sharing) { break }
+    if not may_be_subscript(cursor) and skip_name(edit cursor) { return true }
     if cursor.peek() is :open { depth += 1 }
     if cursor.peek() is :close { depth -= 1 }
     cursor.at += 1
@@ -64,19 +76,43 @@ pub fn seek(edit cursor: Cursor, is_of_change: Bool = false) -> Bool {
   false
 }
 
+// After a statistic, a "p" that follows any square is taken for an effect size's, since pasting may
+// have changed the letter, as in "g2p = .12".
+fn may_be_subscript(cursor: Cursor) -> Bool {
+  cursor.peek(ahead: -1) is :mark('_') | :word("squared")
+    or (cursor.peek(ahead: -1) is :number("2") and cursor.peek(ahead: -2) is :word(_) | :mark(_))
+}
+
 // The statistic ends just before `start`.
-fn starts_something_else(cursor: Cursor, start: Size, is_in_brackets: Bool) -> Bool {
+fn starts_something_else(
+  cursor: Cursor,
+  start: Size,
+  is_in_brackets: Bool,
+  sharing: Sharing,
+) -> Bool {
+  last = cursor.peek(ahead: -1)
+  is_new_clause = last is :mark(';') | :word("and" | "with")
   match cursor.peek() {
+    // Only half of ".01 < p < .05" would be checked.
+    :word(word) if p_names.has(word) => last is :relation(_)
+    :word(word) if change_words.has(word) => not sharing.change
+    :word("b" | "β") => is_new_clause or not sharing.coefficient
+    :word("w") => is_new_clause or not sharing.w
     // R² is an effect size, but a correlation has a p-value of its own.
     :word("r") => cursor.peek(ahead: 1) is not :number("2")
     :word(word) => not between_words.has(word)
+    :number(_) if means.sees_number_with_spread(cursor) => true
+    // This is a second statistic, as in "t(28) = 2.20 to 3.10".
+    :number(_) if cursor.at == start + 1 and last is :mark('&' | ';') | :word("to") =>
+      cursor.peek(ahead: 1) is not :mark('%' | '-')
     :number("1") if cursor.sees_word(["sided", "tail", "tailed"], ahead: 2) => false
     // This ends the interval in "CI −0.50, −0.05", unless it's a second statistic.
     :number(_) if cursor.sees_signed() and cursor.peek(ahead: -1) is :mark(',') =>
       cursor.at == start + 1
     :number(_) =>
       not is_in_brackets and cursor.follows_joiner() and cursor.peek(ahead: 1) is not :mark('%')
-    :mark(';') => cursor.sees_word(["b", "w", "β"], ahead: 1)
+    // This is a table's key, as in "* p < .05".
+    :mark('*' | '†' | '‡') => cursor.tokens[cursor.at].gap == :line and last is not :mark(',' | ';')
     :mark('.') => true
     else => false
   }
@@ -90,13 +126,14 @@ pub fn read(edit cursor: Cursor) -> Reported? {
   text = reported.number.text
   if not (text.has('.') or text.has('e') or text is "0" | "1") { return none }
 
-  is_joined = cursor.peek() is :mark(',') or cursor.sees_word(["and", "to"])
-  has_another = cursor.peek(ahead: 1) is :number(next) and (next.has('.') or next.starts_with("0"))
-    or cursor.sees_word(["p"], ahead: 1)
-  if (is_joined and has_another and not cursor.sees_signed(ahead: 1))
-      or cursor.peek() is :mark('%') {
-    return none
-  }
+  if cursor.peek() is :mark('%') or sees_second_value(cursor) { none } else { reported }
+}
 
-  reported
+fn sees_second_value(take cursor: Cursor) -> Bool {
+  if not (lists.skip_joiner(edit cursor) or cursor.skip_word(["to"])) { return false }
+  match cursor.peek() {
+    :number(text) => (text.has('.') or text.starts_with("0")) and not cursor.sees_signed()
+    :relation(_) | :word("p") => true
+    else => false
+  }
 }

@@ -4,7 +4,7 @@ import ../rules/verdict { Test }
 import ./cursor { Cursor }
 import ./degrees { Family }
 import ./finding { Subject }
-import ./p_values
+import ./p_values { Sharing }
 
 // Reads a t, F or chi-square test. If this returns none, the cursor may be left anywhere.
 pub fn read_test(edit cursor: Cursor) -> Subject? {
@@ -13,15 +13,21 @@ pub fn read_test(edit cursor: Cursor) -> Subject? {
   (family, leading_df) = try read_heading(edit cursor)
   statistic = cursor.read_reported()
   df = if leading_df is none { degrees.read_trailing(edit cursor) } else { leading_df }
-  has_p = p_values.seek(edit cursor, is_of_change: is_change)
+  found_design = if df is some(texts) { degrees.design(family, texts) } else { none }
+  has_p = p_values.seek(edit cursor, sharing: Sharing {
+    change: is_change,
+    coefficient: found_design?.has_direction() else true,
+    w: family == :chi_square,
+  })
+
   is_summary = is_plural or (has_p and cursor.sees_word(["ps", "values"], ahead: -1))
   p: Reported? = if has_p { p_values.read(edit cursor) } else { none }
 
   if is_summary { return :unreadable(:summary) }
   if has_p and p is none { return :unreadable(:unclear_number) }
   value = statistic else return :unreadable(:unclear_number)
-  df_texts = df else return :unreadable(:no_df)
-  design = degrees.design(family, df_texts) else return :unreadable(:unclear_df)
+  if df is none { return :unreadable(:no_df) }
+  design = found_design else return :unreadable(:unclear_df)
   if family != :t and value.number.digits < 0 { return :unreadable(:negative) }
   :test(Test { design, statistic: value, p })
 }
