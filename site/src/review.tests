@@ -86,6 +86,15 @@ test "an average between a statistic and its p-value is listed" {
   expect statuses(Notes {}, "t(28) = 2.20 (3.47 ± 1.20), p = .036").has(:waiting)
 }
 
+test "a result isn't recomputed as a test that it only looks like" {
+  passage = each(
+    "A Wilcoxon test showed a rise, T(20) = 52, p = .048.",
+    "t²(28) = 4.84, p = .036",
+    "χ2(84, 2) = 7.52, p = .023",
+  )
+  expect statuses(Notes {}, passage) == [Status.unchecked]
+}
+
 const fragments: List<Text> = [
   "t", "F", "χ²", "M", "n", "p", "r", "df", "SD", "mean of", "and", "one-tailed", "Welch", "(", ")",
   ",", ";", ". ", " ", "\n", "=", "<", "−", "±", "0", "1", "28", "2.20", ".05", "1e99", "9999999",
