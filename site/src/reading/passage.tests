@@ -183,3 +183,31 @@ test "one enormous sentence is read to its end in good time, whatever it repeats
     expect find_results(passage).last()?.span.end == passage.size
   }
 }
+
+type SmallDf = Int where 1 <= it <= 40
+
+test "a chi-square's sample size is never taken for its degrees of freedom" (
+  df: SmallDf,
+  more_people: u16,
+) {
+  people = df + 1 + more_people
+  for inside in ["{df}, {people}", "{df}, N = {people}"] {
+    expect readings("χ²({inside}) = 7.52") == ["chi {df} = 7.52 p missing"]
+  }
+
+  expect readings("χ²({people}, {df}) = 7.52") == ["unclear_df: χ²({people}, {df}) = 7.52"]
+}
+
+test "a letter is read as a t or an F unless it's squared, or is the T of another method" {
+  for letter in ["t", "T", "F"] {
+    for script in ["", "1", "2", "₂", "²"] {
+      for method in ["Student’s", "Wilcoxon’s", "Hotelling’s"] {
+        df = if letter == "F" { "1, 28" } else { "28" }
+        result = "{letter}{script}({df}) = 4.84, p = .036"
+        is_other = script == "²" or (letter == "T" and method != "Student’s")
+        read = readings("By {method} test it rose, {result}.")
+        expect (result, read.size, read[0] == "other_test: {result}") == (result, 1, is_other)
+      }
+    }
+  }
+}
