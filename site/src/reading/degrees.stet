@@ -55,7 +55,10 @@ fn read_list(edit cursor: Cursor) -> List<Text> {
   var texts = List<Text>()
   while cursor.read_digits() is some(text) {
     texts.push(text)
-    if cursor.peek(ahead: 1) is not :number(_) or not cursor.skip_separator() { break }
+
+    // The list doesn't run on into "95% CI".
+    has_more = cursor.peek(ahead: 1) is :number(_) and cursor.peek(ahead: 2) is not :mark('%')
+    if not has_more or not cursor.skip_separator() { break }
   }
 
   texts
@@ -64,8 +67,12 @@ fn read_list(edit cursor: Cursor) -> List<Text> {
 pub fn design(family: Family, texts: [Text]) -> Design? {
   match (family, texts) {
     (:t, [df]) => :t(try single_df(df))
-    // The second number in "χ2(1, 90)" is the sample size.
-    (:chi_square, [df]) | (:chi_square, [df, _]) => :chi_square(try single_df(df))
+    (:chi_square, [df]) => :chi_square(try single_df(df))
+    // The second number in "χ2(1, 90)" is the sample size, but some authors put that first.
+    (:chi_square, [first, second]) => {
+      (df, people) = (try single_df(first), try numbers.parse(second))
+      if df.number.value() < people.value() { :chi_square(df) } else { none }
+    }
     (:f, [effect, error]) => :f(try single_df(effect), try parse_df(error))
     (:f, [both]) => {
       (effect, error) = both.cut(',')

@@ -198,6 +198,13 @@ test "a chi-square's sample size is never taken for its degrees of freedom" (
   expect readings("χ²({people}, {df}) = 7.52") == ["unclear_df: χ²({people}, {df}) = 7.52"]
 }
 
+test "an interval's level isn't taken for degrees of freedom" {
+  rest = ", 95% CI [0.1, 0.9], p = .036"
+  expect readings("t = 2.20, df = 28{rest}") == ["t 28 = 2.20 p = .036"]
+  expect readings("χ² = 149.2, df = 120{rest}") == ["chi 120 = 149.2 p = .036"]
+  expect readings("F = 3.53, df = 2{rest}") == ["unclear_df: F = 3.53, df = 2{rest}"]
+}
+
 test "a letter is read as a t or an F unless it's squared, or is the T of another method" {
   for letter in ["t", "T", "F"] {
     for script in ["", "1", "2", "₂", "²"] {

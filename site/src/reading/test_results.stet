@@ -10,6 +10,7 @@ import ./p_values { Sharing }
 pub fn read_test(edit cursor: Cursor) -> Subject? {
   is_plural = cursor.sees_word(["ts", "fs", "δfs"])
   is_change = sees_change_in_f(cursor)
+  is_lookalike = sees_lookalike(cursor)
   (family, leading_df) = try read_heading(edit cursor)
   statistic = cursor.read_reported()
   df = if leading_df is none { degrees.read_trailing(edit cursor) } else { leading_df }
@@ -23,6 +24,7 @@ pub fn read_test(edit cursor: Cursor) -> Subject? {
   is_summary = is_plural or (has_p and cursor.sees_word(["ps", "values"], ahead: -1))
   p: Reported? = if has_p { p_values.read(edit cursor) } else { none }
 
+  if is_lookalike { return :unreadable(:other_test) }
   if is_summary { return :unreadable(:summary) }
   if has_p and p is none { return :unreadable(:unclear_number) }
   value = statistic else return :unreadable(:unclear_number)
@@ -30,6 +32,20 @@ pub fn read_test(edit cursor: Cursor) -> Subject? {
   design = found_design else return :unreadable(:unclear_df)
   if family != :t and value.number.digits < 0 { return :unreadable(:negative) }
   :test(Test { design, statistic: value, p })
+}
+
+// A method is looked for this many tokens before its statistic.
+const method_reach = 60
+
+// A squared t or F has another distribution, and so have Wilcoxon's T and Hotelling's.
+fn sees_lookalike(cursor: Cursor) -> Bool {
+  is_squared = cursor.tokens.get(cursor.at + 1)?.is_square else false
+  if is_squared { return cursor.sees_word(["f", "t"]) }
+  cursor.is_capital()
+    and cursor.sees_word(["t"])
+    and cursor.tokens[max(0, cursor.at - method_reach)..cursor.at].any(
+      token => token.kind is :word("hotelling" | "wilcoxon")
+    )
 }
 
 // Reads a test's name, and any degrees of freedom that come before its statistic.

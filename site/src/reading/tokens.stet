@@ -28,7 +28,7 @@ pub fn Kind.is_decimal(self) -> Bool {
 // The white space that comes before a token.
 pub type Gap = touching | space | line | paragraph
 
-pub data Token { kind: Kind, span: Span, gap: Gap, is_capital: Bool }
+pub data Token { kind: Kind, span: Span, gap: Gap, is_capital: Bool, is_square: Bool }
 
 // The accent that makes x̄, the symbol for a mean.
 const bar_above: Char = '\u{304}'
@@ -55,6 +55,7 @@ pub fn tokenize(passage: Str) -> List<Token> {
       span: Span { start: offsets[start], end: offsets[scanner.at] },
       gap,
       is_capital,
+      is_square: scanner.chars[start] == '²',
     })
   }
 }
