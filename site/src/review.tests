@@ -54,6 +54,21 @@ test "a label that follows a t test's p-value makes it one-tailed" {
     == [Status.consistent]
 }
 
+test "a remark about other tests isn't the label of the test before it" {
+  passage = "It rose, t(28) = 2.20, p = .036; one-tailed tests were used for the rest."
+  expect statuses(Notes {}, passage) == [Status.consistent]
+}
+
+test "a test that's labelled two-tailed can't pass as one-tailed" {
+  passage = "Planned tests were one-tailed. It rose, t(28) = 2.20, p = .018, two-tailed."
+  expect statuses(Notes {}, passage) == [Status.flagged]
+}
+
+test "a one-tailed label may name its tail, or have lost its hyphen" {
+  label = each("right-tailed", "single-tailed", "onetailed")
+  expect statuses(Notes {}, "It rose, t(28) = 2.20, p = .018 ({label}).") == [Status.consistent]
+}
+
 test "a number that pasting has damaged is neither flagged nor passed" {
   passage = each(
     "t(28) = 2.20, p = 3.6 · 10−2",
