@@ -77,6 +77,50 @@ test "a test passes if each p-value is what its label says, and is flagged if th
   }
 }
 
+const one_tailed: List<Text> = [
+  "one-tailed", "1-sided", "onetailed", "onesided", "one—tailed", "single-tailed", "right-tailed",
+  "left-tailed", "upper-tailed", "lower tailed",
+]
+
+const two_tailed: List<Text> = ["two-tailed", "2-tailed", "Two sided", "twotailed", "twosided"]
+
+const labelled: List<Text> = [
+  "p = P (LABEL)", "p = P, LABEL", "p = P; LABEL", "LABEL p = P", "p = P (LABEL t-test)",
+  "p = P, LABEL Welch’s t test, d = 0.81", "p = P LABEL and it stayed there",
+]
+
+// Whether each of t(28) = 2.20's p-values passes, the one-tailed and then the two-tailed.
+fn passes(form: Str) -> List<Bool> {
+  [".018", ".036"].map(p => verdicts(form.replace("= P", "= {p}"))[0] is :agrees(_))
+}
+
+test "a test's own label settles its tails, whatever is said of other tests" {
+  elsewhere = each(
+    ".",
+    ". Planned tests were one-tailed.",
+    ". Other tests were two-tailed.",
+    ", and fell, t(9) = 2.26, p = .025 (one-tailed).",
+  )
+  for layout in labelled {
+    for label in one_tailed + two_tailed {
+      form = "It rose, t(28) = 2.20, {layout.replace("LABEL", label)}{elsewhere}"
+      expect (form, passes(form)) == (form, [one_tailed.has(label), two_tailed.has(label)])
+    }
+  }
+}
+
+test "words that go on to something else don't hold the test before them to one tail" {
+  rest = each(" tests were used for the rest", " t(9) = 2.26, p = .025", " 95% CI [0.1, ∞]")
+  for joiner in [", ", "; ", " ("] {
+    for label in one_tailed {
+      form = "It rose, t(28) = 2.20, p = P{joiner}{label}{rest}."
+      expect (form, passes(form)) == (form, [true, true])
+    }
+  }
+
+  expect passes("t(28) = 2.20, p = P; one-tailed t-test, t(9) = 2.26, p = .025") == [true, true]
+}
+
 fn verdicts(passage: Str) -> List<Verdict> { tests_in(passage).map(reported => reported.verdict()) }
 
 test "a p-value that may be adjusted is left unchecked, and not flagged" {
