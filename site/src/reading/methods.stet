@@ -3,13 +3,13 @@ import ../rules/significance { Design, Df }
 import ../rules/verdict { Sidedness, Test }
 import ./cursor { Cursor }
 import ./finding { Found }
+import ./labels
 import ./p_values
 import ./tokens { Span, Token }
 
-type Cue = one_tailed | adjusted | estimated_error_df | sphericity
+type Cue = one_tailed | two_tailed | adjusted | estimated_error_df | sphericity
 
 table cue_of(word: Str, next: Str) -> Cue? {
-  "one" or "1"                            | "tailed" or "tail" or "sided"          => :one_tailed
   "bonferroni" or "holm" or "tukey" or "hsd" or "dunnett" or "howell" | _          => :adjusted
   "sidak" or "šidák" or "scheffe" or "scheffé" or "fdr" or "fwe" or "hochberg" | _ => :adjusted
   "corrected" or "correction" or "padj" or "p_adj" | _                             => :adjusted
@@ -23,19 +23,35 @@ table cue_of(word: Str, next: Str) -> Cue? {
 }
 
 // In "p = .036 (one-tailed p = .018)", `second_p_of` is the test that the first p-value belongs to.
-pub data Mention { cue: Cue, span: Span, second_p_of: Span? }
+// `goes_on` is true of a label that begins something else, as in "one-tailed tests were used".
+pub data Mention { cue: Cue, span: Span, second_p_of: Span? = none, goes_on: Bool = false }
 
 pub fn mentions(sentence: [Token], results: [Found]) -> List<Mention> {
   var found = List<Mention>()
   for at, token in sentence {
-    var cursor = Cursor { tokens: sentence, at: at + 1 }
-    opens_brackets = cursor.peek(ahead: -2) is :open
+    var cursor = Cursor { tokens: sentence, at }
+    before = cursor.peek(ahead: -1)
+    if labels.read(edit cursor) is some(label) {
+      goes_on = labels.goes_on(cursor, before is :mark(';'))
+      has_own_p = leads_to_p(edit cursor, before is :open)
+      found.push(Mention {
+        cue: if label == :one_tailed { :one_tailed } else { :two_tailed },
+        span: token.span,
+        second_p_of: if has_own_p {
+          test_just_before(sentence[..at], token.span, results)
+        } else {
+          none
+        },
+        goes_on,
+      })
+
+      continue
+    }
+
+    cursor.at += 1
     _ = cursor.skip(:mark('-'))
     cue = cue_of(token.kind.spelling(), cursor.peek().spelling()) else continue
-    cursor.at += 1
-    has_own_p = cue == :one_tailed and leads_to_p(edit cursor, opens_brackets)
-    second_p_of = if has_own_p { test_just_before(sentence[..=at], results) } else { none }
-    found.push(Mention { cue, span: token.span, second_p_of })
+    found.push(Mention { cue, span: token.span })
   }
 
   found
@@ -49,9 +65,9 @@ fn leads_to_p(edit cursor: Cursor, opens_brackets: Bool) -> Bool {
   p_values.skip_name_or_phrase(edit cursor)
 }
 
-// The test that the last of these tokens follows, if it has its p-value and no prose comes between.
-fn test_just_before(tokens: [Token], results: [Found]) -> Span? {
-  label = tokens[tokens.size - 1].span
+// The test that a label follows, if it has its p-value and no prose comes between. `tokens` are
+// those before the label.
+fn test_just_before(tokens: [Token], label: Span, results: [Found]) -> Span? {
   last = try results.get(results.partition_point(found => found.span.start < label.start) - 1)
   :test(reported) = last.subject else return none
   if reported.p is none or label.start < last.span.end { return none }
@@ -65,7 +81,7 @@ const joining_marks = ascii_set(" ,;([\r\n")
 fn Mention.labels(self, result: Span, passage: Str) -> Bool {
   if @second_p_of is not none { return false }
   if @span.start < result.end { return @span.start >= result.start }
-  passage[result.end..@span.start].trim_start_chars(joining_marks).is_empty()
+  not @goes_on and passage[result.end..@span.start].trim_start_chars(joining_marks).is_empty()
 }
 
 // What's said anywhere in the passage, and so may be true of any of its tests.
@@ -91,25 +107,27 @@ pub fn Methods.apply(self, edit reported: Test, span: Span, nearby: [Mention], p
   // Only a correction in the test's own sentence can excuse it.
   claim reported.may_be_adjusted == any mention in nearby { mention.cue is :adjusted | :sphericity }
 
-  // A test keeps its two tails unless one-tailed tests are mentioned, and is held to one tail only
-  // by a label of its own.
-  spec labels = nearby.filter(mention => mention.cue == :one_tailed)
-  claim if labels.is_empty() and not @cues.has(:one_tailed) {
+  // A test is held to one tail only by a label of its own. It keeps its two tails if its label says
+  // so, or if one-tailed tests aren't mentioned.
+  spec ones = nearby.filter(mention => mention.cue == :one_tailed)
+  spec says_one = any label in ones { label.labels(span, passage) }
+  spec says_two = any label in nearby { label.cue == :two_tailed and label.labels(span, passage) }
+  claim if old reported.sidedness == :two { (reported.sidedness == :one) == says_one }
+  claim if not says_one and (says_two or (ones.is_empty() and not @cues.has(:one_tailed))) {
     reported.sidedness == old reported.sidedness
   }
 
-  claim if @cues.has(:one_tailed) { reported.sidedness != :two }
-  claim if old reported.sidedness == :two {
-    (reported.sidedness == :one) == any label in labels { label.labels(span, passage) }
-  }
+  claim if @cues.has(:one_tailed) and not says_two { reported.sidedness != :two }
 
   // A label may be meant for its neighbours too, but not for one that gives that p-value
   // separately.
   may_share_label = nearby.any(mention => mention.cue == :one_tailed)
-    and not nearby.any(mention => mention.second_p_of == span)
+    and not nearby.any(mention => mention.cue == :one_tailed and mention.second_p_of == span)
+  is_two_tailed =
+    nearby.any(mention => mention.cue == :two_tailed and mention.labels(span, passage))
   if nearby.any(mention => mention.cue == :one_tailed and mention.labels(span, passage)) {
     reported.sidedness = :one
-  } else if @cues.has(:one_tailed) or may_share_label {
+  } else if (@cues.has(:one_tailed) or may_share_label) and not is_two_tailed {
     reported.sidedness = :either
   }
 

@@ -86,7 +86,7 @@ const two_tailed: List<Text> = ["two-tailed", "2-tailed", "Two sided", "twotaile
 
 const labelled: List<Text> = [
   "p = P (LABEL)", "p = P, LABEL", "p = P; LABEL", "LABEL p = P", "p = P (LABEL t-test)",
-  "p = P, LABEL Welch’s t test, d = 0.81", "p = P LABEL and it stayed there",
+  "p = P, LABEL Welch’s t test, d = 0.81", "p = P, LABEL and it stayed there",
 ]
 
 // Whether each of t(28) = 2.20's p-values passes, the one-tailed and then the two-tailed.

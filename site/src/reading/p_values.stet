@@ -2,6 +2,7 @@
 // this gives up at the first word that isn't part of an effect size or the like.
 import ../rules/printed { Reported }
 import ./cursor { Cursor }
+import ./labels
 import ./lists
 import ./means
 import ./tokens { Token }
@@ -10,8 +11,8 @@ const p_names: List<Text> = ["p", "p_adj", "padj", "ps"]
 
 const between_words: List<Text> = [
   "adjusted", "and", "b", "bf", "ci", "cohen", "corrected", "cramer", "cramér", "d", "dz", "eta",
-  "g", "ges", "hedges", "mse", "n", "one", "p", "partial", "phi", "s", "se", "sided", "squared",
-  "tail", "tailed", "to", "two", "v", "w", "with", "β", "ε", "η", "ηg", "ηp", "φ", "ϕ", "ω", "ωp",
+  "g", "ges", "hedges", "mse", "n", "p", "partial", "phi", "s", "se", "squared",
+  "to", "v", "w", "with", "β", "ε", "η", "ηg", "ηp", "φ", "ϕ", "ω", "ωp",
 ]
 
 // Which other figures may share a statistic's p-value, and so stand before it.
@@ -55,9 +56,16 @@ pub fn skip_name_or_phrase(edit cursor: Cursor) -> Bool {
   cursor.skip_word(["is", "of", "was"]) and cursor.peek() is :number(_) | :relation(_)
 }
 
-// Whether there's a word that isn't part of an effect size or the like.
+// Whether there's a word that isn't part of an effect size, a label or the like.
 pub fn has_prose(tokens: [Token]) -> Bool {
-  tokens.any(token => token.kind is :word(word) and not between_words.has(word))
+  var cursor = Cursor { tokens }
+  while not cursor.is_done() {
+    if labels.read(edit cursor) is not none { continue }
+    if cursor.peek() is :word(word) and not between_words.has(word) { return true }
+    cursor.at += 1
+  }
+
+  false
 }
 
 // Moves to the relation of the p-value that follows a statistic, or stays put if there isn't one.
@@ -65,6 +73,7 @@ pub fn seek(edit cursor: Cursor, sharing: Sharing = Sharing {}) -> Bool {
   start = cursor.at
   var depth = 0
   while not cursor.is_done() and cursor.at < start + max_distance and depth >= 0 {
+    if labels.read(edit cursor) is not none { continue }
     if starts_something_else(cursor, start, depth > 0, sharing) { break }
     if not may_be_subscript(cursor) and skip_name(edit cursor) { return true }
     if cursor.peek() is :open { depth += 1 }
@@ -104,8 +113,7 @@ fn starts_something_else(
     :number(_) if means.sees_number_with_spread(cursor) => true
     // This is a second statistic, as in "t(28) = 2.20 to 3.10".
     :number(_) if cursor.at == start + 1 and last is :mark('&' | ';') | :word("to") =>
-      cursor.peek(ahead: 1) is not :mark('%' | '-')
-    :number("1") if cursor.sees_word(["sided", "tail", "tailed"], ahead: 2) => false
+      cursor.peek(ahead: 1) is not :mark('%')
     // This ends the interval in "CI −0.50, −0.05", unless it's a second statistic.
     :number(_) if cursor.sees_signed() and cursor.peek(ahead: -1) is :mark(',') =>
       cursor.at == start + 1
