@@ -69,6 +69,21 @@ test "a one-tailed label may name its tail, or have lost its hyphen" {
   expect statuses(Notes {}, "It rose, t(28) = 2.20, p = .018 ({label}).") == [Status.consistent]
 }
 
+test "a correction in a test's own sentence excuses it, in other words too" {
+  passage = each(
+    "It rose, t(28) = 2.20, p = .11 (adjusted).",
+    "After corrections for the false discovery rate, t(28) = 2.20, p = .11.",
+    "It rose, F(2, 58) = 5.20, p = .017, ε = .71.",
+    "Bonferroni tests (see Suppl. Table 2) showed a rise, t(28) = 2.20, p = .11.",
+  )
+  expect statuses(Notes {}, passage) == [Status.unchecked]
+}
+
+test "a correction in the sentence before doesn't hide a flag" {
+  before = each("(We used Bonferroni’s method there.)", "We used Bonferroni’s method there.12")
+  expect statuses(Notes {}, "{before} It fell, t(28) = 2.20, p = .11.") == [Status.flagged]
+}
+
 test "a number that pasting has damaged is neither flagged nor passed" {
   passage = each(
     "t(28) = 2.20, p = 3.6 · 10−2",
