@@ -153,6 +153,35 @@ test "a correction excuses a mismatch in its own sentence, and in no other" {
   }
 }
 
+const other_wordings: List<Text> = [
+  "corrections", "correcting for three tests", "an adjustment", "adjustments", "it (adjusted)",
+  "the false discovery rate", "the familywise rate", "the family-wise rate", "multiplicity",
+  "a multiple comparison procedure", "multiple tests", "Newman–Keuls", "5,000 permutations",
+  "bootstrapping", "Monte Carlo", "ε = .71", "epsilon = .71",
+]
+
+const endings: List<Text> = [
+  ".", "?", ".)", ".]", ".”", ".\"", ".’)", ".12", ".3,4", ".¹²", ".[12]",
+]
+
+const asides: List<Text> = [
+  "Fig. S1", "Figs. S1", "Suppl. Table 2", "Supp. Tab. S2", "Eq. A1", "Lee et al. Table 2",
+]
+
+test "a correction reaches just its own sentence, however it's worded and the sentences end" {
+  wrong = "t(28) = 2.20, p = .11"
+  (ending, aside) = (endings[each(0..endings.size)], asides[each(0..asides.size)])
+  for name in corrections + other_wordings {
+    passage = "It rose, {wrong}, too{ending} With {name} (see {aside}), {wrong}, too{ending} It fell, {wrong}."
+    expect (passage, verdicts(passage) is [:disagrees, :adjusted, :disagrees]) == (passage, true)
+  }
+}
+
+test "an adjusted mean or a squared epsilon isn't a correction" {
+  other = each("adjusted means", "adjusted R² = .1", "ε² = .1", "one family")
+  expect verdicts("With {other}, t(28) = 2.20, p = .11.") is [:disagrees]
+}
+
 fn rounded_dfs(passage: Str) -> List<Bool> {
   tests_in(passage).flat_map(reported => match reported.design {
     :t(df) | :chi_square(df) => [df.is_rounded]
