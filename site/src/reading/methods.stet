@@ -12,14 +12,22 @@ type Cue = one_tailed | two_tailed | adjusted | estimated_error_df | sphericity
 table cue_of(word: Str, next: Str) -> Cue? {
   "bonferroni" or "holm" or "tukey" or "hsd" or "dunnett" or "howell" | _          => :adjusted
   "sidak" or "šidák" or "scheffe" or "scheffé" or "fdr" or "fwe" or "hochberg" | _ => :adjusted
-  "corrected" or "correction" or "padj" or "p_adj" | _                             => :adjusted
-  "permutation" or "bootstrap" or "bootstrapped" | _                               => :adjusted
-  "adjusted"                              | "p"                                    => :adjusted
-  "multiple"                              | "comparisons" or "testing"             => :adjusted
-  "welch" or "satterthwaite" or "kenward" | _                                      => :estimated_error_df
-  "unequal"                               | "variance" or "variances"              => :estimated_error_df
-  "geisser" or "feldt"                    | _                                      => :sphericity
-  _                                       | _                                      => none
+  "corrected" or "correcting" or "correction" or "corrections" | _                 => :adjusted
+  "adjustment" or "adjustments" or "padj" or "p_adj" | _                           => :adjusted
+  "familywise" or "multiplicity" or "keuls" | _                                    => :adjusted
+  "permutation" or "permutations" or "carlo" | _                                   => :adjusted
+  "bootstrap" or "bootstrapped" or "bootstrapping" | _                             => :adjusted
+  // With another word after them, these are something else, such as "adjusted means" or "ε²".
+  "adjusted"                                | "p" or ""                            => :adjusted
+  "ε" or "epsilon"                          | ""                                   => :adjusted
+  "multiple"                                | "comparison" or "comparisons"        => :adjusted
+  "multiple"                                | "testing" or "tests"                 => :adjusted
+  "false"                                   | "discovery"                          => :adjusted
+  "family"                                  | "wise"                               => :adjusted
+  "welch" or "satterthwaite" or "kenward"   | _                                    => :estimated_error_df
+  "unequal"                                 | "variance" or "variances"            => :estimated_error_df
+  "geisser" or "feldt"                      | _                                    => :sphericity
+  _                                         | _                                    => none
 }
 
 // In "p = .036 (one-tailed p = .018)", `second_p_of` is the test that the first p-value belongs to.
