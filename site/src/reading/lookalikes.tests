@@ -133,3 +133,46 @@ test "a test or a p-value in a form that the page doesn't read is still listed" 
     each("t(n − 1) = 2.2", "Finteraction(1, 28) < 1", "G²(2) = 5.1", "p ≈ .04", "pbonf = .11")
   expect find_results(passage).map(found => Text(found.span.text_in(passage))) == [passage]
 }
+
+// Whether one result takes in the last number of this piece of a sentence.
+fn is_listed(piece: Str) -> Bool {
+  passage = "It rose, {piece}, in all."
+  end = passage.size - ", in all.".size
+  find_results(passage).any(found => found.span.start < end <= found.span.end)
+}
+
+test "any name with degrees of freedom and a value is listed" {
+  name = each("t", "F", "χ²", "χ2", "G", "D", "V", "λ", "Wald", "rpb", "τb")
+  var pieces = List<Text>()
+  for suffix in ["", "²", "1", "diff", "Welch", "_obs", "′"] {
+    for df in ["(2)", "(1, 28)", "(28.3)", "[2]", "(df = 2)", "（1，28）"] {
+      for value in [" = 5.1", " < 1", "=−.12"] { pieces.push("{name}{suffix}{df}{value}") }
+    }
+  }
+
+  expect pieces.filter(piece => not is_listed(piece)) == []
+}
+
+test "a t, an F or a chi-square is listed, whatever stands for its degrees of freedom" {
+  name = each("t", "F", "χ²", "χ2")
+  dfs = ["(n − 1)", "(N = 90, df = 1)", " (corrected)", "₂₈,₃", "₁, ₂₈"]
+  expect dfs.map(df => "{name}{df} = 4.10").filter(piece => not is_listed(piece)) == []
+  expect is_listed("χ²₁ = 4.10") and is_listed("χ21 = 4.10")
+}
+
+test "a p-value is listed, whatever its subscript and its sign" {
+  names = [
+    "p", "P-value", "p's", "p’s", "pbonf", "pFDR", "pGG", "p_perm", "Ptrend", "P for trend",
+    "p corrected", "p-interaction", "p (adjusted)", "p(one-tailed)", "pone-tailed", "p*",
+  ]
+  sign =
+    each(" = ", " < ", " ≈ ", " ~ ", ": ", "\u{2060} = ", "\u{b}=\u{3000}", "\u{feff}=\u{200e}")
+  for value in [".04", "0.04", "4.1e-3"] {
+    expect names.map(name => "{name}{sign}{value}").filter(piece => not is_listed(piece)) == []
+  }
+}
+
+test "a word that begins with p, or a bracket in prose, isn't a result" {
+  passage = each("power = .80", "pH = 7.4", "phi = .31", "see p: 12", "Study (2) = 14 people")
+  expect listing(passage).is_empty()
+}
