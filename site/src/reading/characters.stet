@@ -3,6 +3,13 @@
 pub table plain(c: Char) -> Char {
   '−' or '–' or '‒' or '‐' or '‑' or '⁻' => '-'
   '\u{a0}' or '\u{2000}'..='\u{200b}' or '\u{202f}' or '\u{205f}' or '\t' or '\r' => ' '
+  '\u{b}' or '\u{c}' or '\u{2028}' or '\u{3000}' => ' '
+  // These can't be seen at all.
+  '\u{ad}' or '\u{200c}'..='\u{200f}' or '\u{2060}' or '\u{feff}' => ' '
+  '（'                                   => '('
+  '）'                                   => ')'
+  '，'                                   => ','
+  '；'                                   => ';'
   '·'                                    => '.'
   '⩽' or '≦'                             => '≤'
   '⩾' or '≧'                             => '≥'

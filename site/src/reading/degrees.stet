@@ -9,7 +9,6 @@ pub type Family = t | f | chi_square
 // list is empty if the brackets hold anything else as well.
 pub fn read_bracketed(edit cursor: Cursor) -> List<Text>? {
   if cursor.peek() is not :open { return none }
-  if cursor.peek(ahead: 1) is :word(word) and word != "df" { return none }
   if skip_unclosed(edit cursor) { return some([]) }
 
   rest = cursor.tokens[cursor.at + 1..min(cursor.at + 16, cursor.tokens.size)]

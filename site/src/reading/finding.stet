@@ -12,6 +12,7 @@ pub type Obstacle =
   | summary
   | other_test
   | lone_p
+  | unknown_form
   | percentage
   | too_many_digits
 

@@ -7,6 +7,7 @@ import ./samples { Stated }
 import ./sentences
 import ./test_results
 import ./tokens { Span, Token, tokenize }
+import ./unknown_forms
 
 type Sentence { results: List<Found>, mentions: List<Mention>, sizes: Stated }
 
@@ -62,5 +63,7 @@ fn read_result(edit cursor: Cursor, edit listed: Set<Size>) -> Subject? {
   cursor.at = start
   if test_results.read_other_test(edit cursor) is some(subject) { return subject }
   cursor.at = start
-  test_results.read_lone_p(edit cursor)
+  if test_results.read_lone_p(edit cursor) is some(subject) { return subject }
+  cursor.at = start
+  unknown_forms.read(edit cursor)
 }

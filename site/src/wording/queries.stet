@@ -134,5 +134,6 @@ table obstacle_question(obstacle: Obstacle) -> Str? {
   :negative                                      => "Could you please confirm the sign of this statistic?"
   :summary                                       => "Could you please give each of these tests in full?"
   :lone_p                                        => "Could you please give the test statistic that goes with this p-value?"
+  :unknown_form                                  => "Could you please give this result’s statistic, degrees of freedom and p-value?"
   :other_test or :percentage or :too_many_digits => none
 }

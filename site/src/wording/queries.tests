@@ -48,6 +48,7 @@ test "each kind of unchecked result has its own question" {
     ("M = 3,47", "confirm the values that are meant here"),
     ("F(1, 9) = −3.2", "confirm the sign of this statistic"),
     ("Fs < 1", "give each of these tests in full"),
+    ("p ≈ .03", "give this result’s statistic, degrees of freedom and p-value"),
     ("p = .03", "give the test statistic that goes with this p-value"),
   )
   var notes = Notes {}

@@ -48,6 +48,7 @@ table obstacle_summary(obstacle: Obstacle) -> Str {
   :summary         => "Several tests at once"
   :other_test      => "Another kind of test"
   :lone_p          => "No statistic beside it"
+  :unknown_form    => "An unfamiliar form"
   :percentage      => "A percentage"
   :too_many_digits => "Too many digits"
 }

@@ -19,6 +19,7 @@ pub table obstacle_reason(obstacle: Obstacle) -> Str {
   :summary         => "This sums up several tests, whose own numbers aren’t given."
   :other_test      => "Only t, F and chi-square tests are recomputed."
   :lone_p          => "No t, F or chi-square test comes directly before this p-value."
+  :unknown_form    => "This looks like a result, but isn’t in a form that the page reads, such as “t(28) = 2.20, p = .036”."
   :percentage      => "This is a percentage, and not an average rating."
   :too_many_digits => "This average has too many digits to check."
 }
