@@ -32,6 +32,18 @@ test "an average is read in each of its usual forms" {
   expect averages_in(passage) == ["3.47"]
 }
 
+test "an average is found whatever it's the average of" {
+  passage = each(
+    "The mean self-esteem score was 3.47.",
+    "The mean rating on a 7-point scale was 3.47.",
+    "The mean rating in Study 1 was 3.47.",
+    "(mean [SD], 3.47 [1.20])",
+    "(Mcats = 3.47)",
+    "It was 3.47 +/- 1.20.",
+  )
+  expect averages_in(passage) == ["3.47"]
+}
+
 test "the sign and the places are kept" {
   :average(average) = find_results("M = −0.50")[0].subject else panic("not an average")
   expect average.mean == Mean { units: -50, places: 2 }
