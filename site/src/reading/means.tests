@@ -44,6 +44,45 @@ test "an average is found whatever it's the average of" {
   expect averages_in(passage) == ["3.47"]
 }
 
+test "an average's name, its description and its spread may each be worded in any way" {
+  name = each("The mean", "The average", "The mean (SD)", "The mean (± SD)", "The mean ± SD")
+  measures = ["rating", "self-esteem score", "PHQ-9 score", "children’s rating", "IQ"]
+  groups = [
+    "", " in Study 1", " on a 7-point scale", " of the 28 raters", " for a low-dose group",
+    " (out of 7)", " on the 1–7 scale",
+  ]
+  for measure in measures {
+    for group in groups {
+      for link in [" was ", " = ", ": "] {
+        passage = "{name} {measure}{group}{link}3.47."
+        expect (passage, averages_in(passage).map(text => text.first_bytes(4)) == ["3.47"])
+          == (passage, true)
+      }
+    }
+  }
+}
+
+test "a symbol or a spread marks an average, however it's set" {
+  opening =
+    each("M = ", "Mcats = ", "MCats = ", "M_cats = ", "mean, ", "mean [SD], ", "mean (± SD) ")
+  for spread in ["", ", SD = 1.20", "; SD, 1.20", " [1.20]", " +/- 1.20"] {
+    expect averages_in("({opening}3.47{spread})") == ["3.47"]
+  }
+
+  expect averages_in("It was 3.47{each(" ± ", "±", " +/- ", "+/-", " +/− ")}1.20.") == ["3.47"]
+}
+
+test "a description doesn't run on to a number that's something else" {
+  passage = each(
+    "The mean of 12 items and its SD was 1.20",
+    "The mean within-person r was .31",
+    "(Minimum = 1.00, Maximum = 7.00, MSerror = 1.20)",
+    "(the mean of 12 items) and its alpha was .85",
+    "d = 0.81 +/- 0.20",
+  )
+  expect averages_in(passage).is_empty()
+}
+
 test "the sign and the places are kept" {
   :average(average) = find_results("M = −0.50")[0].subject else panic("not an average")
   expect average.mean == Mean { units: -50, places: 2 }
