@@ -10,12 +10,12 @@ const spreads: List<Text> = ["sd", "se", "sem"]
 
 // These name something that isn't a total divided by a count.
 const other_summaries: List<Text> = [
-  "difference", "differences", "max", "md", "mdiff", "mdn", "median", "min", "mode", "mse", "sd",
-  "se", "square",
+  "difference", "differences", "mad", "mae", "max", "maximum", "md", "mdiff", "mdn", "median",
+  "min", "minimum", "mode", "msb", "mse", "mserror", "msw", "sd", "se", "square",
 ]
 
-// No more words than this may come between "mean" and its number.
-const max_words = 8
+// No more words and marks than this may come between "mean" and its number.
+const max_description = 16
 
 // A list that begins with a whole number has to come to a decimal one within this many tokens.
 const max_lead = 100
@@ -78,7 +78,8 @@ fn names_other(word: Str) -> Bool {
 // Skips "M =". Pasting flattens a subscript, which gives "M1 =", "Mcontrol =" or "M control =".
 fn skip_symbol(edit cursor: Cursor) -> Bool {
   :word(word) = cursor.peek() else return false
-  is_plain = (cursor.is_capital() and word is "m" | "ms") or word == "x̄"
+  is_capital = cursor.is_capital()
+  is_plain = (is_capital and word is "m" | "ms") or word == "x̄"
   if not (is_plain or word.starts_with("m")) or other_summaries.has(word) { return false }
   cursor.at += 1
   if cursor.is_touching() { _ = cursor.read_digits() }
@@ -88,15 +89,17 @@ fn skip_symbol(edit cursor: Cursor) -> Bool {
 
   skip_spread_label(edit cursor)
   if not cursor.skip(:relation(:equal)) { return false }
-  is_plain or cursor.sees_word(spreads, ahead: 2) or cursor.sees_word(spreads, ahead: 3)
+  has_spread = cursor.sees_word(spreads, ahead: 2) or cursor.sees_word(spreads, ahead: 3)
+  is_plain or has_spread or (is_capital and cursor.sees_decimal())
 }
 
-// Skips the "(SD)" of "mean (SD) = 3.47 (1.20)".
+// Skips the "(SD)" of "mean (SD) = 3.47 (1.20)", or a "± SD".
 fn skip_spread_label(edit cursor: Cursor) {
-  if cursor.peek() is :open
-      and cursor.sees_word(spreads, ahead: 1)
-      and cursor.peek(ahead: 2) is :close {
-    cursor.at += 3
+  start = cursor.at
+  is_bracketed = cursor.skip(:open)
+  is_marked = cursor.skip(:mark('±')) or is_bracketed
+  if not (is_marked and cursor.skip_word(spreads) and (not is_bracketed or cursor.skip(:close))) {
+    cursor.at = start
   }
 }
 
@@ -104,14 +107,55 @@ fn skip_spread_label(edit cursor: Cursor) {
 fn skip_phrase(edit cursor: Cursor) -> Bool {
   if not cursor.skip_word(names) { return false }
   skip_spread_label(edit cursor)
-  if cursor.skip(:relation(:equal)) or cursor.sees_decimal() { return true }
+  if cursor.skip(:relation(:equal)) { return true }
+  if cursor.skip(:mark(',')) or cursor.sees_decimal() { return cursor.sees_decimal() }
 
-  for skipped in 0..max_words {
-    :word(word) = cursor.peek() else break
-    if names_other(word) { return false }
-    cursor.at += 1
-    if (skipped == 0 or links.has(word)) and sees_value(cursor) { return true }
+  for skipped in 0..max_description {
+    if not skip_description(edit cursor) { break }
+    skip_spread_label(edit cursor)
+    if (skipped == 0 or cursor.sees_word(links, ahead: -1)) and sees_value(cursor) { return true }
   }
 
   (cursor.skip(:relation(:equal)) or cursor.skip(:mark(':'))) and cursor.sees_decimal()
+}
+
+// Skips one piece of what an average is of, as in "children’s self-esteem in Study 1 (n = 28)".
+fn skip_description(edit cursor: Cursor) -> Bool {
+  is_piece = match cursor.peek() {
+    :word("s") if cursor.peek(ahead: -1) is :mark('\'' | '’') => true
+    :word(word) => not names_other(word)
+    :number(_) => not cursor.sees_decimal() and not is_stated(cursor)
+    :mark('-' | '\'' | '’') => true
+    :open => return skip_remark(edit cursor)
+    else => false
+  }
+
+  if is_piece { cursor.at += 1 }
+  is_piece
+}
+
+// Whether a whole number is the average itself, unlike that of "the mean of 28 ratings".
+fn is_stated(cursor: Cursor) -> Bool {
+  is_count = cursor.sees_word(["of"], ahead: -1)
+    and cursor.peek(ahead: 1) is :word(word)
+    and word is not "and" | "with"
+  cursor.sees_word(links, ahead: -1) and not is_count
+}
+
+// Skips "(out of 7)" or "(n = 28)", but no brackets that could hold a result or be part of one.
+fn skip_remark(edit cursor: Cursor) -> Bool {
+  if cursor.is_touching() { return false }
+  for ahead in 1..max_description {
+    match cursor.peek(ahead: ahead) {
+      :close => {
+        cursor.at += ahead + 1
+        return true
+      }
+      :relation(_) if cursor.sees_word(["n"], ahead: ahead - 1) => {}
+      :relation(_) | :open => return false
+      else => if cursor.peek(ahead: ahead).is_decimal() { return false }
+    }
+  }
+
+  false
 }

@@ -119,6 +119,10 @@ fn Scanner.read_kind(edit self, has_sign: Bool) -> Kind {
     '(' | '[' => :open
     ')' | ']' => :close
     '²' => :number("2")
+    '+' if @peek() == '/' and @peek(ahead: 1) == '-' => {
+      @at += 2
+      :mark('±')
+    }
     '≤' => :relation(:at_most)
     '≥' => :relation(:at_least)
     '<' => :relation(if @skip('=') { :at_most } else { :below })
