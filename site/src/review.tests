@@ -84,6 +84,16 @@ test "a correction in the sentence before doesn't hide a flag" {
   expect statuses(Notes {}, "{before} It fell, t(28) = 2.20, p = .11.") == [Status.flagged]
 }
 
+// Both are true of t = −2.47, whose one-tailed p-value is .99 if a rise was predicted.
+test "a threshold that a negative t would meet isn't flagged" {
+  passage = each("t(28) < 1.70, p = .99 (one-tailed)", "t(28) < 1, p = .02")
+  expect statuses(Notes {}, passage) == [Status.unchecked]
+}
+
+test "an F that's said to be below zero isn't passed" {
+  expect statuses(Notes {}, "F(1, 28) < 0.00, p = .01") == [Status.unchecked]
+}
+
 test "a number that pasting has damaged is neither flagged nor passed" {
   passage = each(
     "t(28) = 2.20, p = 3.6 · 10−2",
