@@ -142,6 +142,31 @@ test "an honest threshold on the statistic passes, such as “F < 1”" (
   }
 }
 
+test "a threshold that's true of a t to the letter is never flagged" (
+  study: Study,
+  drawn: DrawnStatistic,
+) {
+  t_study = Study { ..study, family: :t }
+  size = t_study.statistic(drawn).value
+  signed = if drawn.is_negative { -size } else { size }
+  ways = ways_to_print(t_study.p_value(size))
+  for (limit, value) in size_limits {
+    for (sign, threshold) in [("", value), ("−", -value)] {
+      statistic = "{if signed < threshold { "<" } else { "≥" }} {sign}{limit}"
+      expect t_study.status(statistic, sim.one_of(ways)) != :flagged
+    }
+  }
+}
+
+test "an F or a chi-square passes only with a threshold that some such statistic meets" (
+  study: Study,
+) {
+  if study.family == :t { return }
+  for statistic in ["< 0", "≤ 0.00", "< −1", "= −0.01"] {
+    expect study.status(statistic, "= .01") == :unchecked
+  }
+}
+
 test "an honest one-tailed test passes, whichever way its effect went" (
   study: Study,
   drawn: DrawnStatistic,

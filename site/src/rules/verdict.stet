@@ -109,6 +109,41 @@ pub proof fn an_honest_test_passes(
   prove if reported.p is some(printed) { printed.probabilities().has(counted) }
 }
 
+// Nor is anyone flagged whose numbers are true to the letter, as "t < 1" is of a t of −3.
+pub proof fn a_true_test_is_never_flagged(
+  reported: Test,
+  statistic: Fraction,
+  size: F64,
+  usual_p: F64,
+  tails: Tails,
+  p: Fraction,
+) {
+  require reported.statistic.is_true_of(statistic)
+  require is_float_for(size, statistic.size(), reported.statistic.number.exponent)
+
+  // Only a t can be negative.
+  require reported.design is :t(_) or (statistic.top >= 0 and reported.statistic.number.digits >= 0)
+
+  require 0.0 <= usual_p <= 1.0
+  require if reported.statistic.sizes().has(size) {
+    reported.design.p_values(reported.statistic.sizes()).has(usual_p)
+  }
+
+  require reported.may_count(tails)
+  require reported.p is some(printed)
+    and printed.number.is_probability(p)
+    and printed.is_true_of(p)
+    and is_float_for(tails.p_value(usual_p), p, printed.number.exponent)
+
+  claim if reported.verdict() returns verdict { verdict is not :disagrees }
+
+  if reported.statistic.is_true_of_statistic(statistic) {
+    an_honest_test_passes(reported, statistic, size, usual_p, tails, p)
+  }
+
+  prove if reported.p is some(printed) { printed.probabilities().has(tails.p_value(usual_p)) }
+}
+
 // The reading to show: the one that agrees, or else the likeliest.
 pub fn Test.best_reading(self) -> Recomputed {
   if @verdict() is :agrees(reading) { reading } else { @recomputed(@allowed_tails()[0]) }
