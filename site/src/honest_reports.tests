@@ -238,12 +238,15 @@ test "a p-value or a threshold that's just out of reach is flagged" (
   }
 }
 
-test "a threshold on the statistic isn't rounded, and a p-value from its far side is flagged" (
+test "a threshold on the statistic isn't rounded, and a p-value from its far side doesn't pass" (
   study: Study,
 ) {
   (limit, value) = sim.one_of(size_limits)
   (low, high) = study.p_range(value, value)
   factor = allowance(study.family, study.style)
-  expect study.status("< {limit}", "= {scientific(low / factor, 8)}") == :flagged
+
+  // A negative t would be below the threshold too.
+  expect study.status("< {limit}", "= {scientific(low / factor, 8)}")
+    == if study.family == :t { :unchecked } else { :flagged }
   expect study.status("> {limit}", "= {scientific(high * factor, 8)}") == :flagged
 }

@@ -92,7 +92,7 @@ pub fn Notes.status_of(self, item: Result) -> Status {
     :test(reported) => match reported.verdict() {
       :agrees(_) => :consistent
       :disagrees => :flagged
-      :no_p_value | :adjusted => :unchecked
+      :no_p_value | :adjusted | :depends_on_sign => :unchecked
     }
     :average(average) => match ratings.verdict(average.mean, @answer_for(item)) {
       :possible => :consistent

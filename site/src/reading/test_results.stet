@@ -30,7 +30,9 @@ pub fn read_test(edit cursor: Cursor) -> Subject? {
   value = statistic else return :unreadable(:unclear_number)
   if df is none { return :unreadable(:no_df) }
   design = found_design else return :unreadable(:unclear_df)
-  if family != :t and value.number.digits < 0 { return :unreadable(:negative) }
+  is_negative =
+    value.number.digits < 0 or (value.number.digits == 0 and value.relation is :below | :at_most)
+  if family != :t and is_negative { return :unreadable(:negative) }
   :test(Test { design, statistic: value, p })
 }
 

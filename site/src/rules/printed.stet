@@ -105,6 +105,13 @@ spec fn Reported.limits_size(self) -> Bool {
     or (@relation is :above | :at_least and @number.digits < 0)
 }
 
+// Whether `sizes` goes by that convention, and so leaves out some values that fit to the letter.
+pub fn Reported.is_read_as_size(self) -> Bool {
+  claim result == @limits_size()
+
+  @relation != :equal and @size_bounds().high is not none
+}
+
 pub spec fn Reported.is_true_of_statistic(self, value: Fraction) -> Bool {
   @is_true_of(value) and if @limits_size() { @is_true_of(value.negated()) }
 }

@@ -17,7 +17,8 @@ pub data Test {
   may_be_adjusted: Bool = false,
 }
 
-pub type Verdict = agrees(Recomputed) | disagrees | no_p_value | adjusted
+// "t < 1, p = .01" `depends_on_sign`: it can't be true of t's size, but can of a negative t.
+pub type Verdict = agrees(Recomputed) | disagrees | no_p_value | adjusted | depends_on_sign
 
 pub fn Test.recomputed(self, tails: Tails) -> Recomputed {
   Recomputed { tails, p: tails.share_of(@design.p_values(@statistic.sizes())) }
@@ -68,14 +69,21 @@ pub fn Test.verdict(self) -> Verdict {
 
   claim (result is :no_p_value) == (@p is none)
   claim if @may_be_adjusted { result is not :disagrees } else { result is not :adjusted }
+  claim if result is :depends_on_sign { @design is :t(_) and @statistic.is_read_as_size() }
 
   reported = @p else return :no_p_value
   if first_agreeing(@readings(), reported.probabilities()) is some(found) { return :agrees(found) }
-  if @may_be_adjusted { :adjusted } else { :disagrees }
+  if @may_be_adjusted { return :adjusted }
+  has_other_sign = @design is :t(_) and @statistic.is_read_as_size()
+  if has_other_sign and not reported.probabilities().is_empty() {
+    :depends_on_sign
+  } else {
+    :disagrees
+  }
 }
 
-// Authors who print a statistic and its p-value truthfully, whether rounded or as thresholds, are
-// never flagged. Each true value is given both exactly and as a float.
+// A test passes if its statistic and its p-value are printed truthfully, whether rounded or as
+// thresholds, where "t < 1" is about size. Each true value is given both exactly and as a float.
 pub proof fn an_honest_test_passes(
   reported: Test,
   statistic: Fraction,
@@ -109,7 +117,7 @@ pub proof fn an_honest_test_passes(
   prove if reported.p is some(printed) { printed.probabilities().has(counted) }
 }
 
-// Nor is anyone flagged whose numbers are true to the letter, as "t < 1" is of a t of −3.
+// And it isn't flagged if they're true only to the letter, as "t < 1" is of a t of −3.
 pub proof fn a_true_test_is_never_flagged(
   reported: Test,
   statistic: Fraction,

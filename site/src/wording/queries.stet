@@ -98,6 +98,7 @@ fn test_question(reported: Test) -> Text? {
     :agrees(_) => none
     :no_p_value => "Could you please give the exact p-value for this test?"
     :adjusted => "Could you please confirm whether this p-value was adjusted, and how?"
+    :depends_on_sign => "Could you please give the exact value of t, with its sign?"
     :disagrees => {
       calculated = "From the statistic and its degrees of freedom, allowing for rounding, we calculate a {p_value_name(reported)} of {figures.recomputed_p(reported)}."
       other_way = if reported.would_agree_one_tailed() {

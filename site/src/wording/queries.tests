@@ -44,6 +44,7 @@ test "each kind of unchecked result has its own question" {
   (passage, question) = each(
     ("t(28) = 2.20", "give the exact p-value for this test"),
     ("t(28) = 2.20, padj = .11", "confirm whether this p-value was adjusted, and how"),
+    ("t(28) < 1, p = .01", "give the exact value of t, with its sign"),
     ("t(1, 28) = 2.20", "confirm the degrees of freedom for this test"),
     ("M = 3,47", "confirm the values that are meant here"),
     ("F(1, 9) = −3.2", "confirm the sign of this statistic"),

@@ -19,6 +19,7 @@ fn test_summary(reported: Test) -> Text {
   match reported.verdict() {
     :no_p_value => "No p-value to compare. {recomputed}"
     :adjusted => "May be adjusted. {recomputed}"
+    :depends_on_sign => "Depends on the sign of t. {recomputed}"
     :agrees(_) | :disagrees => if reported.best_reading().tails == :usual {
       recomputed
     } else {

@@ -30,6 +30,7 @@ pub fn test_conclusion(reported: Test) -> Str {
     :disagrees => "No values within the printed rounding agree."
     :no_p_value => "No p-value was found beside this statistic, so there is nothing to compare."
     :adjusted => "The p-values differ, but the sentence mentions a correction or a resampling method, which could explain that."
+    :depends_on_sign => "The p-values differ if this threshold is about the size of t, as it usually is. But a t far enough on the other side of zero would agree."
   }
 }
 
