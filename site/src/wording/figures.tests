@@ -21,3 +21,9 @@ expect recomputed("χ2(1) = 5000") == "practically 0"
 // With two degrees of freedom p is exp(-x / 2), which is .0500116 here. Three digits would say
 // .0500.
 expect recomputed("χ2(2) = 5.9910, p < .05") == "about .05001"
+
+// These p-values are 9.995 × 10⁻⁷ and .099989.
+test "a p-value just under a power of ten isn't written oddly, or as the threshold that it misses" {
+  expect recomputed("χ2(2) = 27.63200") == "about 1.00 × 10⁻⁶"
+  expect recomputed("χ2(2) = 4.60540, p > .10") == "about .09999"
+}
