@@ -27,3 +27,17 @@ test "a p-value just under a power of ten isn't written oddly, or as the thresho
   expect recomputed("χ2(2) = 27.63200") == "about 1.00 × 10⁻⁶"
   expect recomputed("χ2(2) = 4.60540, p > .10") == "about .09999"
 }
+
+type Power = Int where 0 <= it <= 30
+type FewDigits = Int where 1 <= it <= 8
+
+// Two p-values can then be told apart by their text.
+test "p-values that round to the same figure are written in the same way" (
+  power: Power,
+  digits: FewDigits,
+) {
+  p = F64.from_decimal(1, -power)
+  (near, far) = (F64.from_decimal(4, -digits - 1), F64.from_decimal(6, -digits - 1))
+  expect probability(p * (1.0 - near), digits) == probability(p, digits)
+  expect probability(p * (1.0 - far), digits) != probability(p, digits)
+}
