@@ -11,7 +11,10 @@ pub const smallest_p = 1e-290
 // Writes a probability to this many significant digits, as in ".0358" or "1.20 × 10⁻⁷".
 pub fn probability(p: F64, digits: Int) -> Text {
   if p < smallest_p { return "0" }
-  power = p.log10().floor().to_int_clamped(-300, 0)
+  var power = p.log10().floor().to_int_clamped(-300, 0)
+
+  // Rounding may carry into the next power of ten, as it does from .09999.
+  if (p / F64.from_decimal(1, power)).to_fixed(digits - 1).starts_with("10") { power += 1 }
   if power >= -5 { return p.to_fixed(digits - 1 - power).trim_prefix("0") }
 
   raised = "{-power}".bytes.map(digit => superscripts[digit - '0'])
