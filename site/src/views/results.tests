@@ -58,3 +58,9 @@ test "a long list has pages, and a filter chosen on a later one still shows its 
   tab.click("1 To confirm")
   expect tab.texts(css("td .row-link")) == ["M = 3.5"]
 }
+
+test "a recomputed p-value says that it's one-tailed, whatever the test's status" {
+  rest = each("= 2.20, p = .018", "= 2.20, p = .5", "= 2.20", "= 2.20, padj = .5", "< 1, p = .01")
+  tab = open_with("t(28) {rest} (one-tailed)")
+  expect tab.texts(css("td small"))[0].ends_with(", one-tailed")
+}
