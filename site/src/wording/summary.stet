@@ -15,16 +15,13 @@ pub fn summary_of(result: Result, notes: Notes) -> Text {
 }
 
 fn test_summary(reported: Test) -> Text {
-  recomputed = "Recomputed p: {figures.recomputed_p(reported)}"
+  tails = if reported.best_reading().tails == :usual { "" } else { ", one-tailed" }
+  recomputed = "Recomputed p: {figures.recomputed_p(reported)}{tails}"
   match reported.verdict() {
     :no_p_value => "No p-value to compare. {recomputed}"
     :adjusted => "May be adjusted. {recomputed}"
     :depends_on_sign => "Depends on the sign of t. {recomputed}"
-    :agrees(_) | :disagrees => if reported.best_reading().tails == :usual {
-      recomputed
-    } else {
-      "{recomputed}, one-tailed"
-    }
+    :agrees(_) | :disagrees => recomputed
   }
 }
 
