@@ -139,6 +139,12 @@ test "each average is offered the size of its own group" {
   expect averages_in(passage) == ["3.4 of 20", "2.9 of 22"]
 }
 
+test "a size in an average's own description is the one that's offered" {
+  (before, after) = (each("", "Of 42 people, "), each("", ", unlike 22 others (N = 42)"))
+  described = each("mean rating (n = 20)", "mean of the 20 adults")
+  expect averages_in("{before}the {described} was 3.4{after}.") == ["3.4 of 20"]
+}
+
 expect averages_in("We had 20 participants. They came. They liked it (M = 3.4).") == ["3.4 of 20"]
 expect averages_in("M = 3.4e2") == ["too_many_digits"]
 expect averages_in("M = 3.4, n = 0, n = 2.5") == ["3.4"]

@@ -121,6 +121,14 @@ test "words that go on to something else don't hold the test before them to one 
   expect passes("t(28) = 2.20, p = P; one-tailed t-test, t(9) = 2.26, p = .025") == [true, true]
 }
 
+test "a label that introduces a bare number isn't the label of the p-value before it" {
+  (joiner, link) = (each(" (", ", ", "; "), each(" ", ": ", " = ", " < ", ", "))
+  for (own, other) in [(".018", "two-tailed{link}.036"), (".036", "one-tailed{link}.018")] {
+    passage = "Planned tests were one-tailed. It rose, t(28) = 2.20, p = {own}{joiner}{other}."
+    expect (passage, verdicts(passage) is [:agrees(_)]) == (passage, true)
+  }
+}
+
 fn verdicts(passage: Str) -> List<Verdict> { tests_in(passage).map(reported => reported.verdict()) }
 
 test "a p-value that may be adjusted is left unchecked, and not flagged" {
