@@ -35,7 +35,7 @@ pub fn read(edit cursor: Cursor) -> Label? {
 const max_name = 6
 
 // Whether the label that ends at the cursor goes on to something else, as in "one-tailed tests were
-// used" or "one-sided 95% CI", and so says nothing of the result before it.
+// used", "one-tailed = .018" or "one-sided 95% CI", and so says nothing of the result before it.
 pub fn goes_on(take cursor: Cursor, follows_semicolon: Bool) -> Bool {
   for ahead in 0..=max_name {
     if cursor.sees_word(["test", "value"], ahead: ahead) {
@@ -48,8 +48,10 @@ pub fn goes_on(take cursor: Cursor, follows_semicolon: Bool) -> Bool {
 
   match cursor.peek() {
     :word(word) => word is not "and" | "but"
-    :number(_) => cursor.peek(ahead: 1) is :mark('%')
-    :mark(',' | ':') => follows_semicolon and cursor.sees_word(["f", "t", "χ"], ahead: 1)
+    :relation(_) => true
+    :number(_) => cursor.sees_decimal() or cursor.peek(ahead: 1) is :mark('%')
+    :mark(',' | ':') => cursor.peek(ahead: 1).is_decimal()
+      or (follows_semicolon and cursor.sees_word(["f", "t", "χ"], ahead: 1))
     else => false
   }
 }

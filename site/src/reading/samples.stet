@@ -37,11 +37,13 @@ fn read_people(edit cursor: Cursor) -> People? {
   People.of(number.digits)
 }
 
-// Prefers the nearest size in the average's own clause, then the one before it, then the one after.
+// Prefers a size in the average's own words, then the nearest in its clause, then the one before
+// it, then the one after.
 pub fn Stated.likeliest_for(self, average: Span) -> Sample? {
   next = @samples.partition_point(sample => sample.span.start < average.start)
   before = @samples.get(next - 1) else return @samples.get(next)
   after = @samples.get(next) else return before
+  if after.span.start < average.end { return after }
 
   clause = @clause_of(average)
   is_after_nearer = after.span.start - average.end < average.start - before.span.end
