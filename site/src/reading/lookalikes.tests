@@ -129,8 +129,14 @@ test "a count, an effect size or a contraction still isn't listed" {
 }
 
 test "a test or a p-value in a form that the page doesn't read is still listed" {
-  passage =
-    each("t(n − 1) = 2.2", "Finteraction(1, 28) < 1", "G²(2) = 5.1", "p ≈ .04", "pbonf = .11")
+  passage = each(
+    "t(n − 1) = 2.2",
+    "Finteraction(1, 28) < 1",
+    "G²(2) = 5.1",
+    "p ≈ .04",
+    "pbonf = .11",
+    "pFDR = .11",
+  )
   expect find_results(passage).map(found => Text(found.span.text_in(passage))) == [passage]
 }
 

@@ -7,7 +7,7 @@ import ./labels
 import ./p_values
 import ./tokens { Span, Token }
 
-type Cue = one_tailed | two_tailed | adjusted | estimated_error_df | sphericity
+type Cue = one_tailed | two_tailed | adjusted | corrected_p | estimated_error_df | sphericity
 
 table cue_of(word: Str, next: Str) -> Cue? {
   "bonferroni" or "holm" or "tukey" or "hsd" or "dunnett" or "howell" | _          => :adjusted
@@ -56,6 +56,11 @@ pub fn mentions(sentence: [Token], results: [Found]) -> List<Mention> {
       continue
     }
 
+    if cursor.skip_word(p_values.corrected_names) {
+      found.push(Mention { cue: :corrected_p, span: token.span })
+      continue
+    }
+
     cursor.at += 1
     _ = cursor.skip(:mark('-'))
     cue = cue_of(token.kind.spelling(), cursor.peek().spelling()) else continue
@@ -70,7 +75,9 @@ pub fn mentions(sentence: [Token], results: [Found]) -> List<Mention> {
 fn leads_to_p(edit cursor: Cursor, opens_brackets: Bool) -> Bool {
   _ = cursor.skip_word(["test"])
   _ = cursor.skip(:mark(':')) or (opens_brackets and cursor.skip(:mark(',')))
-  p_values.skip_name_or_phrase(edit cursor)
+
+  // The "pbonf" of "p = .018 (one-tailed, pbonf = .054)" is a multiple of the p-value before it.
+  not cursor.sees_word(p_values.corrected_names) and p_values.skip_name_or_phrase(edit cursor)
 }
 
 // The test that a label follows, if it has its p-value and no prose comes between. `tokens` are
@@ -112,8 +119,11 @@ pub fn Methods.apply(self, edit reported: Test, span: Span, nearby: [Mention], p
   claim reported.statistic == old reported.statistic and reported.p == old reported.p
   claim reported.design == @with_estimates(old reported.design)
 
-  // Only a correction in the test's own sentence can excuse it.
-  claim reported.may_be_adjusted == any mention in nearby { mention.cue is :adjusted | :sphericity }
+  // Only a correction in the test's own sentence can excuse it, and a "pbonf" only if it's its own.
+  claim reported.may_be_adjusted == any mention in nearby {
+    mention.cue is :adjusted | :sphericity
+      or (mention.cue == :corrected_p and span.start <= mention.span.start < span.end)
+  }
 
   // A test is held to one tail only by a label of its own. It keeps its two tails if its label says
   // so, or if one-tailed tests aren't mentioned.
@@ -141,6 +151,7 @@ pub fn Methods.apply(self, edit reported: Test, span: Span, nearby: [Mention], p
 
   // After a sphericity correction, authors often print the uncorrected degrees of freedom.
   reported.may_be_adjusted = nearby.any(mention => mention.cue is :adjusted | :sphericity)
+    or nearby.any(mention => mention.cue == :corrected_p and span.has(mention.span.start))
   reported.design = @with_estimates(reported.design)
 }
 

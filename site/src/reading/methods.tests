@@ -208,3 +208,57 @@ test "each method rounds just the degrees of freedom that it estimates, wherever
     expect rounded_dfs("See {name}. {results}") == [false, true, true, false]
   }
 }
+
+const corrected_forms: List<Text> = [
+  "pbonf", "p_bonf", "pholm", "p_holm", "pTukey", "p_tukey", "Pcorr", "p_corr",
+  "Bonferroni-adjusted p", "Bonferroni-corrected p", "Bonferroni–corrected P-value",
+  "Bonferroni adjusted p",
+]
+
+// Each result's words, and whether it's a test.
+fn pieces(passage: Str) -> List<(Text, Bool)> {
+  find_results(passage).map(found => (Text(found.span.text_in(passage)), found.subject is :test(_)))
+}
+
+test "a corrected p-value is paired with its test, just where “padj” is" {
+  layout = each(
+    "t(28) = 2.20, NAME = .072",
+    "t(28) = 2.20, d = 0.81 (NAME < .05)",
+    "t(28) = 2.20, one-tailed NAME = .018",
+    "t(28) = 2.20, NAME = .072, p = .036",
+    "t(28) = 2.20, r = .31, NAME = .072",
+    "F(2, 57) = 3.16; NAME = .15",
+  )
+  model = layout.replace("NAME", "padj")
+  for name in corrected_forms {
+    passage = layout.replace("NAME", name)
+    expect pieces(passage)
+      == pieces(model).map(((text, is_test)) => (text.replace("padj", name), is_test))
+    expect (passage, verdicts(passage)) == (passage, verdicts(model))
+  }
+
+  for name in corrected_forms {
+    expect verdicts("t(28) = 2.20, {name} = .072") is [:adjusted]
+  }
+}
+
+test "a test that has a p-value keeps it, and the corrected one is listed apart" {
+  joiner = each(", ", "; ", " (")
+  for name in corrected_forms {
+    passage = "It rose, t(28) = 2.20, p = .036{joiner}{name} = .109."
+    expect find_results(passage).map(found => found.subject) is [:test(_), :unreadable(:lone_p)]
+    expect (passage, verdicts(passage) is [:agrees(_)]) == (passage, true)
+  }
+}
+
+test "a “pbonf” neither excuses another p-value nor takes its label" {
+  expect verdicts("t(28) = 2.20, p = .003, pbonf = .009") is [:disagrees]
+  expect verdicts("t(28) = 2.20, pbonf = .109, and t(28) = 2.20, p = .109")
+    is [:adjusted, :disagrees]
+  expect verdicts("t(28) = 2.20, p = .018 (one-tailed, pbonf = .054)") is [:agrees(_)]
+}
+
+test "Bonferroni’s name in prose still parts a statistic from a p-value" {
+  words = each("Bonferroni-corrected tests gave", "Bonferroni")
+  expect verdicts("F(2, 57) = 3.16, {words} p = .004") is [:no_p_value]
+}

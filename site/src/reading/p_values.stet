@@ -7,7 +7,12 @@ import ./lists
 import ./means
 import ./tokens { Token }
 
-const p_names: List<Text> = ["p", "p_adj", "padj", "ps"]
+// These name a correction that was made to this p-value, and say nothing of any other.
+pub const corrected_names: List<Text> = [
+  "p_bonf", "p_corr", "p_holm", "p_tukey", "pbonf", "pcorr", "pholm", "ptukey",
+]
+
+const p_names: List<Text> = ["p", "p_adj", "padj", "ps"] + corrected_names
 
 const between_words: List<Text> = [
   "adjusted", "and", "b", "bf", "ci", "cohen", "corrected", "cramer", "cramér", "d", "dz", "eta",
@@ -47,6 +52,15 @@ pub fn skip_name(edit cursor: Cursor) -> Bool {
   false
 }
 
+// Skips "Bonferroni-adjusted p", if a relation comes next.
+fn skip_bonferroni_name(edit cursor: Cursor) -> Bool {
+  start = cursor.at
+  is_named = cursor.skip_word(["bonferroni"]) and cursor.skip_suffix(["adjusted", "corrected"])
+  if is_named and skip_name(edit cursor) { return true }
+  cursor.at = start
+  false
+}
+
 // Skips the start of "p = .018", or of one in words, such as "p-value of .018". If this returns
 // false, the cursor may be left anywhere.
 pub fn skip_name_or_phrase(edit cursor: Cursor) -> Bool {
@@ -74,6 +88,7 @@ pub fn seek(edit cursor: Cursor, sharing: Sharing = Sharing {}) -> Bool {
   var depth = 0
   while not cursor.is_done() and cursor.at < start + max_distance and depth >= 0 {
     if labels.read(edit cursor) is not none { continue }
+    if skip_bonferroni_name(edit cursor) { return true }
     if starts_something_else(cursor, start, depth > 0, sharing) { break }
     if not may_be_subscript(cursor) and skip_name(edit cursor) { return true }
     if cursor.peek() is :open { depth += 1 }

@@ -9,6 +9,8 @@ pub data Span { start: Size, end: Size }
 
 pub fn Span.text_in(self, passage: Str) -> Str { passage[@start..@end] }
 
+pub fn Span.has(self, offset: Size) -> Bool { @start <= offset < @end }
+
 // A word is in lower case. A number is only spelled plainly, and may yet prove unreadable.
 pub type Kind = word(Text) | number(Text) | relation(Relation) | open | close | mark(Char)
 

@@ -52,7 +52,7 @@ const p_subscripts: List<Text> = [
   "uncorr",
 ]
 
-// Skips "p ≈ .04", "pbonf = .11", "p (adjusted) = .11" or "P for trend = .03".
+// Skips "p ≈ .04", "pFDR = .11", "p (adjusted) = .11" or "P for trend = .03".
 fn skip_p_value(edit cursor: Cursor) -> Bool {
   :word(name) = cursor.peek() else return false
   subscript = name.strip_prefix("p") else return false
