@@ -1,5 +1,6 @@
 // Decides whether a reported test is flagged.
 import ./bounds { Fraction, is_float_for }
+import ./comparisons { Adjustment }
 import ./printed { Reported }
 import ./range { Range }
 import ./significance { Design, Recomputed, Tails, first_agreeing }
@@ -8,6 +9,9 @@ import ./significance { Design, Recomputed, Tails, first_agreeing }
 // tests without saying that this is one.
 pub type Sidedness = two | one | either
 
+// How the user says that a test's p-value was obtained.
+pub type Origin = unstated | unadjusted | comparisons(Adjustment)
+
 pub data Test {
   design: Design,
   statistic: Reported,
@@ -15,13 +19,23 @@ pub data Test {
   sidedness: Sidedness = :two,
   // A p-value that was adjusted, as by Bonferroni's method, no longer follows from its statistic.
   may_be_adjusted: Bool = false,
+  origin: Origin = :unstated,
 }
 
 // "t < 1, p = .01" `depends_on_sign`: it can't be true of t's size, but can of a negative t.
 pub type Verdict = agrees(Recomputed) | disagrees | no_p_value | adjusted | depends_on_sign
 
+pub fn Test.before_adjusting(self, tails: Tails) -> Range {
+  tails.share_of(@design.p_values(@statistic.sizes()))
+}
+
 pub fn Test.recomputed(self, tails: Tails) -> Recomputed {
-  Recomputed { tails, p: tails.share_of(@design.p_values(@statistic.sizes())) }
+  p = match @origin {
+    :comparisons(adjustment) => adjustment.applied_to(@before_adjusting(tails))
+    else => @before_adjusting(tails)
+  }
+
+  Recomputed { tails, p }
 }
 
 // Whether the authors may have counted the tails in this way, going by what the passage says.
@@ -161,6 +175,11 @@ pub fn Test.best_reading(self) -> Recomputed {
 pub fn Test.would_agree_one_tailed(self) -> Bool {
   reported = @p else return false
   @design.has_direction() and @recomputed(:predicted).p.overlaps(reported.probabilities())
+}
+
+// Whether the printed p-value is the one from before adjusting.
+pub fn Test.would_agree_unadjusted(self) -> Bool {
+  Test { ..self, origin: :unadjusted }.verdict() is :agrees(_)
 }
 
 const usual_threshold = 0.05

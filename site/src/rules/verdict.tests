@@ -44,3 +44,25 @@ test "a difference that crosses .05 is told apart from one that doesn't" {
   expect t_test(:above, 50).crosses_threshold() and t_test(:equal, 63).crosses_threshold()
   expect not t_test(:equal, each(3, 50)).crosses_threshold()
 }
+
+fn tripled(thousandths: Int) -> Test {
+  Test { ..t_test(:equal, thousandths), origin: :comparisons(:bonferroni(3)) }
+}
+
+// Three times the range is .1075 to .1099.
+test "an adjusted test is compared with its adjusted range" {
+  expect tripled(each(108, 110)).verdict() is :agrees(_)
+  expect tripled(each(36, 107, 111)).verdict() is :disagrees
+  expect tripled(36).would_agree_unadjusted() and not tripled(35).would_agree_unadjusted()
+}
+
+// Adjusting first would make the opposite tail .946.
+test "tails are counted before adjusting" {
+  expect Test { ..tripled(each(54, 1000)), sidedness: :one }.verdict() is :agrees(_)
+  expect Test { ..tripled(each(18, 946)), sidedness: :one }.verdict() is :disagrees
+}
+
+test "what's said of .05 and of one tail goes by the adjusted range" {
+  expect tripled(36).crosses_threshold() and not tripled(63).crosses_threshold()
+  expect tripled(54).would_agree_one_tailed() and not tripled(18).would_agree_one_tailed()
+}
