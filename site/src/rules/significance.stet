@@ -64,7 +64,7 @@ pub fn Design.p_values(self, sizes: Range) -> Range {
   with_margin(exact)
 }
 
-fn with_margin(computed: Range) -> Range {
+pub fn with_margin(computed: Range) -> Range {
   // Each end allows for the one part in ten million by which the tests let it miss a true p-value.
   claim if 0.0 <= computed.low <= 1.0 { result.low <= computed.low * (1.0 - 2e-7) }
   claim if 0.0 <= computed.high <= 1.0 { result.high >= min(1.0, computed.high * (1.0 + 2e-7)) }

@@ -4,13 +4,14 @@ import ./comparisons { Adjustment }
 import ./printed { Reported }
 import ./range { Range }
 import ./significance { Design, Recomputed, Tails, first_agreeing }
+import ./sphericity { Sphericity }
 
 // What the passage says about a test's tails. It's `either` if the passage mentions one-tailed
 // tests without saying that this is one.
 pub type Sidedness = two | one | either
 
 // How the user says that a test's p-value was obtained.
-pub type Origin = unstated | unadjusted | comparisons(Adjustment)
+pub type Origin = unstated | unadjusted | comparisons(Adjustment) | sphericity(Sphericity)
 
 pub data Test {
   design: Design,
@@ -32,6 +33,7 @@ pub fn Test.before_adjusting(self, tails: Tails) -> Range {
 pub fn Test.recomputed(self, tails: Tails) -> Recomputed {
   p = match @origin {
     :comparisons(adjustment) => adjustment.applied_to(@before_adjusting(tails))
+    :sphericity(correction) => tails.share_of(correction.p_values(@statistic.sizes()))
     else => @before_adjusting(tails)
   }
 
