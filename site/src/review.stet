@@ -1,9 +1,11 @@
 // Puts the results in a passage together with what the user has said about them.
 import json { Json }
+import ./choices { Choice }
 import ./reading/finding { Found, Subject }
 import ./reading/passage { find_results }
 import ./reading/tokens { Span }
 import ./rules/ratings { Answer }
+import ./rules/verdict { Test }
 
 pub table Status | label: Str {
   flagged        | "Flagged"
@@ -16,7 +18,12 @@ pub table Status | label: Str {
 pub data Result { key number: Int, identity: Text, span: Span, sentence: Span, subject: Subject }
 
 // What the user has said, by each result's identity.
-pub data Notes { answers: Map<Text, Answer> = Map(), is_queried: Map<Text, Bool> = Map() }
+pub data Notes {
+  answers: Map<Text, Answer> = Map(),
+  choices: Map<Text, Choice> = Map(),
+  is_queried: Map<Text, Bool> = Map(),
+}
+
 pub Notes is Json
 
 pub fn results_in(passage: Str) -> List<Result> {
@@ -68,12 +75,23 @@ pub fn Notes.answer_for(self, result: Result) -> Answer {
   Answer { people, items: 1 }
 }
 
+pub fn Notes.choice_for(self, item: Result) -> Choice { @choices.get(item.identity) else Choice {} }
+
+// The result's test, under the user's answer about it.
+pub fn Notes.answered(self, item: Result, reported: Test) -> Test {
+  claim if not @choices.has(item.identity) { result == reported }
+
+  @choice_for(item).applied_to(reported)
+}
+
 pub fn Notes.status_of(self, item: Result) -> Status {
   // Nothing is flagged or passed unless it was read and checked.
   claim if item.subject is :unreadable(_) { result == :unchecked }
   claim if item.subject is :test(reported) {
-    (result == :flagged) == (reported.verdict() is :disagrees)
-      and (result == :consistent) == (reported.verdict() is :agrees(_))
+    verdict = @answered(item, reported).verdict()
+    (result == :flagged) == (verdict is :disagrees)
+      and (result == :consistent) == (verdict is :agrees(_))
+      and (result == :waiting) == (verdict is :needs(_))
   }
 
   claim if item.subject is :average(average) and result is :flagged | :consistent {
@@ -89,10 +107,11 @@ pub fn Notes.status_of(self, item: Result) -> Status {
 
   match item.subject {
     :unreadable(_) => :unchecked
-    :test(reported) => match reported.verdict() {
+    :test(reported) => match @answered(item, reported).verdict() {
       :agrees(_) => :consistent
       :disagrees => :flagged
-      :no_p_value | :adjusted | :depends_on_sign => :unchecked
+      :needs(_) => :waiting
+      :no_p_value | :adjusted | :depends_on_sign | :another_way => :unchecked
     }
     :average(average) => match ratings.verdict(average.mean, @answer_for(item)) {
       :possible => :consistent
@@ -107,5 +126,6 @@ pub fn Notes.status_of(self, item: Result) -> Status {
 pub fn Notes.keep_only(edit self, results: [Result]) {
   present = Set.of(results.map(result => result.identity))
   @answers.retain((identity, _) => present.has(identity))
+  @choices.retain((identity, _) => present.has(identity))
   @is_queried.retain((identity, _) => present.has(identity))
 }

@@ -10,8 +10,17 @@ import ./sphericity { Sphericity }
 // tests without saying that this is one.
 pub type Sidedness = two | one | either
 
+// The number that an answer needs, and that's missing or impossible.
+pub type Need = count | count_or_blank | epsilon
+
 // How the user says that a test's p-value was obtained.
-pub type Origin = unstated | unadjusted | comparisons(Adjustment) | sphericity(Sphericity)
+pub type Origin =
+  | unstated
+  | unadjusted
+  | comparisons(Adjustment)
+  | sphericity(Sphericity)
+  | another_way
+  | incomplete(Need)
 
 pub data Test {
   design: Design,
@@ -21,10 +30,21 @@ pub data Test {
   // A p-value that was adjusted, as by Bonferroni's method, no longer follows from its statistic.
   may_be_adjusted: Bool = false,
   origin: Origin = :unstated,
+  has_chosen_tails: Bool = false,
 }
 
 // "t < 1, p = .01" `depends_on_sign`: it can't be true of t's size, but can of a negative t.
-pub type Verdict = agrees(Recomputed) | disagrees | no_p_value | adjusted | depends_on_sign
+pub type Verdict =
+  | agrees(Recomputed)
+  | disagrees
+  | no_p_value
+  | adjusted
+  | depends_on_sign
+  | another_way
+  | needs(Need)
+
+// Whether the user's answer leaves a range to compare the printed p-value with.
+pub fn Test.can_be_compared(self) -> Bool { @origin is not :another_way | :incomplete(_) }
 
 pub fn Test.before_adjusting(self, tails: Tails) -> Range {
   tails.share_of(@design.p_values(@statistic.sizes()))
@@ -74,20 +94,24 @@ pub fn Test.verdict(self) -> Verdict {
   }
 
   claim (result is :agrees(_))
-    == (@p is some(printed)
+    == (@can_be_compared() and @p is some(printed)
       and @readings().any(reading => reading.p.overlaps(printed.probabilities())))
 
   // So it passes exactly when the numbers agree on a way of counting tails that the passage allows.
   claim (result is :agrees(_))
-    == (@p is some(printed) and any tails: Tails {
+    == (@can_be_compared() and @p is some(printed) and any tails: Tails {
       @may_count(tails) and @recomputed(tails).p.overlaps(printed.probabilities())
     })
 
   claim (result is :no_p_value) == (@p is none)
+  claim (result is :another_way) == (@p is not none and @origin is :another_way)
+  claim (result is :needs(_)) == (@p is not none and @origin is :incomplete(_))
   claim if @may_be_adjusted { result is not :disagrees } else { result is not :adjusted }
   claim if result is :depends_on_sign { @design is :t(_) and @statistic.is_read_as_size() }
 
   reported = @p else return :no_p_value
+  if @origin is :another_way { return :another_way }
+  if @origin is :incomplete(need) { return :needs(need) }
   if first_agreeing(@readings(), reported.probabilities()) is some(found) { return :agrees(found) }
   if @may_be_adjusted { return :adjusted }
   has_other_sign = @design is :t(_) and @statistic.is_read_as_size()

@@ -72,7 +72,7 @@ pub fn about(item: Result, notes: Notes, passage: Str) -> Text? {
   }
 
   question = try match item.subject {
-    :test(reported) => test_question(reported)
+    :test(reported) => test_question(notes.answered(item, reported))
     :average(average) => average_question(average.mean, notes.answer_for(item))
     :unreadable(obstacle) => obstacle_question(obstacle).map(text => Text(text))
   }
@@ -95,7 +95,8 @@ fn place_of(result: Result, passage: Str) -> Text {
 
 fn test_question(reported: Test) -> Text? {
   match reported.verdict() {
-    :agrees(_) => none
+    :agrees(_) | :needs(_) => none
+    :another_way => "This p-value seems to have been obtained in another way, such as an exact test. Could you please confirm how?"
     :no_p_value => "Could you please give the exact p-value for this test?"
     :adjusted => "Could you please confirm whether this p-value was adjusted, and how?"
     :depends_on_sign => "Could you please give the exact value of t, with its sign?"

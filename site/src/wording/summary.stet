@@ -1,4 +1,5 @@
 // A few words about each result, for the table.
+import ../choices { Method }
 import ../reading/finding { Average, Obstacle }
 import ../review { Notes, Result }
 import ../rules/averages { is_always_possible }
@@ -8,19 +9,22 @@ import ./figures
 
 pub fn summary_of(result: Result, notes: Notes) -> Text {
   match result.subject {
-    :test(reported) => test_summary(reported)
+    :test(reported) => test_summary(notes.answered(result, reported), notes.choice_for(result).method)
     :average(average) => average_summary(average, notes.answer_for(result))
     :unreadable(obstacle) => obstacle_summary(obstacle)
   }
 }
 
-fn test_summary(reported: Test) -> Text {
+fn test_summary(reported: Test, method: Method) -> Text {
   tails = if reported.best_reading().tails == :usual { "" } else { ", one-tailed" }
   recomputed = "Recomputed p: {figures.recomputed_p(reported)}{tails}"
   match reported.verdict() {
     :no_p_value => "No p-value to compare. {recomputed}"
     :adjusted => "May be adjusted. {recomputed}"
     :depends_on_sign => "Depends on the sign of t. {recomputed}"
+    :another_way => "Obtained in another way, such as an exact test"
+    :needs(:epsilon) => "{method.label}: needs a possible ε"
+    :needs(_) => "{method.label}: needs the number of comparisons"
     :agrees(_) | :disagrees => recomputed
   }
 }

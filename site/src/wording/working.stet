@@ -31,6 +31,10 @@ pub fn test_conclusion(reported: Test) -> Str {
     :no_p_value => "No p-value was found beside this statistic, so there is nothing to compare."
     :adjusted => "The p-values differ, but the sentence mentions a correction or a resampling method, which could explain that."
     :depends_on_sign => "The p-values differ if this threshold is about the size of t, as it usually is. But a t far enough on the other side of zero would agree."
+    :another_way => "A p-value that was obtained in another way needn’t follow from the statistic, so it isn’t checked."
+    :needs(:count) => "Enter the number of comparisons, as a whole number from 1 up."
+    :needs(:count_or_blank) => "Enter the number of comparisons as a whole number from 1 up, or leave it blank."
+    :needs(:epsilon) => "Enter ε as it was printed. It can’t be above 1, or below 1 ÷ the first degrees of freedom."
   }
 }
 
