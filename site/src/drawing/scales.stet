@@ -21,6 +21,7 @@ pub data Comparison { printed: Band, recomputed: Band, ticks: List<Tick> }
 
 pub fn comparison(reported: Test) -> Comparison? {
   p = try reported.p
+  if not reported.can_be_compared() { return none }
   (printed, recomputed) = (p.probabilities(), reported.best_reading().p)
 
   // "p > .05" runs on to 1, and showing all of that would hide a near miss.
@@ -29,7 +30,9 @@ pub fn comparison(reported: Test) -> Comparison? {
   )
   if printed.is_empty() or both.high < figures.smallest_p { return none }
 
-  window = Range { low: max(0.0, both.at(-0.25)), high: min(1.0, both.at(1.25)) }
+  // An adjusted range can be just the number 1, as can the printed one.
+  shown = both.joined(Range.only(min(both.high, 0.999999)))
+  window = Range { low: max(0.0, shown.at(-0.25)), high: min(1.0, shown.at(1.25)) }
   Comparison {
     printed: band_in(window, printed),
     recomputed: band_in(window, recomputed),

@@ -27,8 +27,10 @@ pub view TailFigure(reported: Test) {
       "The curve is what chance alone would give. "
       if drawn.marker is none {
         "This statistic is far beyond it."
-      } else {
+      } else if reported.origin is :unstated | :unadjusted {
         "The p-value is its shaded share."
+      } else {
+        "The unadjusted p-value is its shaded share."
       }
     </figcaption>
   </figure>

@@ -46,6 +46,8 @@ pub type Verdict =
 // Whether the user's answer leaves a range to compare the printed p-value with.
 pub fn Test.can_be_compared(self) -> Bool { @origin is not :another_way | :incomplete(_) }
 
+pub fn Test.is_adjusted(self) -> Bool { @origin is :comparisons(_) | :sphericity(_) }
+
 pub fn Test.before_adjusting(self, tails: Tails) -> Range {
   tails.share_of(@design.p_values(@statistic.sizes()))
 }

@@ -1,6 +1,7 @@
 // Writes numbers for people to read.
 import ../rules/averages { Count, Mean }
 import ../rules/range { Range }
+import ../rules/sphericity { Sphericity }
 import ../rules/verdict { Test }
 
 const superscripts: List<Char> = ['⁰', '¹', '²', '³', '⁴', '⁵', '⁶', '⁷', '⁸', '⁹']
@@ -38,12 +39,29 @@ pub fn sizes(range: Range) -> Text {
   "{range.low} to {range.high}"
 }
 
+// The values that an ε stands for. The least that it can be may have no last digit, as with a
+// third.
+pub fn epsilons(correction: Sphericity) -> Text {
+  range = correction.epsilons()
+  is_least = range.low > correction.epsilon.rounding().low
+  low = if is_least { "1 ÷ {correction.counts.effect.text}" } else { exact_probability(range.low) }
+  "{low} to {exact_probability(range.high)}"
+}
+
 // The p-values that a test's statistic allows.
 pub fn recomputed_p(reported: Test) -> Text {
-  range = reported.best_reading().p
+  p_range(reported.best_reading().p, digits_to_tell_apart(reported))
+}
+
+// The same, before any adjustment.
+pub fn unadjusted_p(reported: Test) -> Text {
+  if not reported.is_adjusted() { return recomputed_p(reported) }
+  p_range(reported.before_adjusting(reported.best_reading().tails), 3)
+}
+
+fn p_range(range: Range, digits: Int) -> Text {
   if range.high < smallest_p { return "practically 0" }
 
-  digits = digits_to_tell_apart(reported)
   (low, high) = (probability(range.low, digits), probability(range.high, digits))
   if low == high { "about {low}" } else { "{low} to {high}" }
 }

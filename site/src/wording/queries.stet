@@ -1,6 +1,7 @@
 // Neutral questions for the authors. They say what was printed and what was calculated, and never
 // that anything is an error.
 import unicode
+import ../choices { Method }
 import ../reading/finding { Obstacle }
 import ../review { Notes, Result }
 import ../rules/averages { Mean, fitting_totals }
@@ -101,16 +102,59 @@ fn test_question(reported: Test) -> Text? {
     :adjusted => "Could you please confirm whether this p-value was adjusted, and how?"
     :depends_on_sign => "Could you please give the exact value of t, with its sign?"
     :disagrees => {
-      calculated = "From the statistic and its degrees of freedom, allowing for rounding, we calculate a {p_value_name(reported)} of {figures.recomputed_p(reported)}."
-      other_way = if reported.would_agree_one_tailed() {
-        "the test was one-tailed"
-      } else {
-        "the p-value was obtained in another way"
-      }
-
-      "{calculated} Could you please check these values, or let us know if {other_way}?"
+      calculated = "From the statistic and its degrees of freedom, allowing for rounding, we calculate a {p_value_name(reported)} of {figures.recomputed_p(reported)}{with_method(reported)}."
+      fit = if unadjusted_fit(reported) is some(sentence) { " {sentence}" } else { "" }
+      "{calculated}{fit} Could you please check these values, or let us know if {other_ways(reported)}?"
     }
   }
+}
+
+// What could account for a flag.
+fn other_ways(reported: Test) -> Text {
+  var ways = List<Text>()
+  if reported.would_agree_unadjusted() {
+    ways.push(
+      if reported.origin is :sphericity(_) {
+        "the p-value was left uncorrected"
+      } else {
+        "the threshold was lowered instead"
+      }
+    )
+  }
+
+  if reported.would_agree_one_tailed() { ways.push("the test was one-tailed") }
+  if ways.is_empty() { "the p-value was obtained in another way" } else { ways.join(", or if ") }
+}
+
+// What to say of a flagged test that would agree unadjusted.
+pub fn unadjusted_fit(reported: Test) -> Text? {
+  if not reported.would_agree_unadjusted() { return none }
+  "The printed p {try reported.p?.written()} fits the unadjusted test."
+}
+
+// The method that a recomputed range assumes, with its m or ε, if the user has given one.
+pub fn method_name(reported: Test) -> Text? {
+  match reported.origin {
+    :unstated | :another_way | :incomplete(_) => none
+    :unadjusted => "no adjustment"
+    :sphericity(correction) => "a sphericity correction of ε = {correction.epsilon.text}"
+    :comparisons(adjustment) => {
+      method: Method = match adjustment {
+        :bonferroni(_) => :bonferroni
+        :sidak(_) => :sidak
+        :up_to_bonferroni(_) => :up_to_bonferroni
+      }
+
+      count =
+        adjustment.count()?.with_noun("comparison", "comparisons") else "any number of comparisons"
+      "a {method.label} adjustment for {count}"
+    }
+  }
+}
+
+// The same, to follow a range.
+pub fn with_method(reported: Test) -> Text {
+  if method_name(reported) is some(name) { ", with {name}" } else { "" }
 }
 
 pub fn p_value_name(reported: Test) -> Str {

@@ -6,6 +6,7 @@ import ../rules/averages { is_always_possible }
 import ../rules/ratings { Answer }
 import ../rules/verdict { Test }
 import ./figures
+import ./queries { with_method }
 
 pub fn summary_of(result: Result, notes: Notes) -> Text {
   match result.subject {
@@ -17,7 +18,7 @@ pub fn summary_of(result: Result, notes: Notes) -> Text {
 
 fn test_summary(reported: Test, method: Method) -> Text {
   tails = if reported.best_reading().tails == :usual { "" } else { ", one-tailed" }
-  recomputed = "Recomputed p: {figures.recomputed_p(reported)}{tails}"
+  recomputed = "Recomputed p: {figures.recomputed_p(reported)}{tails}{with_method(reported)}"
   match reported.verdict() {
     :no_p_value => "No p-value to compare. {recomputed}"
     :adjusted => "May be adjusted. {recomputed}"

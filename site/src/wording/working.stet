@@ -6,7 +6,7 @@ import ../rules/ratings { Answer }
 import ../rules/significance { Design, Df }
 import ../rules/verdict { Test }
 import ./figures
-import ./queries { p_value_name }
+import ./queries { method_name, p_value_name, unadjusted_fit }
 
 // A line of the working: what's being worked out, and what it comes to.
 pub data Step { words: Text, value: Text }
@@ -33,8 +33,10 @@ pub fn test_conclusion(reported: Test) -> Str {
     :depends_on_sign => "The p-values differ if this threshold is about the size of t, as it usually is. But a t far enough on the other side of zero would agree."
     :another_way => "A p-value that was obtained in another way needn’t follow from the statistic, so it isn’t checked."
     :needs(:count) => "Enter the number of comparisons, as a whole number from 1 up."
-    :needs(:count_or_blank) => "Enter the number of comparisons as a whole number from 1 up, or leave it blank."
-    :needs(:epsilon) => "Enter ε as it was printed. It can’t be above 1, or below 1 ÷ the first degrees of freedom."
+    :needs(:count_or_blank) =>
+      "Enter the number of comparisons as a whole number from 1 up, or leave it blank."
+    :needs(:epsilon) =>
+      "Enter ε as it was printed. It can’t be above 1, or below 1 ÷ the first degrees of freedom."
   }
 }
 
@@ -54,9 +56,23 @@ pub fn test_steps(reported: Test) -> List<Step> {
     },
     Step {
       words: "With df = {degrees(reported.design)}, that gives a {p_value_name(reported)} of",
-      value: figures.recomputed_p(reported),
+      value: figures.unadjusted_p(reported),
     },
   ]
+  if reported.origin is :sphericity(correction) {
+    steps.push(Step {
+      words: "ε = {correction.epsilon.text} stands for",
+      value: figures.epsilons(correction),
+    })
+  }
+
+  if reported.is_adjusted() and method_name(reported) is some(name) {
+    steps.push(Step {
+      words: "With {name}, the p-value becomes",
+      value: figures.recomputed_p(reported),
+    })
+  }
+
   if reported.p is some(p) { steps.push(printed_step(p)) }
   steps
 }
@@ -90,14 +106,28 @@ pub fn test_remarks(reported: Test) -> List<Text> {
       )
     }
 
+    if unadjusted_fit(reported) is some(sentence) {
+      reason = if reported.origin is :sphericity(_) {
+        "The authors may have left it uncorrected."
+      } else {
+        "Authors often lower their threshold, and leave the p-value as it is."
+      }
+
+      remarks.push("{sentence} {reason}")
+    }
+
     if reported.would_agree_one_tailed() {
-      remarks.push(
-        "They would agree if the test was one-tailed, but the passage doesn’t say that it was."
-      )
+      reason = if reported.has_chosen_tails {
+        "you chose two tails"
+      } else {
+        "the passage doesn’t say that it was"
+      }
+
+      remarks.push("They would agree if the test was one-tailed, but {reason}.")
     }
   }
 
-  if reported.best_reading().tails != :usual {
+  if reported.best_reading().tails != :usual and not reported.has_chosen_tails {
     remarks.push("This is read as a one-tailed test, since the passage mentions one.")
   }
 
