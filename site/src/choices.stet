@@ -16,6 +16,10 @@ pub table Method   | label: Str {
   another_way      | "Another way, such as an exact test"
 }
 
+pub fn methods_for(design: Design) -> List<Method> {
+  Method.all.filter(method => method != :sphericity or Uncorrected.of(design) is not none)
+}
+
 pub table TailCount | label: Str {
   as_stated         | "As the passage says"
   one               | "One tail"

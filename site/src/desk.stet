@@ -1,5 +1,6 @@
 // The page's state, and the only functions that change it.
 import storage
+import ./choices { Choice }
 import ./example { example }
 import ./review { Notes, Result, Status, results_in }
 import ./rules/ratings { Answer }
@@ -57,6 +58,10 @@ pub fn start_over() { check("") }
 
 pub fn answer(result: Result, given: Answer) {
   @saved_notes.change(it => it.answers[result.identity] = given)
+}
+
+pub fn choose(result: Result, choice: Choice) {
+  @saved_notes.change(it => it.choices[result.identity] = choice)
 }
 
 pub fn open(number: Int) {

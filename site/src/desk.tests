@@ -40,3 +40,14 @@ test "the page still checks a passage when nothing can be saved" {
   tab.click("Yes, whole numbers")
   expect tab.count(css(".mark.is-flagged")) == 3 and tab.count(css(".mark.is-waiting")) == 0
 }
+
+test "notes that were saved before tests had answers still open" {
+  tab = open_with("M = 5.19")
+  tab.store(
+    :tab,
+    "notes",
+    `{"answers":{"«M = 5.19» n = 0 (1 of 1)":{"ratings":"whole","people":28,"items":1}},"is_queried":{}}`,
+  )
+  tab.reload()
+  expect tab.texts(css("td small")) == ["Not possible with 28 ratings"]
+}

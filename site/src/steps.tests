@@ -1,5 +1,5 @@
 // Steps that the page tests share.
-import test_tabs { BrowserTab, open_tab }
+import test_tabs { BrowserTab, css, open_tab }
 
 pub fn open_with(passage: Str) -> BrowserTab {
   tab = open_tab("/")
@@ -19,3 +19,14 @@ pub fn change_text(tab: BrowserTab, passage: Str) {
   tab.type("Results section", passage)
   tab.click("Check the passage")
 }
+
+pub fn open_first(passage: Str) -> BrowserTab {
+  tab = open_with(passage)
+  tab.click(css("#result-1"))
+  tab
+}
+
+pub fn choose(tab: BrowserTab, method: Str) { tab.type("How was the p-value obtained?", method) }
+
+// That of the result whose working is open.
+pub fn status(tab: BrowserTab) -> Text { tab.texts(css("#working > header .verdict")).join("") }

@@ -1,5 +1,5 @@
 import test_tabs { BrowserTab, css }
-import ../steps { change_text, open_with }
+import ../steps { change_text, open_with, status }
 
 with test_tabs
 
@@ -12,8 +12,6 @@ fn confirm_first(text: Str) -> BrowserTab {
   tab.click("Yes, whole numbers")
   tab
 }
-
-fn status(tab: BrowserTab) -> Text { tab.texts(css("#working .verdict")).join("") }
 
 test "an average is checked after a yes, and not after a no" {
   tab = confirm_first(passage)

@@ -8,7 +8,7 @@ const specimen = "t(54) = 1.79, p = .03"
 
 table meaning(status: Status) -> Str {
   :flagged    => "No values within the printed rounding agree."
-  :waiting    => "An average, checked once you say that its ratings were whole numbers."
+  :waiting    => "An average, checked once you say that its ratings were whole numbers, or a test whose adjustment needs a number."
   :unchecked  => "Unreadable, incomplete, or another kind of test."
   :consistent => "The numbers could all be true."
 }

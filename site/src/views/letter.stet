@@ -25,8 +25,13 @@ pub view Letter() {
 
   <div class="stack">
     if @waiting.first() is some(first) {
+      noun = if @waiting.all(result => result.subject is :average(_)) {
+        "average"
+      } else {
+        "result"
+      }
       <p class="reminder is-waiting">
-        "{@waiting.size.with_noun("average hasn’t", "averages haven’t")} been checked yet."
+        "{@waiting.size.with_noun("{noun} hasn’t", "{noun}s haven’t")} been checked yet."
         <button class="small" on.click={desk.open(first.number)}>"Review"</button>
       </p>
     }

@@ -10,6 +10,7 @@ import ../wording/queries
 import ../wording/working { Step }
 import ./average_working { AverageWorking }
 import ./badge { Badge }
+import ./method_question { MethodQuestion }
 
 pub view Working(result: Result) {
   live status = desk.status_of(result)
@@ -35,7 +36,10 @@ pub view Working(result: Result) {
 view Details(result: Result) {
   <h2>{queries.quote(result, desk.passage)}</h2>
   match result.subject {
-    :test(reported) => <TestWorking reported={reported}/>
+    :test(reported) => <TestWorking
+      result={result}
+      reported={desk.notes.answered(result, reported)}
+    />
     :average(average) => <AverageWorking result={result} average={average}/>
     :unreadable(obstacle) => <Conclusion text={working.obstacle_reason(obstacle)}/>
   }
@@ -54,8 +58,9 @@ view Details(result: Result) {
   }
 }
 
-view TestWorking(reported: Test) {
+view TestWorking(result: Result, reported: Test) {
   <Conclusion text={working.test_conclusion(reported)}/>
+  if reported.p is not none { <MethodQuestion result={result} reported={reported}/> }
   <TailFigure reported={reported}/>
   <Steps steps={working.test_steps(reported)}/>
   if scales.comparison(reported) is some(comparison) { <ComparisonLine comparison={comparison}/> }
