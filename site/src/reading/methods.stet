@@ -1,6 +1,7 @@
 // What a passage says about its methods, where that changes which p-values could be right.
 import ../rules/significance { Design, Df }
 import ../rules/verdict { Sidedness, Test }
+import ./correction_names
 import ./cursor { Cursor }
 import ./finding { Found }
 import ./labels
@@ -34,6 +35,8 @@ table cue_of(word: Str, next: Str) -> Cue? {
 // `goes_on` is true of a label that begins something else, as in "one-tailed tests were used".
 pub data Mention { cue: Cue, span: Span, second_p_of: Span? = none, goes_on: Bool = false }
 
+pub fn Mention.is_correction(self) -> Bool { @cue is :adjusted | :corrected_p | :sphericity }
+
 pub fn mentions(sentence: [Token], results: [Found]) -> List<Mention> {
   var found = List<Mention>()
   for at, token in sentence {
@@ -64,7 +67,7 @@ pub fn mentions(sentence: [Token], results: [Found]) -> List<Mention> {
     cursor.at += 1
     _ = cursor.skip(:mark('-'))
     cue = cue_of(token.kind.spelling(), cursor.peek().spelling()) else continue
-    found.push(Mention { cue, span: token.span })
+    found.push(Mention { cue, span: correction_names.whole_name(Cursor { ..cursor, at }) })
   }
 
   found

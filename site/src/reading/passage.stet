@@ -1,4 +1,5 @@
 // Finds all the results in a passage.
+import ./correction_names
 import ./cursor { Cursor }
 import ./finding { Found, Sample, Subject }
 import ./means
@@ -21,12 +22,18 @@ pub fn find_results(passage: Str) -> List<Found> {
   var used = Methods()
   for sentence in all_sentences { used.note(sentence.mentions, sentence.results, passage) }
 
+  names = all_sentences.flat_map(
+    sentence => sentence.mentions.filter(mention => mention.is_correction()).map(mention => mention.span)
+  )
+  named_corrections = correction_names.to_quote(names, passage)
+
   var results = List<Found>(), earlier_sample: Sample? = none
   for sentence in all_sentences {
     for found in sentence.results {
       var subject = found.subject
       if edit subject is :test(reported) {
         used.apply(edit reported, found.span, sentence.mentions, passage)
+        reported.named_corrections = named_corrections
       } else if edit subject is :average(average) {
         average.sample = sentence.sizes.likeliest_for(found.span) else earlier_sample
       }

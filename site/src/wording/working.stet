@@ -127,6 +127,12 @@ pub fn test_remarks(reported: Test) -> List<Text> {
     }
   }
 
+  is_mismatch = reported.verdict() is :disagrees | :adjusted | :depends_on_sign
+  if is_mismatch and not reported.named_corrections.is_empty() {
+    names = reported.named_corrections.map(name => "“{name}”").join(" and ")
+    remarks.push("The passage mentions {names}, which may bear on how this p-value was obtained.")
+  }
+
   if reported.best_reading().tails != :usual and not reported.has_chosen_tails {
     remarks.push("This is read as a one-tailed test, since the passage mentions one.")
   }

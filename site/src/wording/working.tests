@@ -112,3 +112,12 @@ test "a remark about tails goes by the adjusted range, and by who chose them" {
   expect said("t(28) = 2.20, p = .036", Choice { ..tripled, comparisons: "2" }).query
     .ends_with("if the threshold was lowered instead, or if the test was one-tailed?")
 }
+
+test "the working of a mismatch quotes a correction, wherever it's named" {
+  remark = "The passage mentions “Bonferroni”, which may bear on how this p-value was obtained."
+  passage = each("All were Bonferroni corrected. It rose, TEST.", "It rose, TEST (Bonferroni).")
+  mismatch = passage.replace("TEST", "t(39) = 2.70, p = .031")
+  expect said(mismatch, Choice {}).remarks == [remark]
+    and said(mismatch, tripled).remarks.is_empty()
+  expect said(passage.replace("TEST", "t(39) = 2.70, p = .010"), Choice {}).remarks.is_empty()
+}
