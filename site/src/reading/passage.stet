@@ -1,6 +1,7 @@
 // Finds all the results in a passage.
 import ./correction_names
 import ./cursor { Cursor }
+import ./epsilons
 import ./finding { Found, Sample, Subject }
 import ./means
 import ./methods { Mention, Methods }
@@ -59,6 +60,7 @@ fn read_results(tokens: [Token]) -> List<Found> {
     }
   }
 
+  epsilons.fill_in(edit results, tokens)
   results
 }
 

@@ -31,8 +31,9 @@ pub data Test {
   may_be_adjusted: Bool = false,
   origin: Origin = :unstated,
   has_chosen_tails: Bool = false,
-  // What the passage names anywhere. It's shown to the user, and has no part in the verdict.
+  // These are only suggested to the user, and have no part in the verdict.
   named_corrections: List<Text> = [],
+  printed_epsilon: Text? = none,
 }
 
 // "t < 1, p = .01" `depends_on_sign`: it can't be true of t's size, but can of a negative t.

@@ -9,13 +9,21 @@ pub view MethodQuestion(result: Result, reported: Test) {
 
   fn save() { desk.choose(result, @choice) }
 
+  fn save_method() {
+    if @choice.method == :sphericity and reported.printed_epsilon is some(printed) {
+      @choice.epsilon = printed
+    }
+
+    save()
+  }
+
   <div class="fields">
     <label class="method">
       "How was the p-value obtained?"
       <select
         aria-label="How was the p-value obtained?"
         value={edit @choice.method}
-        on.change={save()}
+        on.change={save_method()}
       >
         for method in choices.methods_for(reported.design) {
           <option value={method.name}>{method.label}</option>

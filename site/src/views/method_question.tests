@@ -89,3 +89,19 @@ test "the keys that step through the results are left to a list that has the foc
   tab.press_in("How was the p-value obtained?", "j")
   expect tab.is_visible("1 of 2")
 }
+
+test "choosing Sphericity fills in the printed ε, which can then be changed" {
+  tab = open_first(
+    "Greenhouse–Geisser corrections were used. Liking varied, F(2, 78) = 4.10, p = .035, ε = .70."
+  )
+  expect status(tab) == "Unchecked" and tab.has_text(css(".remark"), "“Greenhouse–Geisser”")
+  choose(tab, "Sphericity")
+  expect tab.value("Epsilon (ε)") == ".70" and status(tab) == "Consistent"
+  expect tab.texts(css(".steps dd"))[3] == ".0344 to .0353"
+  tab.type("Epsilon (ε)", ".90")
+  tab.reload()
+  tab.click(css(".mark"))
+  expect status(tab) == "Flagged" and tab.texts(css(".steps dd"))[3] == ".0240 to .0246"
+  tab.type("Epsilon (ε)", each(".40", "1.20", ""))
+  expect status(tab) == "To confirm" and tab.has_text(css(".conclusion"), "Enter ε")
+}

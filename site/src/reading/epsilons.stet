@@ -1,0 +1,73 @@
+// Finds the ε that's printed with an F test. Another test's could flag a sound one, so where
+// there's doubt this finds none.
+import ./cursor { Cursor }
+import ./finding { Found, Subject }
+import ./p_values
+import ./tokens { Token }
+
+const symbols: List<Text> = ["epsilon", "ε", "ε_gg", "ε_hf", "εgg", "εhf", "ϵ"]
+const owners: List<Text> = ["feldt", "geisser", "gg", "greenhouse", "hf", "huynh"]
+
+// Gives each F test among a sentence's results its own ε.
+pub fn fill_in(edit results: List<Found>, sentence: [Token]) {
+  var places = List<Size>()
+  for at in 0..sentence.size {
+    if read(Cursor { tokens: sentence, at }) is not none { places.push(at) }
+  }
+
+  first = places.first() else return
+  rivals = results.filter(found => may_be_f(found.subject))
+  first_rival = rivals.first() else return
+
+  // In "ε = .70, F(…) = …; ε = .80, F(…) = …" what follows one test belongs to the next.
+  may_follow = first_rival.span.start < sentence[first].span.start
+  for at in 0..results.size {
+    if results[at].subject is not :test(_) or not may_be_f(results[at].subject) { continue }
+    span = results[at].span
+    limit = if may_follow {
+      results.get(at + 1)?.span.start else results[at].sentence.end
+    } else {
+      span.end
+    }
+
+    epsilon = if places.size == 1 and rivals.size == 1 {
+      read(Cursor { tokens: sentence, at: first })
+    } else {
+      (from, to) = (position_of(span.start, sentence), position_of(limit, sentence))
+      seek(Cursor { tokens: sentence[..to], at: from }, position_of(span.end, sentence))
+    }
+
+    if edit results[at].subject is :test(reported) { reported.printed_epsilon = epsilon }
+  }
+}
+
+fn position_of(offset: Size, sentence: [Token]) -> Size {
+  sentence.partition_point(token => token.span.start < offset)
+}
+
+fn may_be_f(subject: Subject) -> Bool {
+  match subject {
+    :test(reported) => reported.design is :f(_, _)
+    :average(_) | :unreadable(:other_test | :lone_p | :percentage | :too_many_digits) => false
+    :unreadable(_) => true
+  }
+}
+
+// Looks from the start of a test, and after its `end` goes no further than its effect sizes.
+fn seek(take cursor: Cursor, end: Size) -> Text? {
+  while not cursor.is_done() {
+    if read(cursor) is some(epsilon) { return epsilon }
+    is_prose = cursor.sees_word(["and", "with"])
+      or (p_values.has_prose(cursor.tokens[cursor.at..cursor.at + 1])
+        and not cursor.sees_word(owners))
+    if cursor.at >= end and is_prose { break }
+    cursor.at += 1
+  }
+
+  none
+}
+
+fn read(take cursor: Cursor) -> Text? {
+  if not (cursor.skip_word(symbols) and cursor.skip(:relation(:equal))) { return none }
+  cursor.read_measure()?.text
+}
