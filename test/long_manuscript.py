@@ -27,8 +27,19 @@ onload = async () => {
   await click("check", "button.primary:enabled", "#result-1000");
   await click("open", "#result-1", "#working");
   await click("confirm", ".question button", "#result-1.is-flagged");
-  const tallies = [...page.querySelectorAll(".tallies strong")].map(tally => tally.textContent);
-  fetch("/report", { method: "POST", body: JSON.stringify({ seconds, tallies }) });
+  const count = () => [...page.querySelectorAll(".tallies strong")].map(tally => tally.textContent);
+  const tallies = count();
+
+  await click("open a test", "#result-3", ".method select");
+  const method = await find(".method select");
+  method.value = "up_to_bonferroni";
+  for (const kind of ["input", "change"]) method.dispatchEvent(new frames[0].Event(kind, { bubbles: true }));
+  await find(".fields input");
+  await click("list the others", "#sharing", ".picker");
+  await click("tick", ".picker .row button", ".picker .primary:enabled");
+  await click("share", ".picker .primary", "#sharing[aria-expanded=false]");
+  const named = [...page.querySelectorAll(".results small")].filter(row => row.textContent.includes("Holm"));
+  fetch("/report", { method: "POST", body: JSON.stringify({ seconds, tallies, after: count(), named: named.length }) });
 };
 </script>"""
 
@@ -75,3 +86,6 @@ with tempfile.TemporaryDirectory(ignore_cleanup_errors=True) as profile:
 
 print(report)
 assert report["tallies"] == ["201", "199", "200", "400"]
+
+# The t tests' p-values are too small for any adjustment. The table's first page has five of them.
+assert report["after"] == report["tallies"] and report["named"] == 5

@@ -64,6 +64,12 @@ pub fn choose(result: Result, choice: Choice) {
   @saved_notes.change(it => it.choices[result.identity] = choice)
 }
 
+pub fn share(source: Result, ticked: [Result]) {
+  given = @notes.choice_for(source)
+  identities = ticked.map(result => result.identity)
+  @saved_notes.change(it => it.share(given, identities))
+}
+
 pub fn open(number: Int) {
   show(number)
   Window.focus("working")

@@ -17,6 +17,9 @@ pub table Status | label: Str {
 // `number` counts from 1. `identity` stays the same while the result's own sentence does.
 pub data Result { key number: Int, identity: Text, span: Span, sentence: Span, subject: Subject }
 
+// Whether the user can say how this result's p-value was obtained.
+pub fn Result.asks_method(self) -> Bool { @subject is :test(reported) and reported.p is not none }
+
 // What the user has said, by each result's identity.
 pub data Notes {
   answers: Map<Text, Answer> = Map(),
@@ -82,6 +85,26 @@ pub fn Notes.answered(self, item: Result, reported: Test) -> Test {
   claim if not @choices.has(item.identity) { result == reported }
 
   @choice_for(item).applied_to(reported)
+}
+
+// Gives a method and its m to the tests that have these identities. An ε is its own test's alone.
+pub fn Notes.share(edit self, given: Choice, identities: [Text]) {
+  claim identical(self, Notes { ..old self, choices: @choices })
+  claim every identity: Text {
+    if given.method != :sphericity and identities.has(identity) {
+      before = (old @choices).get(identity) else Choice {}
+      @choices.get(identity)
+        == Choice { ..before, method: given.method, comparisons: given.comparisons }
+    } else {
+      @choices.get(identity) == (old @choices).get(identity)
+    }
+  }
+
+  if given.method == :sphericity { return }
+  for identity in identities {
+    own = @choices.get(identity) else Choice {}
+    @choices[identity] = Choice { ..own, method: given.method, comparisons: given.comparisons }
+  }
 }
 
 pub fn Notes.status_of(self, item: Result) -> Status {

@@ -24,7 +24,9 @@ pub fn find_results(passage: Str) -> List<Found> {
   for sentence in all_sentences { used.note(sentence.mentions, sentence.results, passage) }
 
   names = all_sentences.flat_map(
-    sentence => sentence.mentions.filter(mention => mention.is_correction()).map(mention => mention.span)
+    sentence => sentence.mentions
+      .filter(mention => mention.is_correction())
+      .map(mention => mention.span)
   )
   named_corrections = correction_names.to_quote(names, passage)
 

@@ -99,7 +99,8 @@ pub fn Test.verdict(self) -> Verdict {
   }
 
   claim (result is :agrees(_))
-    == (@can_be_compared() and @p is some(printed)
+    == (@can_be_compared()
+      and @p is some(printed)
       and @readings().any(reading => reading.p.overlaps(printed.probabilities())))
 
   // So it passes exactly when the numbers agree on a way of counting tails that the passage allows.

@@ -3,6 +3,7 @@ import ../choices { Method, TailCount }
 import ../desk
 import ../review { Result }
 import ../rules/verdict { Test }
+import ./sharing { Sharing }
 
 pub view MethodQuestion(result: Result, reported: Test) {
   var choice = desk.notes.choice_for(result)
@@ -61,4 +62,5 @@ pub view MethodQuestion(result: Result, reported: Test) {
       </label>
     }
   </div>
+  if @choice.method != :sphericity { <Sharing source={result}/> }
 }

@@ -60,7 +60,7 @@ view Details(result: Result) {
 
 view TestWorking(result: Result, reported: Test) {
   <Conclusion text={working.test_conclusion(reported)}/>
-  if reported.p is not none { <MethodQuestion result={result} reported={reported}/> }
+  if result.asks_method() { <MethodQuestion result={result} reported={reported}/> }
   <TailFigure reported={reported}/>
   <Steps steps={working.test_steps(reported)}/>
   if scales.comparison(reported) is some(comparison) { <ComparisonLine comparison={comparison}/> }

@@ -10,7 +10,7 @@ import ./badge { Badge }
 pub data Row { number: Int, printed: Text, summary: Text, status: Status }
 pub Row is fields.Fields
 
-const rows_on_a_page = data_table.Query {}.page_size
+pub const rows_on_a_page = data_table.Query {}.page_size
 
 pub view Results() {
   live rows = desk.results.map(result => row_for(result))

@@ -10,7 +10,8 @@ import ./queries { with_method }
 
 pub fn summary_of(result: Result, notes: Notes) -> Text {
   match result.subject {
-    :test(reported) => test_summary(notes.answered(result, reported), notes.choice_for(result).method)
+    :test(reported) =>
+      test_summary(notes.answered(result, reported), notes.choice_for(result).method)
     :average(average) => average_summary(average, notes.answer_for(result))
     :unreadable(obstacle) => obstacle_summary(obstacle)
   }
