@@ -1,6 +1,7 @@
 // Draws a study's true values, writes them up as an author would, and checks the sentence. The
 // p-values come from the model in areas.tests, and none of the rounding is the program's.
 import sim
+import ./choices { Choice, Method, TailCount }
 import ./review { Notes, Status, results_in }
 import ./rules/areas { true_p }
 import ./rules/distributions { Distribution }
@@ -59,7 +60,7 @@ fn Study.p_value(self, size: F64) -> F64 {
 }
 
 // Returns the status of the sentence that gives this statistic and p-value, such as "= 2.2".
-fn Study.status(self, statistic: Str, p: Str, remark: Str = "") -> Status {
+fn Study.status(self, statistic: Str, p: Str, remark: Str = "", choice: Choice? = none) -> Status {
   (first, second) = @dfs()
   (heading, method) = match @family {
     :t => ("t({first.text})", "We used Welch’s test. ")
@@ -70,7 +71,9 @@ fn Study.status(self, statistic: Str, p: Str, remark: Str = "") -> Status {
   opening = if @style == :named { method } else { "" }
   passage = "{opening}It rose, {heading} {statistic}, p {p}. {remark}"
   [result] = results_in(passage) else panic("there isn't one result in: {passage}")
-  Notes {}.status_of(result)
+  var notes = Notes {}
+  if choice is some(given) { notes.choices[result.identity] = given }
+  notes.status_of(result)
 }
 
 // A size from 0 to 8 or so, which only a t may have with a minus sign.
@@ -220,21 +223,26 @@ table allowance(family: Family, style: DfStyle) -> F64 {
   _  | _        => 1.00001
 }
 
+// The statistic as it's printed, and the least and the greatest p-value that it stands for.
+fn Study.reach(self, drawn: DrawnStatistic) -> (Text, F64, F64) {
+  least = max(
+    0.0,
+    @statistic(DrawnStatistic { ..drawn, slip: 0 }).value - 0.5 / F64(Int(10).pow(drawn.places)),
+  )
+  most = @statistic(DrawnStatistic { ..drawn, slip: 500 })
+  (low, high) = @p_range(least, most.value)
+  ("= {most.text}", low, high)
+}
+
 test "a p-value or a threshold that's just out of reach is flagged" (
   study: Study,
   drawn: DrawnStatistic,
 ) {
-  least = max(
-    0.0,
-    study.statistic(DrawnStatistic { ..drawn, slip: 0 }).value
-      - 0.5 / F64(Int(10).pow(drawn.places)),
-  )
-  most = study.statistic(DrawnStatistic { ..drawn, slip: 500 })
-  (low, high) = study.p_range(least, most.value)
+  (printed, low, high) = study.reach(drawn)
   factor = allowance(study.family, study.style)
   (too_low, too_high) = (scientific(low / factor, 8), scientific(high * factor, 8))
   for p in ["= {too_low}", "< {too_low}", "= {too_high}", "> {too_high}"] {
-    expect study.status("= {most.text}", p) == :flagged
+    expect study.status(printed, p) == :flagged
   }
 }
 
@@ -249,4 +257,85 @@ test "a threshold on the statistic isn't rounded, and a p-value from its far sid
   expect study.status("< {limit}", "= {scientific(low / factor, 8)}")
     == if study.family == :t { :unchecked } else { :flagged }
   expect study.status("> {limit}", "= {scientific(high * factor, 8)}") == :flagged
+}
+
+type FewComparisons = Int where 1 <= it <= 60
+
+// The least and the greatest that a method could make of p. Šidák's is built up a comparison at a
+// time, as the chance that any one of them comes up.
+fn adjusted(p: F64, method: Method, count: FewComparisons) -> (F64, F64) {
+  var sum = 0.0, chance = 0.0
+  for _ in 0..count {
+    sum = min(1.0, sum + p)
+    chance += (1.0 - chance) * p
+  }
+
+  match method {
+    :bonferroni => (sum, sum)
+    :sidak => (chance, chance)
+    :up_to_bonferroni => (p, sum)
+    else => (p, p)
+  }
+}
+
+const checked_methods: List<Method> = [:unadjusted, :bonferroni, :sidak, :up_to_bonferroni]
+
+test "an honestly adjusted test passes under its own answer, whatever the passage says of tails" (
+  study: Study,
+  drawn: DrawnStatistic,
+  count: FewComparisons,
+) {
+  statistic = study.statistic(drawn)
+  both = study.p_value(statistic.value)
+  readings: List<(TailCount, F64)> = [(:two, both), (:one, both / 2.0), (:one, 1.0 - both / 2.0)]
+  (tails, unadjusted) = if study.family == :t { sim.one_of(readings) } else { readings[0] }
+  for method in checked_methods {
+    (least, most) = adjusted(unadjusted, method, count)
+    p = sim.one_of(ways_to_print(sim.one_of([least, (least + most) / 2.0, most])))
+    label = sim.one_of(["", " (one-tailed)", ", two-tailed"])
+    choice = Choice { method, comparisons: "{count}", tails }
+    expect study.status("= {statistic.text}", "{p}{label}", choice: choice) == :consistent
+  }
+}
+
+test "a p-value that's just out of an adjustment's reach is flagged, even beside its name" (
+  study: Study,
+  drawn: DrawnStatistic,
+  count: FewComparisons,
+) {
+  (printed, low, high) = study.reach(drawn)
+  factor = allowance(study.family, study.style)
+  for method in checked_methods {
+    (least, most) = (adjusted(low, method, count).0, adjusted(high, method, count).1)
+    for p in [least / factor, most * factor] {
+      choice = Choice { method, comparisons: "{count}" }
+      expect study.status(printed, "= {scientific(p, 8)} (Holm)", choice: choice) == :flagged
+    }
+  }
+}
+
+type Levels = Int where 2 <= it <= 9
+type EpsilonPlaces = Int where 1 <= it <= 3
+
+test "an honest sphericity correction passes, however ε is rounded" (
+  effect: Levels,
+  error: u8,
+  drawn: DrawnStatistic,
+  along: u8,
+  places: EpsilonPlaces,
+) {
+  first = DrawnDf { whole: u8(effect - 1), hundredths: 0, slip: 0 }
+  second = DrawnDf { ..first, whole: error }
+  study = Study { family: :f, style: :named, first, second }
+  statistic = study.statistic(drawn)
+  least = 1.0 / F64(effect)
+  epsilon = least + (1.0 - least) * F64(along) / 255.0
+
+  // The model needs at least one degree of freedom. sphericity.tests has references below that.
+  if epsilon * (F64(error) + 1.0) < 1.0 { return }
+  p = true_p(:f(epsilon * F64(effect), epsilon * (F64(error) + 1.0)), statistic.value)
+  choice = Choice { method: :sphericity, epsilon: epsilon.to_fixed(places) }
+  for printed in ways_to_print(p) {
+    expect study.status("= {statistic.text}", printed, choice: choice) == :consistent
+  }
 }
