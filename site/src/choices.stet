@@ -76,6 +76,19 @@ pub fn Choice.applied_to(self, reported: Test) -> Test {
 }
 
 fn Choice.origin(self, design: Design) -> Origin {
+  // A test waits exactly when a number that its method needs is missing or impossible.
+  claim (result is :incomplete(_)) == match @method {
+    :bonferroni | :sidak => @count() is none
+    :up_to_bonferroni => @count() is none and not @comparisons.is_blank()
+    :sphericity => @correction(design) is none
+    :as_stated | :unadjusted | :another_way => false
+  }
+
+  claim if result is :comparisons(adjustment) { adjustment.count() == @count() }
+  claim if result is :sphericity(correction) {
+    Uncorrected.of(design) == correction.counts and not correction.epsilons().is_empty()
+  }
+
   match (@method, @count()) {
     (:as_stated, _) => :unstated
     (:unadjusted, _) => :unadjusted

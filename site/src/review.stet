@@ -145,6 +145,14 @@ pub fn Notes.status_of(self, item: Result) -> Status {
   }
 }
 
+// Whatever is said of other results, a test's status follows from its own answer.
+pub proof fn only_its_own_answer_counts(before: Notes, after: Notes, item: Result) {
+  require item.subject is :test(_)
+  require before.choices.get(item.identity) == after.choices.get(item.identity)
+
+  claim before.status_of(item) == after.status_of(item)
+}
+
 // Forgets what was said about results that are no longer in the passage.
 pub fn Notes.keep_only(edit self, results: [Result]) {
   present = Set.of(results.map(result => result.identity))

@@ -128,6 +128,21 @@ pub fn Test.verdict(self) -> Verdict {
   }
 }
 
+// Whether the authors could have come to `final_p` in the way that the user says. That a true Šidák
+// or sphericity value is in the recomputed range is only tested, so it's taken on trust here.
+pub spec fn Test.may_obtain(self, tails: Tails, usual_p: F64, final_p: F64) -> Bool {
+  claim if result and 0.0 <= usual_p <= 1.0 { 0.0 <= final_p <= 1.0 }
+
+  counted = tails.p_value(usual_p)
+  match @origin {
+    :unstated | :unadjusted => identical(final_p, counted)
+    :comparisons(:sidak(_)) | :sphericity(_) =>
+      0.0 <= final_p <= 1.0 and @recomputed(tails).p.has(final_p)
+    :comparisons(adjustment) => adjustment.may_give(counted, final_p)
+    :another_way | :incomplete(_) => false
+  }
+}
+
 // A test passes if its statistic and its p-value are printed truthfully, whether rounded or as
 // thresholds, where "t < 1" is about size. Each true value is given both exactly and as a float.
 pub proof fn an_honest_test_passes(
@@ -136,6 +151,7 @@ pub proof fn an_honest_test_passes(
   size: F64,
   usual_p: F64,
   tails: Tails,
+  final_p: F64,
   p: Fraction,
 ) {
   require reported.statistic.is_true_of_statistic(statistic)
@@ -148,19 +164,20 @@ pub proof fn an_honest_test_passes(
   }
 
   require reported.may_count(tails)
+  require reported.may_obtain(tails, usual_p, final_p)
   require reported.p is some(printed)
     and printed.number.is_probability(p)
     and printed.is_true_of(p)
-    and is_float_for(tails.p_value(usual_p), p, printed.number.exponent)
+    and is_float_for(final_p, p, printed.number.exponent)
 
   claim if reported.verdict() returns verdict { verdict is :agrees(_) }
 
-  spec counted = tails.p_value(usual_p)
   prove reported.statistic.sizes().has(size)
-  prove reported.recomputed(tails).p.has(counted)
+  prove reported.before_adjusting(tails).has(tails.p_value(usual_p))
+  prove reported.recomputed(tails).p.has(final_p)
 
   // The true p-value is in the printed range too, so the two ranges overlap.
-  prove if reported.p is some(printed) { printed.probabilities().has(counted) }
+  prove if reported.p is some(printed) { printed.probabilities().has(final_p) }
 }
 
 // And it isn't flagged if they're true only to the letter, as "t < 1" is of a t of −3.
@@ -170,6 +187,7 @@ pub proof fn a_true_test_is_never_flagged(
   size: F64,
   usual_p: F64,
   tails: Tails,
+  final_p: F64,
   p: Fraction,
 ) {
   require reported.statistic.is_true_of(statistic)
@@ -184,18 +202,19 @@ pub proof fn a_true_test_is_never_flagged(
   }
 
   require reported.may_count(tails)
+  require reported.may_obtain(tails, usual_p, final_p)
   require reported.p is some(printed)
     and printed.number.is_probability(p)
     and printed.is_true_of(p)
-    and is_float_for(tails.p_value(usual_p), p, printed.number.exponent)
+    and is_float_for(final_p, p, printed.number.exponent)
 
   claim if reported.verdict() returns verdict { verdict is not :disagrees }
 
   if reported.statistic.is_true_of_statistic(statistic) {
-    an_honest_test_passes(reported, statistic, size, usual_p, tails, p)
+    an_honest_test_passes(reported, statistic, size, usual_p, tails, final_p, p)
   }
 
-  prove if reported.p is some(printed) { printed.probabilities().has(tails.p_value(usual_p)) }
+  prove if reported.p is some(printed) { printed.probabilities().has(final_p) }
 }
 
 // The reading to show: the one that agrees, or else the likeliest.
