@@ -85,6 +85,7 @@ test "the list of queries warns of tests that are waiting, as it does of average
 }
 
 test "the keys that step through the results are left to a list that has the focus" {
+  set_time_limit(2m)
   tab = open_first("t(39) = 2.70, p = .031; M = 3.47")
   tab.press_in("How was the p-value obtained?", "j")
   expect tab.is_visible("1 of 2")

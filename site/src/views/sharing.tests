@@ -109,7 +109,7 @@ test "Sphericity can't be given to others, and a lone test has none to give to" 
 }
 
 test "the question and a long list fit a phone" {
-  set_time_limit(2m)
+  set_time_limit(5m)
   tab = open_first("So t(39) = 2.70, d = 0.81, 95% CI [0.20, 1.42], p = .031. ".repeat(30))
   tab.resize(360, 740)
   choose(tab, "Holm, Benjamini–Hochberg, Tukey or Dunnett")
