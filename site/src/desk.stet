@@ -60,6 +60,11 @@ pub fn answer(result: Result, given: Answer) {
   @saved_notes.change(it => it.answers[result.identity] = given)
 }
 
+pub fn confirm_all() {
+  present = @results
+  @saved_notes.change(it => it.confirm_all(present))
+}
+
 pub fn choose(result: Result, choice: Choice) {
   @saved_notes.change(it => it.choices[result.identity] = choice)
 }

@@ -78,6 +78,24 @@ pub fn Notes.answer_for(self, result: Result) -> Answer {
   Answer { people, items: 1 }
 }
 
+// Whether this is an average that has had neither a Yes nor a No.
+pub fn Notes.is_unanswered(self, item: Result) -> Bool {
+  item.subject is :average(_) and @answer_for(item).ratings == :unanswered
+}
+
+// Says Yes for each unanswered average, which keeps its own numbers.
+pub fn Notes.confirm_all(edit self, results: [Result]) {
+  for item in results {
+    if @is_unanswered(item) {
+      @answers[item.identity] = Answer {
+        ..@answer_for(item),
+        ratings: :whole,
+        is_said_of_all: true,
+      }
+    }
+  }
+}
+
 pub fn Notes.choice_for(self, item: Result) -> Choice { @choices.get(item.identity) else Choice {} }
 
 // The result's test, under the user's answer about it.

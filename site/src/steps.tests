@@ -30,3 +30,11 @@ pub fn choose(tab: BrowserTab, method: Str) { tab.type("How was the p-value obta
 
 // That of the result whose working is open.
 pub fn status(tab: BrowserTab) -> Text { tab.texts(css("#working > header .verdict")).join("") }
+
+// Those of all the underlined results, in order.
+pub fn statuses(tab: BrowserTab) -> List<Text> {
+  List.filled_by(
+    tab.count(css(".mark")),
+    at => tab.attribute(css("#result-{at + 1}"), "title") else "",
+  )
+}

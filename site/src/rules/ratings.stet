@@ -4,8 +4,15 @@ import ./averages { Count, Items, Mean, People, fitting_totals, rounds_to }
 
 pub type Ratings = unanswered | whole | not_whole
 
-// `items` is how many ratings were averaged to give each person's score.
-pub data Answer { ratings: Ratings = :unanswered, people: People? = none, items: Items? }
+// `items` is how many ratings were averaged to give each person's score. `is_said_of_all` marks a
+// Yes that was given for all the averages at once, and not in this one's own working.
+pub data Answer {
+  ratings: Ratings = :unanswered,
+  people: People? = none,
+  items: Items?,
+  is_said_of_all: Bool = false,
+}
+
 pub Answer is Json
 
 pub fn Answer.count(self) -> Count? { (try @people) * (try @items) }

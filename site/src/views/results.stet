@@ -5,6 +5,7 @@ import ../desk
 import ../review { Result, Status }
 import ../wording/queries
 import ../wording/summary { summary_of }
+import ./all_ratings { AllRatings }
 import ./badge { Badge }
 
 pub data Row { number: Int, printed: Text, summary: Text, status: Status }
@@ -40,6 +41,7 @@ pub view Results() {
       </button>
     }
   </div>
+  <AllRatings/>
   <data_table.Table
     table={@table}
     label="Results"

@@ -1,16 +1,9 @@
 import test_tabs { BrowserTab, css }
-import ../steps { change_text, choose, open_first, status }
+import ../steps { change_text, choose, open_first, status, statuses }
 
 with test_tabs
 
 const passage = "All p-values are Bonferroni corrected. Warm beat cold, t(39) = 2.70, p = .031. It didn't beat neutral, t(39) = 1.20, p = .712. Order had no effect, t(39) = 0.50, p = 1.00. Age mattered, t(38) = 2.50, p = .017."
-
-fn statuses(tab: BrowserTab) -> List<Text> {
-  List.filled_by(
-    tab.count(css(".mark")),
-    at => tab.attribute(css("#result-{at + 1}"), "title") else "",
-  )
-}
 
 fn start_sharing(tab: BrowserTab, count: Str) {
   choose(tab, "Bonferroni")

@@ -1,0 +1,131 @@
+import test_tabs { BrowserTab, css }
+import ../steps { change_text, open_with, status, statuses }
+
+with test_tabs
+
+const control = "All the ratings were whole numbers"
+const pets = "Cats were liked (M = 3.47, n = 20). Dogs were liked more (M = 4.15, n = 20). Fish came last (M = 2.32, n = 25). The frist two differed, t(38) = 2.50, p = .017."
+
+fn offer(tab: BrowserTab) -> Text { tab.texts(css("#would-confirm")).join("") }
+
+fn queries(tab: BrowserTab) -> List<Text> {
+  tab.click(css("[role=tab]:last-of-type"))
+  listed = tab.texts(css(".letter li"))
+  tab.click(css("[role=tab]:first-of-type"))
+  listed
+}
+
+fn confirm_all(passage: Str) -> BrowserTab {
+  tab = open_with(passage)
+  tab.click(control)
+  tab
+}
+
+// These open an average's working, and close it afterward.
+fn press_for(tab: BrowserTab, number: Int, button: Str) {
+  tab.click(css("#result-{number}"))
+  tab.click(button)
+  tab.click("Close the working")
+}
+
+fn type_for(tab: BrowserTab, number: Int, field: Str, text: Str) {
+  tab.click(css("#result-{number}"))
+  tab.type(field, text)
+  tab.click("Close the working")
+}
+
+test "one press checks every average, and outlasts a reload and a mended typo" {
+  tab = open_with(pets)
+  expect offer(tab) == "Confirms 3 averages"
+  tab.click(control)
+  if each(false, true) { tab.reload() }
+  if each(false, true) { change_text(tab, pets.replace("frist", "first")) }
+  expect statuses(tab) == ["Flagged", "Consistent", "Consistent", "Consistent"]
+  expect not tab.is_visible(control)
+  [query] = queries(tab) else panic("there should be one query")
+  expect query.contains("reports “M = 3.47”")
+}
+
+fn confirm_all_and_amend() -> BrowserTab {
+  tab = confirm_all(pets)
+  type_for(tab, 1, "Ratings per person", "3")
+  press_for(tab, 3, "No, or not sure")
+  tab
+}
+
+test "a later number or No affects its own average alone" {
+  tab = confirm_all_and_amend()
+  expect statuses(tab) == ["Consistent", "Consistent", "Unchecked", "Consistent"]
+  expect queries(tab).is_empty() and not tab.is_visible(control)
+  tab.click(css("#result-1"))
+  expect tab.texts(css(".steps dd"))[2] == "208"
+}
+
+test "an average with no sample size needs only that" {
+  tab = open_with("Liking was high (M = 5.19). Trust was low (M = 2.50, n = 10).")
+  expect offer(tab) == "Confirms 2 averages"
+  tab.click(control)
+  expect statuses(tab) == ["To confirm", "Consistent"]
+  expect queries(tab).is_empty() and not tab.is_visible(control)
+  tab.click(css("#result-1"))
+  expect tab.has_text(css(".conclusion"), "Enter how many people")
+  tab.type("Sample size", "28")
+  expect status(tab) == "Flagged"
+  tab.type("Sample size", "27")
+  expect status(tab) == "Consistent"
+}
+
+fn sixty_items() -> Text {
+  items = List.filled_by(60, at => "Item {at + 1} was liked (M = 3.47, n = 20).")
+  "{items.join(" ")} Recall rose, t(28) = 2.20, p = .036."
+}
+
+test "it reaches the averages on other pages, and those that the filter hides" {
+  set_time_limit(2m)
+  tab = open_with(sixty_items())
+  tab.click(each("1 Consistent", "Next page"))
+  expect offer(tab) == "Confirms 60 averages"
+  tab.click(control)
+  expect tab.texts(css(".tallies strong")) == ["60", "0", "0", "1"]
+  expect queries(tab).size == 60
+}
+
+test "it isn't offered for a percentage or a test" {
+  tab = open_with("The mean was 45.5%. Recall rose, t(28) = 2.20, p = .360.")
+  expect statuses(tab) == ["Unchecked", "Flagged"] and not tab.is_visible(control)
+}
+
+test "an average that's added or edited later has to be confirmed again" {
+  tab = confirm_all(pets)
+  change_text(tab, "{pets.replace("4.15", "4.16")} Mice did well (M = 5.19, n = 28).")
+  expect statuses(tab) == ["Flagged", "To confirm", "Consistent", "Consistent", "To confirm"]
+  expect offer(tab) == "Confirms 2 averages"
+  tab.click(control)
+  expect statuses(tab) == ["Flagged", "Flagged", "Consistent", "Consistent", "Flagged"]
+}
+
+test "a new passage starts unconfirmed" {
+  tab = confirm_all(pets)
+  tab.click("New passage")
+  tab.click("Clear")
+  tab.type("Results section", pets)
+  tab.click("Check the passage")
+  expect offer(tab) == "Confirms 3 averages"
+}
+
+fn all_that_shows(tab: BrowserTab) -> List<Text> {
+  var shown = tab.texts(css("tr")) + queries(tab)
+  for number in 1..=tab.count(css(".mark")) {
+    tab.click(css("#result-{number}"))
+    shown.extend(tab.texts(css("#working")) + tab.texts(css("#working [aria-pressed=true]")))
+  }
+
+  shown
+}
+
+test "each average has the same row, working and query as if it were confirmed singly" {
+  passage = "Liking was high (M = 5.19). {pets}"
+  singly = open_with(passage)
+  for number in 1..=4 { press_for(singly, number, "Yes, whole numbers") }
+  expect all_that_shows(confirm_all(passage)) == all_that_shows(singly)
+}
