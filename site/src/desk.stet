@@ -65,6 +65,8 @@ pub fn confirm_all() {
   @saved_notes.change(it => it.confirm_all(present))
 }
 
+pub fn take_back_all() { @saved_notes.change(it => it.take_back_all()) }
+
 pub fn choose(result: Result, choice: Choice) {
   @saved_notes.change(it => it.choices[result.identity] = choice)
 }

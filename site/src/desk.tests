@@ -50,4 +50,7 @@ test "notes that were saved before tests had answers still open" {
   )
   tab.reload()
   expect tab.texts(css("td small")) == ["Not possible with 28 ratings"]
+
+  // Each Yes of that time was an average's own.
+  expect not tab.is_visible("Take it back")
 }

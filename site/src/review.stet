@@ -96,6 +96,13 @@ pub fn Notes.confirm_all(edit self, results: [Result]) {
   }
 }
 
+// Undoes `confirm_all`, but for the averages that have since had an answer of their own.
+pub fn Notes.take_back_all(edit self) {
+  for _, edit answer in @answers {
+    if answer.is_said_of_all { answer.say(:unanswered) }
+  }
+}
+
 pub fn Notes.choice_for(self, item: Result) -> Choice { @choices.get(item.identity) else Choice {} }
 
 // The result's test, under the user's answer about it.

@@ -17,6 +17,12 @@ pub Answer is Json
 
 pub fn Answer.count(self) -> Count? { (try @people) * (try @items) }
 
+// Replaces whatever was said of the ratings, here or for all the averages, and keeps the numbers.
+pub fn Answer.say(edit self, ratings: Ratings) {
+  @ratings = ratings
+  @is_said_of_all = false
+}
+
 pub type Verdict = unconfirmed | not_whole | needs_size | possible | impossible
 
 pub fn verdict(mean: Mean, answer: Answer) -> Verdict {

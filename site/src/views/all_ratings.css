@@ -1,14 +1,16 @@
-.offer {
+.all-ratings { display: grid; gap: 0.4rem; margin-bottom: 0.6rem; }
+
+.offer, .said {
   align-items: center;
   background: var(--tint);
   border-radius: 0.4rem;
   color: var(--tone);
   display: flex;
-  flex-wrap: wrap;
   font-size: 0.85rem;
   gap: 0.3rem 0.7rem;
-  margin-bottom: 0.6rem;
   padding: 0.4rem;
 }
 
-button { background: var(--paper); }
+.offer { flex-wrap: wrap; }
+.said { justify-content: space-between; padding-inline-start: 0.8rem; }
+button { background: var(--paper); border: 1px solid var(--tone); flex: none; }

@@ -8,6 +8,8 @@ const pets = "Cats were liked (M = 3.47, n = 20). Dogs were liked more (M = 4.15
 
 fn offer(tab: BrowserTab) -> Text { tab.texts(css("#would-confirm")).join("") }
 
+fn said(tab: BrowserTab) -> Text { tab.texts(css("#has-confirmed")).join("") }
+
 fn queries(tab: BrowserTab) -> List<Text> {
   tab.click(css("[role=tab]:last-of-type"))
   listed = tab.texts(css(".letter li"))
@@ -61,6 +63,42 @@ test "a later number or No affects its own average alone" {
   expect tab.texts(css(".steps dd"))[2] == "208"
 }
 
+test "taking it back keeps a typed number and a No, after a reload too" {
+  tab = confirm_all_and_amend()
+  if each(false, true) { tab.reload() }
+  expect said(tab) == "You confirmed whole numbers here for 2 averages."
+  tab.click("Take it back")
+  expect statuses(tab) == ["To confirm", "To confirm", "Unchecked", "Consistent"]
+  expect offer(tab) == "Confirms 2 averages" and not tab.is_visible("Take it back")
+  tab.click(css("#result-1"))
+  expect tab.value("Ratings per person") == "3"
+  expect tab.count(css("#working [aria-pressed=true]")) == 0
+}
+
+test "it goes by a size that was typed before, and an earlier Yes isn't taken back" {
+  tab = open_with(pets)
+  press_for(tab, 2, "Yes, whole numbers")
+  type_for(tab, 1, "Sample size", "19")
+  expect offer(tab) == "Confirms 2 averages" and not tab.is_visible("Take it back")
+  tab.click(control)
+  expect statuses(tab) == ["Consistent", "Consistent", "Consistent", "Consistent"]
+  tab.click(css("#result-1"))
+  expect tab.texts(css(".steps dd"))[2] == "66"
+  tab.click("Close the working")
+  tab.click("Take it back")
+  expect statuses(tab) == ["To confirm", "Consistent", "To confirm", "Consistent"]
+}
+
+test "a later Yes isn't taken back, and an earlier No isn't overruled" {
+  tab = open_with(pets)
+  press_for(tab, 3, "No, or not sure")
+  tab.click(control)
+  expect statuses(tab) == ["Flagged", "Consistent", "Unchecked", "Consistent"]
+  press_for(tab, 1, "Yes, whole numbers")
+  tab.click("Take it back")
+  expect statuses(tab) == ["Flagged", "To confirm", "Unchecked", "Consistent"]
+}
+
 test "an average with no sample size needs only that" {
   tab = open_with("Liking was high (M = 5.19). Trust was low (M = 2.50, n = 10).")
   expect offer(tab) == "Confirms 2 averages"
@@ -100,8 +138,11 @@ test "an average that's added or edited later has to be confirmed again" {
   change_text(tab, "{pets.replace("4.15", "4.16")} Mice did well (M = 5.19, n = 28).")
   expect statuses(tab) == ["Flagged", "To confirm", "Consistent", "Consistent", "To confirm"]
   expect offer(tab) == "Confirms 2 averages"
+  expect said(tab) == "You confirmed whole numbers here for 2 averages."
   tab.click(control)
   expect statuses(tab) == ["Flagged", "Flagged", "Consistent", "Consistent", "Flagged"]
+  tab.click("Take it back")
+  expect offer(tab) == "Confirms 4 averages"
 }
 
 test "a new passage starts unconfirmed" {
@@ -110,7 +151,15 @@ test "a new passage starts unconfirmed" {
   tab.click("Clear")
   tab.type("Results section", pets)
   tab.click("Check the passage")
-  expect offer(tab) == "Confirms 3 averages"
+  expect offer(tab) == "Confirms 3 averages" and not tab.is_visible("Take it back")
+}
+
+test "the keyboard keeps its place when a button goes" {
+  tab = open_with(pets)
+  for button in [control, "Take it back"] {
+    tab.press_in(button, "enter")
+    expect not tab.is_visible(button) and tab.is_focused(css(".all-ratings"))
+  }
 }
 
 fn all_that_shows(tab: BrowserTab) -> List<Text> {

@@ -14,7 +14,7 @@ pub view AverageWorking(result: Result, average: Average) {
   fn save() { desk.answer(result, @answer) }
 
   fn choose(choice: Ratings) {
-    @answer.ratings = choice
+    @answer.say(choice)
     save()
   }
 
