@@ -30,6 +30,11 @@ onload = async () => {
   const count = () => [...page.querySelectorAll(".tallies strong")].map(tally => tally.textContent);
   const tallies = count();
 
+  await click("close", "[aria-label='Close the working']", ".overview:not([hidden])");
+  await click("confirm all", ".offer button", "#result-996.is-flagged");
+  const confirmed = count();
+  await click("take back", ".said button", "#result-996.is-waiting");
+
   await click("open a test", "#result-3", ".method select");
   const method = await find(".method select");
   method.value = "up_to_bonferroni";
@@ -39,7 +44,7 @@ onload = async () => {
   await click("tick", ".picker .row button", ".picker .primary:enabled");
   await click("share", ".picker .primary", "#sharing[aria-expanded=false]");
   const named = [...page.querySelectorAll(".results small")].filter(row => row.textContent.includes("Holm"));
-  fetch("/report", { method: "POST", body: JSON.stringify({ seconds, tallies, after: count(), named: named.length }) });
+  fetch("/report", { method: "POST", body: JSON.stringify({ seconds, tallies, confirmed, after: count(), named: named.length }) });
 };
 </script>"""
 
@@ -86,6 +91,8 @@ with tempfile.TemporaryDirectory(ignore_cleanup_errors=True) as profile:
 
 print(report)
 assert report["tallies"] == ["201", "199", "200", "400"]
+assert report["confirmed"] == ["400", "0", "200", "400"]
 
+# The first average keeps its own Yes when the rest are taken back.
 # The t tests' p-values are too small for any adjustment. The table's first page has five of them.
 assert report["after"] == report["tallies"] and report["named"] == 5

@@ -182,3 +182,63 @@ test "no two results share an identity, and so an answer or a tick" (picks: List
   results = results_in(picks.map(pick => twins[pick % twins.size]).join(" "))
   expect Set.of(results.map(result => result.identity)).size == results.size
 }
+
+// 3.47 is possible for 19 ratings or 60, and not for 20. A test and a percentage stand between.
+const herd =
+  "Cats (M = 3.47, n = 20), t(28) = 2.20, p = .36. The mean was 45.5%. Dogs (M = 3.47, n = 19)."
+
+type Pet = cats | dogs
+type Step = confirm_all | take_back | yes(Pet) | no(Pet) | blank_size(Pet) | size_of_60(Pet)
+
+// What the user did about one average, in the ticket's terms.
+data Done { own: Bool? = none, was_covered: Bool = false, people: Int? }
+
+fn Done.status(self) -> Status {
+  if @own is some(false) { return :unchecked }
+  if (@own is none and not @was_covered) or @people is none { return :waiting }
+  if @people is some(20) { :flagged } else { :consistent }
+}
+
+fn Done.after(self, step: Step, pet: Pet) -> Done {
+  match step {
+    :confirm_all => Done { ..self, was_covered: true }
+    :take_back => Done { ..self, was_covered: false }
+    :yes(which) if which == pet => Done { ..self, own: true }
+    :no(which) if which == pet => Done { ..self, own: false }
+    :blank_size(which) if which == pet => Done { ..self, people: none }
+    :size_of_60(which) if which == pet => Done { ..self, people: 60 }
+    else => self
+  }
+}
+
+test "any mix of single answers, confirming all and taking it back agrees with a plain model" (
+  steps: List<Step>,
+) {
+  results = results_in(herd)
+  var notes = Notes {}, of_cats = Done { people: 20 }, of_dogs = Done { people: 19 }
+  for step in steps {
+    match step {
+      :confirm_all => notes.confirm_all(results)
+      :take_back => notes.take_back_all()
+      :yes(pet) | :no(pet) | :blank_size(pet) | :size_of_60(pet) => {
+        item = results[if pet == :cats { 0 } else { 3 }]
+        var answer = notes.answer_for(item)
+        match step {
+          :yes(_) => answer.say(:whole)
+          :no(_) => answer.say(:not_whole)
+          :blank_size(_) => answer.people = none
+          else => answer.people = 60
+        }
+
+        notes.answers[item.identity] = answer
+      }
+    }
+
+    of_cats = of_cats.after(step, :cats)
+    of_dogs = of_dogs.after(step, :dogs)
+    expect results.map(item => notes.status_of(item))
+      == [of_cats.status(), :flagged, :unchecked, of_dogs.status()]
+    expect results.count(item => notes.is_unanswered(item))
+      == [of_cats, of_dogs].count(done => done.own is none and not done.was_covered)
+  }
+}
