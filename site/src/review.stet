@@ -80,12 +80,51 @@ pub fn Notes.answer_for(self, result: Result) -> Answer {
 
 // Whether this is an average that has had neither a Yes nor a No.
 pub fn Notes.is_unanswered(self, item: Result) -> Bool {
+  claim result
+    == (item.subject is :average(_)
+      and @answers.get(item.identity)?.ratings is not some(:whole | :not_whole))
+
   item.subject is :average(_) and @answer_for(item).ratings == :unanswered
+}
+
+spec fn have_own_identities(results: [Result]) -> Bool {
+  every later in 0..results.size {
+    every earlier in 0..later { results[earlier].identity != results[later].identity }
+  }
 }
 
 // Says Yes for each unanswered average, which keeps its own numbers.
 pub fn Notes.confirm_all(edit self, results: [Result]) {
-  for item in results {
+  claim identical(self, Notes { ..old self, answers: @answers })
+
+  // Each is confirmed, however many there are.
+  claim if have_own_identities(results) {
+    every item in results {
+      if (old self).is_unanswered(item) {
+        @answers.get(item.identity)
+          == Answer { ..(old self).answer_for(item), ratings: :whole, is_said_of_all: true }
+      }
+    }
+  }
+
+  // Nothing is said of any other result, so a Yes or No is never overruled.
+  claim every identity: Text {
+    @answers.get(identity) == (old @answers).get(identity)
+      or any item in results { item.identity == identity and (old self).is_unanswered(item) }
+  }
+
+  for at, item in results {
+    invariant if have_own_identities(results) {
+      every index, other in results {
+        @answers.get(other.identity)
+          == if index < at and (old self).is_unanswered(other) {
+            some(Answer { ..(old self).answer_for(other), ratings: :whole, is_said_of_all: true })
+          } else {
+            (old @answers).get(other.identity)
+          }
+      }
+    }
+
     if @is_unanswered(item) {
       @answers[item.identity] = Answer {
         ..@answer_for(item),
@@ -98,6 +137,15 @@ pub fn Notes.confirm_all(edit self, results: [Result]) {
 
 // Undoes `confirm_all`, but for the averages that have since had an answer of their own.
 pub fn Notes.take_back_all(edit self) {
+  claim identical(self, Notes { ..old self, answers: @answers })
+  claim every identity: Text {
+    if (old @answers).get(identity) is some(before) and before.is_said_of_all {
+      @answers.get(identity) == Answer { people: before.people, items: before.items }
+    } else {
+      @answers.get(identity) == (old @answers).get(identity)
+    }
+  }
+
   for _, edit answer in @answers {
     if answer.is_said_of_all { answer.say(:unanswered) }
   }

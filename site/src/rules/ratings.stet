@@ -19,6 +19,8 @@ pub fn Answer.count(self) -> Count? { (try @people) * (try @items) }
 
 // Replaces whatever was said of the ratings, here or for all the averages, and keeps the numbers.
 pub fn Answer.say(edit self, ratings: Ratings) {
+  claim self == Answer { ratings, people: old @people, items: old @items, is_said_of_all: false }
+
   @ratings = ratings
   @is_said_of_all = false
 }

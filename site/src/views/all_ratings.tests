@@ -1,5 +1,5 @@
 import test_tabs { BrowserTab, css }
-import ../steps { change_text, open_with, status, statuses }
+import ../steps { change_text, choose, open_with, status, statuses }
 
 with test_tabs
 
@@ -177,4 +177,32 @@ test "each average has the same row, working and query as if it were confirmed s
   singly = open_with(passage)
   for number in 1..=4 { press_for(singly, number, "Yes, whole numbers") }
   expect all_that_shows(confirm_all(passage)) == all_that_shows(singly)
+}
+
+fn tests_as_shown(tab: BrowserTab) -> List<Text> {
+  var shown = tab.texts(css("td small"))[1..] + queries(tab)
+  for number in 2..=4 {
+    tab.click(css("#result-{number}"))
+    shown.extend(tab.texts(css("#working")))
+  }
+
+  tab.click("Close the working")
+  shown
+}
+
+test "neither button changes a test's answer, row, working or query" {
+  tab = open_with(
+    "Dogs won (M = 4.15, n = 20), t(28) = 2.20, p = .360. It rose, t(39) = 2.70, p = .031. It fell, t = 2.45, p = .018."
+  )
+  tab.click(css("#result-3"))
+  choose(tab, "Bonferroni")
+  press_for(tab, 4, "Ask the authors")
+  expect statuses(tab) == ["To confirm", "Flagged", "To confirm", "Unchecked"]
+  expect offer(tab) == "Confirms 1 average" and queries(tab).size == 2
+  before = tests_as_shown(tab)
+  for button in [control, "Take it back"] {
+    tab.click(button)
+    expect statuses(tab)[1..] == ["Flagged", "To confirm", "Unchecked"]
+    expect tests_as_shown(tab) == before
+  }
 }

@@ -81,6 +81,26 @@ pub fn about(item: Result, notes: Notes, passage: Str) -> Text? {
   "{place_of(item, passage)} reports “{quote(item, passage)}”. {question}"
 }
 
+// How an average was confirmed makes no difference to its status, or to whether it's queried.
+pub proof fn as_if_confirmed_singly(together: Notes, singly: Notes, item: Result) {
+  require item.subject is :average(_)
+  require singly.answer_for(item) == Answer { ..together.answer_for(item), is_said_of_all: false }
+  require singly.is_queried == together.is_queried
+
+  claim together.status_of(item) == singly.status_of(item)
+  claim is_due(item, together) == is_due(item, singly)
+}
+
+// Confirming all the averages, or taking that back, changes only `answers`. That makes no
+// difference to any other result's status, or to whether it's queried.
+pub proof fn answers_reach_only_averages(before: Notes, after: Notes, item: Result) {
+  require item.subject is not :average(_)
+  require identical(after, Notes { ..before, answers: after.answers })
+
+  claim before.status_of(item) == after.status_of(item)
+  claim is_due(item, before) == is_due(item, after)
+}
+
 // The result as it was printed, on one line.
 pub fn quote(result: Result, passage: Str) -> Text {
   unicode.words(result.span.text_in(passage)).join(" ")
