@@ -242,3 +242,12 @@ test "any mix of single answers, confirming all and taking it back agrees with a
       == [of_cats, of_dogs].count(done => done.own is none and not done.was_covered)
   }
 }
+
+test "a correction doesn't reach past a quotation mark or a heading, but does past a wrapped line" {
+  wrong = "t(28) = 2.20, p = .90."
+  expect statuses(Notes {}, "Bonferroni correction was used. “Recall” rose, {wrong}")
+    == [Status.flagged]
+  expect statuses(Notes {}, "Tukey comparisons\nRecall rose, {wrong}") == [Status.flagged]
+  expect statuses(Notes {}, "After Bonferroni correction,\nrecall rose, t(28) = 2.20, p = .108.")
+    == [Status.unchecked]
+}

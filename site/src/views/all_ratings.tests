@@ -206,3 +206,17 @@ test "neither button changes a test's answer, row, working or query" {
     expect tests_as_shown(tab) == before
   }
 }
+
+test "answers outlast mending the heading above, and then the next sentence" {
+  (next, typo, mended) =
+    each(("“Dogs” came frist.", "frist", "first"), ("12 poeple left early.", "poeple", "people"))
+  var passage = "Reslts\nCats were liked (M = 3.47, n = 20). {next}"
+  tab = confirm_all(passage)
+  type_for(tab, 1, "Ratings per person", "3")
+  for (from, to) in [("Reslts", "Results"), (typo, mended)] {
+    passage = passage.replace(from, to)
+    change_text(tab, passage)
+    expect statuses(tab) == ["Consistent"]
+    expect tab.texts(css("td small")) == ["Possible with 60 ratings"]
+  }
+}
