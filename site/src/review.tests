@@ -1,3 +1,4 @@
+import sim
 import ./rules/distributions { Distribution }
 
 fn statuses(notes: Notes, passage: Str) -> List<Status> {
@@ -250,4 +251,69 @@ test "a correction doesn't reach past a quotation mark or a heading, but does pa
   expect statuses(Notes {}, "Tukey comparisons\nRecall rose, {wrong}") == [Status.flagged]
   expect statuses(Notes {}, "After Bonferroni correction,\nrecall rose, t(28) = 2.20, p = .108.")
     == [Status.unchecked]
+}
+
+// Each of these names a correction, and none may have any bearing on the sentence beside it.
+const headings: List<Text> = [
+  "Tukey comparisons", "tukey comparisons", "3.2 Tukey comparisons", "Study 2: Bonferroni tests",
+  "Holm’s method (Study 2)", "Tukey comparisons:", "Results\n3.1 Tukey comparisons",
+]
+
+const neighbors: List<Text> = [
+  "Bonferroni correction was used.", "“Holm” was the method.", "\"Holm\" was the method.",
+  "12 tests were corrected.", "45% were corrected.", "(Holm’s method was used.)",
+  "fMRI data were corrected.", "p-values were corrected.", "• Holm’s method was used.",
+  "We corrected those of Study 2.", "We asked, “Was it corrected?”", "Holm’s is in Appendix A.",
+]
+
+// These may stand under a heading.
+const with_results: List<Text> = [
+  "Recall rose, t(28) = 2.20, p = .90.",
+  "“Recall” rose (t(28) = 2.20, p = .90).",
+  "12 items rose, t(28) = 2.20, p = .90.",
+  "fMRI signal rose, t(28) = 2.20, p = .90, in Study 2.",
+  "Cats were liked (M = 3.47, n = 20).",
+  "Cats were liked, M = 3.47, n = 20.",
+]
+
+// What an answer is kept under, and the status that there is without one.
+fn standing(passage: Str) -> List<(Text, Status)> {
+  results_in(passage).map(result => (result.identity, Notes {}.status_of(result)))
+}
+
+test "a result stands as it does alone, whatever heading or sentences are beside it" (
+  before: u8,
+  after: u8,
+) {
+  gap = sim.one_of([" ", "  ", "\n", "\r\n"])
+  (earlier, later) = (neighbors[before % neighbors.size], neighbors[after % neighbors.size])
+  heading = "{sim.one_of(["", "{earlier}\n"])}{sim.one_of(headings)}{sim.one_of(["\n", " \r\n"])}"
+  for sentence in with_results {
+    for passage in ["{earlier}{gap}{sentence}{gap}{later}", "{heading}{sentence}{gap}{later}"] {
+      expect (passage, standing(passage)) == (passage, standing(sentence))
+    }
+  }
+}
+
+const long_sentences: List<Text> = [
+  "After Bonferroni correction, older Americans in Study 2 recalled 12 “Animal” words more, t(28) = 2.20, p = .108.",
+  "Tukey tests of the 12 “Animal” words showed that older Americans did better (t(28) = 2.20, p = .108).",
+  "Recall, F(1, 28) = 4.84, p = .108, rose among Americans (Lee et al. 2020, p. 12, Fig. 2) by Holm’s test.",
+  "With Holm’s test, approx. 20 min. (i.e. 1 block) of “I like it.” (Item 3) helped, t(28) = 2.20, p = .108.",
+  "By Tukey’s test, U.S. Americans with S. aureus etc. did better, t(28) = 2.20, p = .108.",
+]
+
+test "a sentence is still one, whichever of its spaces a PDF turns into line breaks" (
+  is_broken: List<Bool>,
+) {
+  for sentence in long_sentences {
+    var wrapped = ""
+    for at, word in sentence.split(' ').list() {
+      // A shorter first line could be a heading.
+      gap = if at >= 3 and (is_broken.get(at - 3) else false) { "\n" } else { " " }
+      wrapped.add("{gap}{word}")
+    }
+
+    expect (wrapped, statuses(Notes {}, wrapped)) == (wrapped, [Status.unchecked])
+  }
 }
