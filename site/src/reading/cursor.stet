@@ -17,6 +17,8 @@ pub fn Cursor.is_touching(self) -> Bool { @tokens.get(@at)?.gap is some(:touchin
 
 pub fn Cursor.is_capital(self) -> Bool { @tokens.get(@at)?.is_capital else false }
 
+pub fn Cursor.has_inner_capital(self) -> Bool { @tokens.get(@at)?.has_inner_capital else false }
+
 pub fn Cursor.sees_word(self, words: [Text], ahead: Int = 0) -> Bool {
   @peek(ahead: ahead) is :word(word) and words.has(word)
 }
@@ -100,7 +102,7 @@ fn Cursor.sees_touching_digits(self, ahead: Int = 0) -> Bool {
 }
 
 // The "10-" of "10-year-olds" isn't one.
-fn Cursor.sees_power_of_ten(self, ahead: Int = 0) -> Bool {
+pub fn Cursor.sees_power_of_ten(self, ahead: Int = 0) -> Bool {
   @peek(ahead: ahead) is :number("10")
     and (@peek(ahead: ahead + 1) is :mark('-' | '^') or @sees_signed(ahead: ahead + 1))
     and @peek(ahead: ahead + 2) is not :word(_)

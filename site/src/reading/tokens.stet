@@ -30,7 +30,15 @@ pub fn Kind.is_decimal(self) -> Bool {
 // The white space that comes before a token.
 pub type Gap = touching | space | line | paragraph
 
-pub data Token { kind: Kind, span: Span, gap: Gap, is_capital: Bool, is_square: Bool }
+// `is_capital` is about a word's first letter, and `has_inner_capital` about the rest.
+pub data Token {
+  kind: Kind,
+  span: Span,
+  gap: Gap,
+  is_capital: Bool,
+  has_inner_capital: Bool,
+  is_square: Bool,
+}
 
 // The accent that makes x̄, the symbol for a mean.
 const bar_above: Char = '\u{304}'
@@ -57,6 +65,7 @@ pub fn tokenize(passage: Str) -> List<Token> {
       span: Span { start: offsets[start], end: offsets[scanner.at] },
       gap,
       is_capital,
+      has_inner_capital: scanner.chars[start + 1..scanner.at].any(unicode.is_upper),
       is_square: scanner.chars[start] == '²',
     })
   }
