@@ -220,3 +220,11 @@ test "answers outlast mending the heading above, and then the next sentence" {
     expect tab.texts(css("td small")) == ["Possible with 60 ratings"]
   }
 }
+
+test "an answer outlasts mending another sentence into a copy of its own" {
+  passage =
+    "Study 1\nLiking was high (M = 3.47, n = 20).\nStudy 2\nLiking was hgih (M = 3.47, n = 20)."
+  tab = confirm_all(passage)
+  change_text(tab, passage.replace("hgih", "high"))
+  expect statuses(tab) == ["Flagged", "To confirm"]
+}
