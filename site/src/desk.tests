@@ -1,5 +1,5 @@
 import test_tabs { css, open_tab }
-import ./steps { open_with }
+import ./steps { change_text, open_with }
 
 with test_tabs
 
@@ -53,4 +53,27 @@ test "notes that were saved before tests had answers still open" {
 
   // Each Yes of that time was an average's own.
   expect not tab.is_visible("Take it back")
+}
+
+// The sentences are alike but for the one that has a typo, if any does.
+fn three_studies(typo_at: Int?) -> Text {
+  List
+    .filled_by(3, at => "It was {if at == typo_at { "hgih" } else { "high" }} (M = 3.5).")
+    .join(" ")
+}
+
+test "a typo that's made or mended in one sentence leaves each of the others its own answer" {
+  (edited, is_mended) = (each(0..3), each(false, true))
+  (sound, faulty) = (three_studies(none), three_studies(edited))
+  tab = open_with(if is_mended { faulty } else { sound })
+  for number in 1..=3 {
+    tab.click(css("#result-{number}"))
+    tab.type("Sample size", "{number}")
+  }
+
+  change_text(tab, if is_mended { sound } else { faulty })
+  for number in 1..=3 {
+    tab.click(css("#result-{number}"))
+    expect tab.value("Sample size") == if number == edited + 1 { "" } else { "{number}" }
+  }
 }
