@@ -46,11 +46,16 @@ pub fn check_draft() {
 pub fn check_example() { check(example) }
 
 fn check(text: Str) {
+  (before, earlier) = (copy @passage, copy @results)
   @saved_passage.set(text)
   @filter = none
   @open_number = none
   present = @results
-  @saved_notes.change(it => it.keep_only(present))
+  @saved_notes.change(it => {
+    it.follow_edit(before, earlier, text, present)
+    it.keep_only(present)
+  })
+
   drop_draft()
 }
 

@@ -77,3 +77,13 @@ test "a typo that's made or mended in one sentence leaves each of the others its
     expect tab.value("Sample size") == if number == edited + 1 { "" } else { "{number}" }
   }
 }
+
+test "if either of two copies could be the one that was deleted, the other has no answer" {
+  sentence = "It was high (M = 3.5)."
+  tab = open_with("{sentence} {sentence}")
+  tab.click(css("#result-{each(1, 2)}"))
+  tab.type("Sample size", "20")
+  change_text(tab, sentence)
+  tab.click(css("#result-1"))
+  expect tab.value("Sample size") == ""
+}

@@ -14,8 +14,16 @@ pub table Status | label: Str {
   consistent     | "Consistent"
 }
 
-// `number` counts from 1. `identity` stays the same while the result's own sentence does.
-pub data Result { key number: Int, identity: Text, span: Span, sentence: Span, subject: Subject }
+// `number` counts from 1. `context` stays the same while the result's own sentence does, and
+// `identity` also tells it from its copies.
+pub data Result {
+  key number: Int,
+  context: Text,
+  identity: Text,
+  span: Span,
+  sentence: Span,
+  subject: Subject,
+}
 
 // Whether the user can say how this result's p-value was obtained.
 pub fn Result.asks_method(self) -> Bool { @subject is :test(reported) and reported.p is not none }
@@ -51,6 +59,7 @@ pub fn results_in(passage: Str) -> List<Result> {
     identity = "{context} ({copies} of {totals.get_or_insert(context, 0)})"
     results.push(Result {
       number: at + 1,
+      context,
       identity,
       span: found.span,
       sentence: found.sentence,
@@ -224,6 +233,34 @@ pub proof fn only_its_own_answer_counts(before: Notes, after: Notes, item: Resul
   require before.choices.get(item.identity) == after.choices.get(item.identity)
 
   claim before.status_of(item) == after.status_of(item)
+}
+
+// A result's identity counts its copies, so an edit to another sentence can change it. This moves
+// what was said of each such result, if it's plainly before or after all that was edited.
+pub fn Notes.follow_edit(edit self, before: Str, earlier: [Result], after: Str, results: [Result]) {
+  same_start = before.bytes.common_prefix(after.bytes).size
+  same_end = before.bytes.reversed().common_prefix(after.bytes.reversed()).size
+
+  // Where the two overlap, as when one of two copies is deleted, the edit could be anywhere.
+  shorter = min(before.size, after.size)
+  (head, tail) = (min(same_start, shorter - same_end), min(same_end, shorter - same_start))
+
+  by_start = Map.of(earlier, item => (Int(item.span.start), item.number))
+  said = copy self
+  for item in results {
+    is_in_head = item.sentence.end <= head
+    if not is_in_head and item.sentence.start < after.size - tail { continue }
+    shift = if is_in_head { 0 } else { before.size - after.size }
+    was = earlier[(by_start.get(item.span.start + shift) else continue) - 1]
+    if was.context != item.context { continue }
+    put(edit @answers, item.identity, said.answers.get(was.identity))
+    put(edit @choices, item.identity, said.choices.get(was.identity))
+    put(edit @is_queried, item.identity, said.is_queried.get(was.identity))
+  }
+}
+
+fn put<T>(edit said: Map<Text, T>, identity: Str, take value: T?) {
+  if take value is some(given) { said[identity] = given } else { _ = said.swap_remove(identity) }
 }
 
 // Forgets what was said about results that are no longer in the passage.
