@@ -317,3 +317,18 @@ test "a sentence is still one, whichever of its spaces a PDF turns into line bre
     expect (wrapped, statuses(Notes {}, wrapped)) == (wrapped, [Status.unchecked])
   }
 }
+
+test "a correction is recognized in these words and spellings too" {
+  passage = each(
+    "Recall rose, t(28) = 2.20, p = .108 (adjusted for three comparisons).",
+    "It differed, F(2, 58) = 3.50, p = .055, εGG = .70.",
+    "It differed, F(2, 58) = 3.50, p = .055, ϵ = .70.",
+    "It differed, GG-adjusted F(2, 58) = 3.50, p = .055.",
+    "By Šídák’s test, recall rose, t(28) = 2.20, p = .105.",
+    "In Bonfer-\nroni tests, recall rose, t(28) = 2.20, p = .108.",
+  )
+  expect statuses(Notes {}, passage) == [Status.unchecked]
+}
+
+expect statuses(Notes {}, "Adjusted for age, recall rose, t(28) = 2.20, p = .108.")
+  == [Status.flagged]
