@@ -1,4 +1,5 @@
 import sim
+import unicode
 import ../rules/distributions { Distribution }
 import ../rules/verdict { Verdict }
 import ./passage { find_results }
@@ -261,4 +262,61 @@ test "a “pbonf” neither excuses another p-value nor takes its label" {
 test "Bonferroni’s name in prose still parts a statistic from a p-value" {
   words = each("Bonferroni-corrected tests gave", "Bonferroni")
   expect verdicts("F(2, 57) = 3.16, {words} p = .004") is [:no_p_value]
+}
+
+fn is_excused(words: Str) -> Bool {
+  verdicts("With {words}, t(28) = 2.20, p = .11.") is [:adjusted]
+}
+
+const accented: List<Text> = ["Šídák", "Sidák", "Sídak", "Scheffé"]
+
+test "a correction is recognized wherever pasting has broken it, and however its letters are set" {
+  gap = each("", "\u{ad}", "\u{ad}\n", "-\n", "‐\r\n", "- ")
+  for name in corrections + other_wordings + accented + ["adjusted for three comparisons"] {
+    for form in [name, unicode.nfd(name), name.replace("ff", "ﬀ").replace("st", "ﬆ")] {
+      for (at, c) in unicode.char_indices(form) {
+        if not unicode.is_lower(c)
+            or not form[..at].chars.last().map(unicode.is_letter) is some(true) {
+          continue
+        }
+
+        pasted = "{form[..at]}{gap}{form[at..]}"
+        expect (pasted, is_excused(pasted)) == (pasted, true)
+      }
+    }
+  }
+}
+
+test "being adjusted excuses a test if it's for comparisons or sphericity, and not for a covariate" {
+  verb = each("adjusted", "adjusting", "Adjusted")
+  for count in [
+    "",
+    "three ",
+    "12 ",
+    "the number of ",
+    "all six pairwise ",
+    "age and two post-hoc ",
+  ] {
+    for noun in ["comparisons", "tests", "contrasts"] {
+      expect (count, noun, is_excused("{verb} for {count}{noun}")) == (count, noun, true)
+    }
+  }
+
+  for method in ["GG-", "G–G ", "HF-", "sphericity-"] { expect is_excused("{method}adjusted F") }
+  expect is_excused("{verb} for non-sphericity")
+  for covariate in [
+    "age", "age, tests", "age in all tests", "social comparisons", "two test scores",
+  ] {
+    expect (covariate, is_excused("{verb} for {covariate}")) == (covariate, false)
+  }
+}
+
+test "an ε excuses a test in any form of the letter, with or without its owner, but not squared" {
+  for letter in ["ε", "ϵ", "𝜀", "𝜖", "ɛ", "epsilon"] {
+    for owner in ["", "GG", "_GG", " GG", "HF", "_HF"] {
+      expect (letter, owner, is_excused("{letter}{owner} = .70")) == (letter, owner, true)
+    }
+
+    expect not is_excused("{letter}² = .10")
+  }
 }
