@@ -32,3 +32,9 @@ test "each method is quoted once, and a vague word only if there's no method" {
   expect quoted("We corrected for multiple\ntests.") == ["corrected", "multiple tests"]
   expect quoted("Welch’s one-tailed test of adjusted means was uncorrected.").is_empty()
 }
+
+test "a name that was broken, or is spelled in two ways, is quoted whole and once" {
+  expect quoted("We used Bonfer-\nroni tests, and Bonferroni again.") == ["Bonferroni"]
+  expect quoted("We used Šídák, or Sidak, as adjusted for three tests.") == ["Šídák"]
+  expect quoted("They were GG-adjusted, with ϵ = .70.") == ["GG-adjusted"]
+}

@@ -6,7 +6,7 @@ import ./cursor { Cursor }
 const conjunctions: List<Text> = ["and", "or", "versus", "vs"]
 
 // These begin the words that say which group a number is for.
-const prepositions: List<Text> = [
+pub const prepositions: List<Text> = [
   "after", "among", "at", "before", "during", "for", "in", "on", "under", "when", "with", "without",
 ]
 

@@ -5,30 +5,35 @@ import ./correction_names
 import ./cursor { Cursor }
 import ./finding { Found }
 import ./labels
+import ./lists
 import ./p_values
+import ./spelling
 import ./tokens { Span, Token }
 
 type Cue = one_tailed | two_tailed | adjusted | corrected_p | estimated_error_df | sphericity
 
 table cue_of(word: Str, next: Str) -> Cue? {
-  "bonferroni" or "holm" or "tukey" or "hsd" or "dunnett" or "howell" | _          => :adjusted
-  "sidak" or "šidák" or "scheffe" or "scheffé" or "fdr" or "fwe" or "hochberg" | _ => :adjusted
-  "corrected" or "correcting" or "correction" or "corrections" | _                 => :adjusted
-  "adjustment" or "adjustments" or "padj" or "p_adj" | _                           => :adjusted
-  "familywise" or "multiplicity" or "keuls" | _                                    => :adjusted
-  "permutation" or "permutations" or "carlo" | _                                   => :adjusted
-  "bootstrap" or "bootstrapped" or "bootstrapping" | _                             => :adjusted
+  "bonferroni" or "holm" or "tukey" or "hsd" or "dunnett" or "howell" | _   => :adjusted
+  "sidak" or "scheffe" or "fdr" or "fwe" or "hochberg" | _                  => :adjusted
+  "corrected" or "correcting" or "correction" or "corrections" | _          => :adjusted
+  "adjustment" or "adjustments" or "padj" or "p_adj" | _                    => :adjusted
+  "familywise" or "multiplicity" or "keuls" | _                             => :adjusted
+  "permutation" or "permutations" or "carlo" | _                            => :adjusted
+  "bootstrap" or "bootstrapped" or "bootstrapping" | _                      => :adjusted
+  "εgg" or "ε_gg" or "εhf" or "ε_hf"        | _                             => :adjusted
+  "epsilongg" or "epsilon_gg" or "epsilonhf" or "epsilon_hf" | _            => :adjusted
+  "gg" or "hf" or "sphericity"              | "adjusted"                    => :adjusted
   // With another word after them, these are something else, such as "adjusted means" or "ε²".
-  "adjusted"                                | "p" or ""                            => :adjusted
-  "ε" or "epsilon"                          | ""                                   => :adjusted
-  "multiple"                                | "comparison" or "comparisons"        => :adjusted
-  "multiple"                                | "testing" or "tests"                 => :adjusted
-  "false"                                   | "discovery"                          => :adjusted
-  "family"                                  | "wise"                               => :adjusted
-  "welch" or "satterthwaite" or "kenward"   | _                                    => :estimated_error_df
-  "unequal"                                 | "variance" or "variances"            => :estimated_error_df
-  "geisser" or "feldt"                      | _                                    => :sphericity
-  _                                         | _                                    => none
+  "adjusted"                                | "p" or ""                     => :adjusted
+  "ε" or "epsilon"                          | "" or "gg" or "hf"            => :adjusted
+  "multiple"                                | "comparison" or "comparisons" => :adjusted
+  "multiple"                                | "testing" or "tests"          => :adjusted
+  "false"                                   | "discovery"                   => :adjusted
+  "family"                                  | "wise"                        => :adjusted
+  "welch" or "satterthwaite" or "kenward"   | _                             => :estimated_error_df
+  "unequal"                                 | "variance" or "variances"     => :estimated_error_df
+  "geisser" or "feldt"                      | _                             => :sphericity
+  _                                         | _                             => none
 }
 
 // In "p = .036 (one-tailed p = .018)", `second_p_of` is the test that the first p-value belongs to.
@@ -37,7 +42,74 @@ pub data Mention { cue: Cue, span: Span, second_p_of: Span? = none, goes_on: Boo
 
 pub fn Mention.is_correction(self) -> Bool { @cue is :adjusted | :corrected_p | :sphericity }
 
-pub fn mentions(sentence: [Token], results: [Found]) -> List<Mention> {
+pub fn mentions(sentence: [Token], results: [Found], passage: Str) -> List<Mention> {
+  // A hyphen at a line's end may break one word or join two, so both readings are searched.
+  var found = method_mentions(spelling.mended(sentence, passage))
+  ends = Set.of(found.map(mention => mention.span.end))
+  found.extend(method_mentions(sentence).filter(mention => not ends.has(mention.span.end)))
+  found.sort_by(mention => mention.span.start)
+  found + label_mentions(sentence, results)
+}
+
+fn method_mentions(sentence: [Token]) -> List<Mention> {
+  var found = List<Mention>()
+  for at, token in sentence {
+    var cursor = Cursor { tokens: sentence, at }
+    if cursor.sees_word(p_values.corrected_names) {
+      found.push(Mention { cue: :corrected_p, span: token.span })
+    } else if read_cue(edit cursor) is some(cue) {
+      found.push(Mention { cue, span: correction_names.whole_name(Cursor { ..cursor, at }) })
+    }
+  }
+
+  found
+}
+
+fn read_cue(edit cursor: Cursor) -> Cue? {
+  word = Text(cursor.peek().spelling())
+  cursor.at += 1
+  if word is "adjust" | "adjusted" | "adjusting" and cursor.skip_word(["for"]) {
+    return if sees_comparisons(cursor) { :adjusted } else { none }
+  }
+
+  _ = cursor.skip(:mark('-'))
+  cue_of(word, cursor.peek().spelling())
+}
+
+const adjusted_for: List<Text> = [
+  "comparisons", "contrasts", "hypotheses", "nonsphericity", "sphericity", "testing", "tests",
+]
+
+// These begin "three comparisons" and the like, and don't begin the name of a covariate.
+const counting_words: List<Text> = [
+  "all", "both", "eight", "eighteen", "eleven", "fifteen", "five", "four", "fourteen", "multiple",
+  "nine", "nineteen", "non", "number", "pairwise", "planned", "post", "seven", "seventeen",
+  "several", "six", "sixteen", "ten", "the", "these", "thirteen", "thirty", "three", "twelve",
+  "twenty", "two", "violated", "violation", "violations",
+]
+
+// No more tokens than this come between "adjusted for" and "comparisons".
+const max_count = 8
+
+// Whether what follows "adjusted for" is comparisons or sphericity, and not just a covariate.
+fn sees_comparisons(take cursor: Cursor) -> Bool {
+  var is_first = true, is_counted = false
+  for _ in 0..=max_count {
+    if cursor.sees_word(adjusted_for) { return is_first or is_counted }
+    if cursor.peek() is not :word(_) | :number(_) | :mark('-') { return false }
+    if cursor.sees_word(lists.prepositions) { return false }
+    if is_first {
+      is_counted = cursor.peek() is :number(_) or cursor.sees_word(counting_words)
+    }
+
+    is_first = cursor.sees_word(["and"])
+    cursor.at += 1
+  }
+
+  false
+}
+
+fn label_mentions(sentence: [Token], results: [Found]) -> List<Mention> {
   var found = List<Mention>()
   for at, token in sentence {
     var cursor = Cursor { tokens: sentence, at }
@@ -55,19 +127,7 @@ pub fn mentions(sentence: [Token], results: [Found]) -> List<Mention> {
         },
         goes_on,
       })
-
-      continue
     }
-
-    if cursor.skip_word(p_values.corrected_names) {
-      found.push(Mention { cue: :corrected_p, span: token.span })
-      continue
-    }
-
-    cursor.at += 1
-    _ = cursor.skip(:mark('-'))
-    cue = cue_of(token.kind.spelling(), cursor.peek().spelling()) else continue
-    found.push(Mention { cue, span: correction_names.whole_name(Cursor { ..cursor, at }) })
   }
 
   found

@@ -16,7 +16,11 @@ type Sentence { results: List<Found>, mentions: List<Mention>, sizes: Stated }
 pub fn find_results(passage: Str) -> List<Found> {
   all_sentences = sentences.split(tokenize(passage)).map(tokens => {
     found = read_results(tokens)
-    Sentence { mentions: methods.mentions(tokens, found), results: found, sizes: Stated(tokens) }
+    Sentence {
+      mentions: methods.mentions(tokens, found, passage),
+      results: found,
+      sizes: Stated(tokens),
+    }
   })
 
   // A method may be named after the tests that used it, so all of them are gathered first.
