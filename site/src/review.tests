@@ -332,3 +332,19 @@ test "a correction is recognized in these words and spellings too" {
 
 expect statuses(Notes {}, "Adjusted for age, recall rose, t(28) = 2.20, p = .108.")
   == [Status.flagged]
+
+test "a label holds its test across an effect size or a bracket, or from before the statistic" {
+  general = "Some tests were one-tailed. Recall rose"
+  for result in [
+    ", t(28) = 2.20, p = .018, d = 0.40, two-tailed.",
+    " (t(28) = 2.20, p = .018), two-tailed.",
+    ", two-tailed t(28) = 2.20, p = .018.",
+  ] {
+    expect statuses(Notes {}, "{general}{result}") == [Status.flagged]
+  }
+
+  expect statuses(Notes {}, "{general}, t(28) = 2.20, p = .018.") == [Status.consistent]
+  one_tailed = "Recall rose, t(28) = 2.20, p = .036, d = 0.40, one-tailed."
+  expect statuses(Notes {}, one_tailed) == [Status.flagged]
+  expect statuses(Notes {}, one_tailed.replace(".036", ".018")) == [Status.consistent]
+}
