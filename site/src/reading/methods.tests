@@ -320,3 +320,59 @@ test "an ε excuses a test in any form of the letter, with or without its owner,
     expect not is_excused("{letter}² = .10")
   }
 }
+
+const own_figures: List<Text> = [
+  ", d = 0.40", "; Cohen’s d = −0.40", " (d = 0.40)", ", Hedges’ g = 0.40 ± 0.10", ", r = .38",
+  ", η²p = .15", ", partial eta squared = .15", ", R² = .15", ", BF10 = 2.1", ", 95% CI [0.1, 0.9]",
+  ", 95% CI [0.1, ∞)", ", 95% CI: −0.9, −0.1", ", 90% confidence interval, 0.1 to 0.9",
+  " with d = 0.40 [0.1, 0.9]", ", mean difference = 0.40",
+]
+
+// FIGURES stands for any number of those.
+const placings: List<Text> = [
+  ", TESTFIGURES, LABEL",
+  ", TESTFIGURES (LABEL)",
+  " (TESTFIGURES; LABEL test)",
+  " (TESTFIGURES), LABEL",
+  " [TEST]FIGURES (LABEL)",
+  ", LABEL TESTFIGURES",
+  " in a LABEL TESTFIGURES",
+  " (LABEL, TESTFIGURES)",
+  " (LABEL; TESTFIGURES)",
+  " (LABEL), TESTFIGURES",
+]
+
+test "a label counts as it does directly after the p-value, wherever it stands by its test" (
+  picks: List<u8>,
+) {
+  figures = picks.map(pick => own_figures[pick % own_figures.size]).join("")
+  label = sim.one_of(one_tailed + two_tailed)
+  general = sim.one_of(["", "Some tests were one-tailed. "])
+  for placing in placings {
+    result = placing.replace("TEST", halved).replace("FIGURES", figures).replace("LABEL", label)
+    passage = "{general}It rose{result}. It fell, {halved}."
+    model = "{general}It rose, {halved}, {label}. It fell, {halved}."
+    expect (passage, sides(passage)) == (passage, sides(model))
+  }
+}
+
+test "a label that may be about something else doesn't hold a test to one tail" {
+  form = each(
+    "t(28) = 2.20, p = P (.018, one-tailed)",
+    "t(28) = 2.20, p = P, d = 0.40 (.018 one-tailed)",
+    "t(28) = 2.20, p = P, 95% CI (one-sided) [0.1, ∞)",
+    "t(28) = 2.20, p = P, d = 0.40, one-sided 95% CI [0.1, ∞)",
+    "t(28) = 2.20, p = P; z = 1.80, one-tailed",
+    "t(28) = 2.20, p = P, as did speed, one-tailed",
+    "z = 1.80, p = .04, one-tailed, t(28) = 2.20, p = P",
+    "Other tests were one-tailed, t(28) = 2.20, p = P",
+  )
+  expect passes(form) == [true, true]
+}
+
+test "a label between two tests, or after another label, isn't shared out wrongly" {
+  expect sides("{halved}, d = 0.40, one-tailed, {halved}") == [Sidedness.one, :either]
+  expect sides("{halved}, d = 0.40, one-tailed {halved}") == [Sidedness.either, :one]
+  expect sides("{halved} (two-tailed), 95% CI [0.1, ∞) (one-sided)") == [Sidedness.two]
+  expect sides("t(28) = 2.20, p = .036, r = .38 (one-tailed, p = .018)") == [Sidedness.two]
+}
