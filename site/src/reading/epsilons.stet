@@ -3,7 +3,7 @@
 import ./cursor { Cursor }
 import ./finding { Found, Subject }
 import ./p_values
-import ./tokens { Token }
+import ./tokens { Token, position_of }
 
 const symbols: List<Text> = ["epsilon", "ε", "ε_gg", "ε_hf", "εgg", "εhf", "ϵ"]
 const owners: List<Text> = ["feldt", "geisser", "gg", "greenhouse", "hf", "huynh"]
@@ -39,10 +39,6 @@ pub fn fill_in(edit results: List<Found>, sentence: [Token]) {
 
     if edit results[at].subject is :test(reported) { reported.printed_epsilon = epsilon }
   }
-}
-
-fn position_of(offset: Size, sentence: [Token]) -> Size {
-  sentence.partition_point(token => token.span.start < offset)
 }
 
 fn may_be_f(subject: Subject) -> Bool {

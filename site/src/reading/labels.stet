@@ -1,5 +1,6 @@
 // Reads the words that say how many tails a test has, such as "one-tailed".
 import ./cursor { Cursor }
+import ./tokens { Kind, Token }
 
 pub type Label = one_tailed | two_tailed
 
@@ -54,4 +55,14 @@ pub fn goes_on(take cursor: Cursor, follows_semicolon: Bool) -> Bool {
       or (follows_semicolon and cursor.sees_word(["f", "t", "χ"], ahead: 1))
     else => false
   }
+}
+
+// Whether a label stands directly before a statistic, given what's `before` the label and `between`
+// the two. A comma ends the remark "the rest were one-tailed, t(28)", but not "(one-tailed, t(28)".
+pub fn introduces(before: Kind, between: [Token]) -> Bool {
+  if between.is_empty() { return true }
+  var cursor = Cursor { tokens: between }
+  is_bracketed = before is :open and (cursor.skip(:mark(';')) or cursor.skip(:close))
+  _ = cursor.skip(:mark(',')) or cursor.skip(:mark(':')) or cursor.skip(:open)
+  cursor.is_done() and (is_bracketed or before is not :word(_))
 }

@@ -8,7 +8,7 @@ import ./labels
 import ./lists
 import ./p_values
 import ./spelling
-import ./tokens { Span, Token }
+import ./tokens { Span, Token, position_of }
 
 type Cue = one_tailed | two_tailed | adjusted | corrected_p | estimated_error_df | sphericity
 
@@ -36,9 +36,9 @@ table cue_of(word: Str, next: Str) -> Cue? {
   _                                         | _                             => none
 }
 
-// In "p = .036 (one-tailed p = .018)", `second_p_of` is the test that the first p-value belongs to.
-// `goes_on` is true of a label that begins something else, as in "one-tailed tests were used".
-pub data Mention { cue: Cue, span: Span, second_p_of: Span? = none, goes_on: Bool = false }
+// `label_of` is the test whose tails a label gives. In "p = .036 (one-tailed p = .018)" there's
+// none, and `second_p_of` is the test that the first p-value belongs to.
+pub data Mention { cue: Cue, span: Span, label_of: Span? = none, second_p_of: Span? = none }
 
 pub fn Mention.is_correction(self) -> Bool { @cue is :adjusted | :corrected_p | :sphericity }
 
@@ -109,33 +109,71 @@ fn sees_comparisons(take cursor: Cursor) -> Bool {
   false
 }
 
-fn label_mentions(sentence: [Token], results: [Found]) -> List<Mention> {
+fn label_mentions(sentence: [Token], all_results: [Found]) -> List<Mention> {
+  results = all_results.filter(found => not is_cohens_f(found, sentence))
   var found = List<Mention>()
   for at, token in sentence {
     var cursor = Cursor { tokens: sentence, at }
-    before = cursor.peek(ahead: -1)
-    if labels.read(edit cursor) is some(label) {
-      goes_on = labels.goes_on(cursor, before is :mark(';'))
-      has_own_p = leads_to_p(edit cursor, before is :open)
-      found.push(Mention {
-        cue: if label == :one_tailed { :one_tailed } else { :two_tailed },
-        span: token.span,
-        second_p_of: if has_own_p {
-          test_just_before(sentence[..at], token.span, results)
-        } else {
-          none
-        },
-        goes_on,
-      })
-    }
+    label = labels.read(edit cursor) else continue
+    cue: Cue = if label == :one_tailed { :one_tailed } else { :two_tailed }
+    var mention = Mention { cue, span: token.span }
+    mention.find_test(at, cursor, results)
+    found.push(mention)
   }
 
   found
 }
 
+// "f = 0.42" and "f² = .15" are listed as results, but are effect sizes too.
+fn is_cohens_f(found: Found, sentence: [Token]) -> Bool {
+  var cursor = Cursor { tokens: sentence, at: position_of(found.span.start, sentence) }
+  if cursor.is_capital() or not cursor.skip_word(["f"]) { return false }
+  _ = cursor.skip(:number("2"))
+  cursor.read_reported() is not none and cursor.at == position_of(found.span.end, sentence)
+}
+
+// Finds the test, if any, that this label is about. It runs from `start` to the cursor.
+fn Mention.find_test(edit self, start: Size, end: Cursor, results: [Found]) {
+  sentence = end.tokens
+  before = Cursor { ..end, at: start }.peek(ahead: -1)
+  next = results.partition_point(found => found.span.start < @span.start)
+  if results.get(next - 1) is some(last) {
+    if last.span.has(@span.start) {
+      @label_of = test_span(last)
+      return
+    }
+
+    between = sentence[position_of(last.span.end, sentence)..start]
+    is_beside = p_values.are_own_figures(between)
+    if leads_to_p(end, before is :open) {
+      has_p = last.subject is :test(reported) and reported.p is not none
+      if has_p and (is_beside or not p_values.has_prose(between)) { @second_p_of = last.span }
+      return
+    }
+
+    if is_beside and not labels.goes_on(end, before is :mark(';')) {
+      @label_of = test_span(last)
+      return
+    }
+
+    // In a column of results, the label that ends a line isn't the next line's.
+    if is_beside and sentence[end.at].gap == :line { return }
+  }
+
+  coming = results.get(next) else return
+  coming_at = position_of(coming.span.start, sentence)
+  if end.at <= coming_at and labels.introduces(before, sentence[end.at..coming_at]) {
+    @label_of = test_span(coming)
+  }
+}
+
+fn test_span(found: Found) -> Span? {
+  if found.subject is :test(_) { found.span } else { none }
+}
+
 // Whether the label that ends at the cursor introduces a p-value. It does in "(one-tailed, p =
 // .018)", but without the brackets a comma closes it, as in "p = .018, one-tailed, p = .036, …".
-fn leads_to_p(edit cursor: Cursor, opens_brackets: Bool) -> Bool {
+fn leads_to_p(take cursor: Cursor, opens_brackets: Bool) -> Bool {
   _ = cursor.skip_word(["test"])
   _ = cursor.skip(:mark(':')) or (opens_brackets and cursor.skip(:mark(',')))
 
@@ -143,41 +181,21 @@ fn leads_to_p(edit cursor: Cursor, opens_brackets: Bool) -> Bool {
   not cursor.sees_word(p_values.corrected_names) and p_values.skip_name_or_phrase(edit cursor)
 }
 
-// The test that a label follows, if it has its p-value and no prose comes between. `tokens` are
-// those before the label.
-fn test_just_before(tokens: [Token], label: Span, results: [Found]) -> Span? {
-  last = try results.get(results.partition_point(found => found.span.start < label.start) - 1)
-  :test(reported) = last.subject else return none
-  if reported.p is none or label.start < last.span.end { return none }
-  end = tokens.partition_point(token => token.span.start < last.span.end)
-  if p_values.has_prose(tokens[end..]) { none } else { last.span }
-}
-
-const joining_marks = ascii_set(" ,;([\r\n")
-
-// Whether the mention comes straight after the result, as in "p = .018 (one-tailed)", or inside it.
-fn Mention.labels(self, result: Span, passage: Str) -> Bool {
-  if @second_p_of is not none { return false }
-  if @span.start < result.end { return @span.start >= result.start }
-  not @goes_on and passage[result.end..@span.start].trim_start_chars(joining_marks).is_empty()
-}
-
 // What's said anywhere in the passage, and so may be true of any of its tests.
 pub type Methods { cues: Set<Cue> }
 
 pub fn Methods.new() -> Methods { Methods { cues: Set<Cue>() } }
 
-pub fn Methods.note(edit self, mentioned: [Mention], results: [Found], passage: Str) {
+pub fn Methods.note(edit self, mentioned: [Mention]) {
   for mention in mentioned {
     is_about_one_test = mention.cue == :one_tailed
-      and (mention.second_p_of is not none
-        or results.any(found => found.subject is :test(_) and mention.labels(found.span, passage)))
+      and (mention.label_of is not none or mention.second_p_of is not none)
     if not is_about_one_test { _ = @cues.add(mention.cue) }
   }
 }
 
 // Applies what the passage says, and what's `nearby` in its own sentence, to the test at `span`.
-pub fn Methods.apply(self, edit reported: Test, span: Span, nearby: [Mention], passage: Str) {
+pub fn Methods.apply(self, edit reported: Test, span: Span, nearby: [Mention]) {
   // The printed numbers stay as they were read.
   claim reported.statistic == old reported.statistic and reported.p == old reported.p
   claim reported.design == @with_estimates(old reported.design)
@@ -191,8 +209,8 @@ pub fn Methods.apply(self, edit reported: Test, span: Span, nearby: [Mention], p
   // A test is held to one tail only by a label of its own. It keeps its two tails if its label says
   // so, or if one-tailed tests aren't mentioned.
   spec ones = nearby.filter(mention => mention.cue == :one_tailed)
-  spec says_one = any label in ones { label.labels(span, passage) }
-  spec says_two = any label in nearby { label.cue == :two_tailed and label.labels(span, passage) }
+  spec says_one = any label in ones { label.label_of == span }
+  spec says_two = any label in nearby { label.cue == :two_tailed and label.label_of == span }
   claim if old reported.sidedness == :two { (reported.sidedness == :one) == says_one }
   claim if not says_one and (says_two or (ones.is_empty() and not @cues.has(:one_tailed))) {
     reported.sidedness == old reported.sidedness
@@ -204,9 +222,8 @@ pub fn Methods.apply(self, edit reported: Test, span: Span, nearby: [Mention], p
   // separately.
   may_share_label = nearby.any(mention => mention.cue == :one_tailed)
     and not nearby.any(mention => mention.cue == :one_tailed and mention.second_p_of == span)
-  is_two_tailed =
-    nearby.any(mention => mention.cue == :two_tailed and mention.labels(span, passage))
-  if nearby.any(mention => mention.cue == :one_tailed and mention.labels(span, passage)) {
+  is_two_tailed = nearby.any(mention => mention.cue == :two_tailed and mention.label_of == span)
+  if nearby.any(mention => mention.cue == :one_tailed and mention.label_of == span) {
     reported.sidedness = :one
   } else if (@cues.has(:one_tailed) or may_share_label) and not is_two_tailed {
     reported.sidedness = :either

@@ -325,7 +325,7 @@ const own_figures: List<Text> = [
   ", d = 0.40", "; Cohen’s d = −0.40", " (d = 0.40)", ", Hedges’ g = 0.40 ± 0.10", ", r = .38",
   ", η²p = .15", ", partial eta squared = .15", ", R² = .15", ", BF10 = 2.1", ", 95% CI [0.1, 0.9]",
   ", 95% CI [0.1, ∞)", ", 95% CI: −0.9, −0.1", ", 90% confidence interval, 0.1 to 0.9",
-  " with d = 0.40 [0.1, 0.9]", ", mean difference = 0.40",
+  " with d = 0.40 [0.1, 0.9]", ", mean difference = 0.40", ", Cohen’s f = 0.42", ", f² = .15",
 ]
 
 // FIGURES stands for any number of those.
@@ -365,6 +365,8 @@ test "a label that may be about something else doesn't hold a test to one tail" 
     "t(28) = 2.20, p = P; z = 1.80, one-tailed",
     "t(28) = 2.20, p = P, as did speed, one-tailed",
     "z = 1.80, p = .04, one-tailed, t(28) = 2.20, p = P",
+    "t(28) = 2.20, p = P, r = .38 (one-tailed, p = .02)",
+    "z = 1.80, p = .04, one-tailed\nt(28) = 2.20, p = P",
     "Other tests were one-tailed, t(28) = 2.20, p = P",
   )
   expect passes(form) == [true, true]
@@ -374,5 +376,5 @@ test "a label between two tests, or after another label, isn't shared out wrongl
   expect sides("{halved}, d = 0.40, one-tailed, {halved}") == [Sidedness.one, :either]
   expect sides("{halved}, d = 0.40, one-tailed {halved}") == [Sidedness.either, :one]
   expect sides("{halved} (two-tailed), 95% CI [0.1, ∞) (one-sided)") == [Sidedness.two]
-  expect sides("t(28) = 2.20, p = .036, r = .38 (one-tailed, p = .018)") == [Sidedness.two]
+  expect sides("t(28) = 2.20, p = .036, dav = 0.40 (one-tailed, p = .018)") == [Sidedness.two]
 }

@@ -82,6 +82,51 @@ pub fn has_prose(tokens: [Token]) -> Bool {
   false
 }
 
+// Before a p-value these could begin a test of their own, but after one they name an effect size.
+const later_effects: List<Text> = [
+  "beta", "change", "confidence", "dav", "difference", "drm", "effect", "f", "hedge", "hr",
+  "interval", "md", "mdiff", "mean", "odds", "omega", "or", "r", "ratio", "rr", "size", "δ", "δr",
+  "η_p",
+]
+
+// Whether these tokens, which follow a test, are only its effect sizes, intervals and brackets.
+// Each number needs a name, since the .018 of "p = .036 (.018, one-tailed)" is another p-value.
+pub fn are_own_figures(tokens: [Token]) -> Bool {
+  var numbers_due = 0, is_complete = true
+  for at, token in tokens {
+    match token.kind {
+      :word("and" | "with") => is_complete = false
+      :word(word) => {
+        if not between_words.has(word) and not later_effects.has(word) { return false }
+        numbers_due = max(numbers_due, if word is "ci" | "interval" { 2 } else { 1 })
+        is_complete = false
+      }
+      :open if sees_interval(Cursor { tokens, at: at + 1 }) => numbers_due = 2
+      :open | :close | :mark(',' | ';') => {}
+      :number(_) | :mark('∞') => {
+        if token.kind.is_decimal() {
+          if numbers_due == 0 { return false }
+          numbers_due -= 1
+        }
+
+        is_complete = true
+      }
+      :relation(_) | :mark(_) => {
+        numbers_due = max(numbers_due, 1)
+        is_complete = false
+      }
+    }
+  }
+
+  is_complete
+}
+
+fn sees_interval(cursor: Cursor) -> Bool {
+  cursor.peek() is :number(_)
+    and cursor.peek(ahead: 1) is :mark(',' | ';' | '-') | :word("to")
+    and cursor.peek(ahead: 2) is :number(_) | :mark('∞')
+}
+
 // Moves to the relation of the p-value that follows a statistic, or stays put if there isn't one.
 pub fn seek(edit cursor: Cursor, sharing: Sharing = Sharing {}) -> Bool {
   start = cursor.at

@@ -25,7 +25,7 @@ pub fn find_results(passage: Str) -> List<Found> {
 
   // A method may be named after the tests that used it, so all of them are gathered first.
   var used = Methods()
-  for sentence in all_sentences { used.note(sentence.mentions, sentence.results, passage) }
+  for sentence in all_sentences { used.note(sentence.mentions) }
 
   names = all_sentences.flat_map(
     sentence => sentence.mentions
@@ -39,7 +39,7 @@ pub fn find_results(passage: Str) -> List<Found> {
     for found in sentence.results {
       var subject = found.subject
       if edit subject is :test(reported) {
-        used.apply(edit reported, found.span, sentence.mentions, passage)
+        used.apply(edit reported, found.span, sentence.mentions)
         reported.named_corrections = named_corrections
       } else if edit subject is :average(average) {
         average.sample = sentence.sizes.likeliest_for(found.span) else earlier_sample

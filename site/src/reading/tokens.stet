@@ -40,6 +40,11 @@ pub data Token {
   is_square: Bool,
 }
 
+// Of the first token that begins at this offset or later.
+pub fn position_of(offset: Size, sentence: [Token]) -> Size {
+  sentence.partition_point(token => token.span.start < offset)
+}
+
 // The accent that makes x̄, the symbol for a mean.
 const bar_above: Char = '\u{304}'
 
