@@ -228,3 +228,31 @@ test "an answer outlasts mending another sentence into a copy of its own" {
   change_text(tab, passage.replace("hgih", "high"))
   expect statuses(tab) == ["Flagged", "To confirm"]
 }
+
+test "each average is checked with the size that's printed with it" {
+  tab = confirm_all(
+    each(
+      "Cats (M = 3.48, SD = 1.10; n = 21) and dogs (M = 4.15, SD = 1.20; n = 20) differed.",
+      "Cats (M = 3.48, SD = 1.10, 95% CI [3.0, 4.0], n = 21) and dogs (M = 4.15, SD = 1.20, 95% CI [3.6, 4.7], n = 20) differed.",
+      "Liking differed for cats, M = 3.48, SD = 1.10, n = 21, and dogs, M = 4.15, SD = 1.20, n = 20.",
+      "The mean was 3.48 for women (n = 21) and 4.15 for men (n = 20).",
+    )
+  )
+  expect tab.texts(css("td small")) == ["Possible with 21 ratings", "Possible with 20 ratings"]
+}
+
+test "each line's average is checked with that line's size" {
+  tab = confirm_all(
+    "Cats: M = 3.48, SD = 1.10, n = 21\nDogs: M = 4.15, SD = 1.20, n = 20\nFish: M = 2.32, SD = 1.00, n = 25"
+  )
+  expect statuses(tab) == ["Consistent", "Consistent", "Consistent"]
+}
+
+test "an impossible average doesn't pass with its neighbor's size" {
+  tab = confirm_all(
+    "Cats (M = 3.45, SD = 1.10; n = 20) and dogs (M = 4.15, SD = 1.20; n = 21) differed."
+  )
+  expect statuses(tab) == ["Consistent", "Flagged"]
+  [query] = queries(tab) else panic("there should be one query")
+  expect query.contains("21 people")
+}
