@@ -283,3 +283,58 @@ test "a list may begin with a whole number, or after a comma" {
 test "a list may be very long" {
   expect averages_in("Ms = {"3.47, ".repeat(2_000)}and 5.01 seconds.").size == 2_001
 }
+
+// AVERAGE stands for a number, FIGURES for any that follow it, and SIZE for its sample size.
+const with_sizes: List<Text> = [
+  "cats (M = AVERAGEFIGURES, n = SIZE)",
+  "cats (M = AVERAGEFIGURES; n = SIZE)",
+  "cats (n = SIZE, M = AVERAGEFIGURES)",
+  "cats (M = AVERAGEFIGURES; SIZE participants)",
+  "cats (M = AVERAGEFIGURES, on the first day, N = SIZE)",
+  "cats, M = AVERAGEFIGURES, n = SIZE",
+  "cats: M = AVERAGEFIGURES; n = SIZE",
+  "cats, M = AVERAGEFIGURES (n = SIZE)",
+  "a mean of AVERAGE for men (n = SIZE)",
+  "a mean of AVERAGE points in the low-dose group (n = SIZE)",
+  "AVERAGE (SD = 1.20) for men at Time 2, n = SIZE",
+  "a mean of AVERAGE for the SIZE men",
+  "the mean rating (n = SIZE) was AVERAGEFIGURES",
+]
+
+const figures: List<Text> = [
+  "", ", SD = 1.20", "; SD = 1.20; SE = 0.20", " ± 1.20", " (1.20)", ", 95% CI [3.0, 4.0]",
+  ", SD 1.20, range 1–7", " out of 7, Mdn = 4",
+]
+
+type Groups = List<u8> where 1 <= it.size <= 5
+
+test "each average has the size that's printed with it, whatever stands around it" (
+  groups: Groups,
+) {
+  joiner = sim.one_of([" and ", ", and ", ", but ", "; ", "\n"])
+  var pieces = List<Text>(), expected = List<Text>()
+  for at, group in groups {
+    (average, size) = ("{at + 1}.25", "{at + 20}")
+    form = with_sizes[group % with_sizes.size].replace("FIGURES", sim.one_of(figures))
+    pieces.push(form.replace("AVERAGE", average).replace("SIZE", size))
+    expected.push("{average} of {size}")
+  }
+
+  passage = "Of 99 participants (12 women), we saw {pieces.join(joiner)}."
+  expect (passage, averages_in(passage)) == (passage, expected)
+}
+
+test "averages that share their brackets each have their own size" {
+  form = each(
+    "M = AVERAGE, SD = 1.20, n = SIZE",
+    "n = SIZE, M = AVERAGE, SD = 1.20",
+    "cats: M = AVERAGE; SD = 1.20; n = SIZE",
+    "cats: n = SIZE; M = AVERAGE",
+    "SIZE women, M = AVERAGE",
+  )
+  [first, second] = [("3.48", "21"), ("4.15", "20")].map(
+    ((average, size)) => form.replace("AVERAGE", average).replace("SIZE", size)
+  ) else return
+  expect averages_in("They differed ({first}{each("; ", ", ")}{second}).")
+    == ["3.48 of 21", "4.15 of 20"]
+}
