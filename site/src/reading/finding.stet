@@ -19,7 +19,7 @@ pub type Obstacle =
 // A sample size that the passage states, and the words that state it.
 pub data Sample { people: People, span: Span }
 
-// `sample` is only the reader's guess at which sample the average is of.
+// `sample` is the size that's printed with the average, or else the reader's guess.
 pub data Average { mean: Mean, text: Text, sample: Sample? = none }
 
 pub type Subject = test(Test) | average(Average) | unreadable(Obstacle)

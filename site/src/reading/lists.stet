@@ -132,7 +132,7 @@ fn skip_loose_sd(edit cursor: Cursor) -> Bool {
 }
 
 // Skips "± 1.20", or a pair of brackets and all that's in them.
-fn skip_aside(edit cursor: Cursor) -> Bool {
+pub fn skip_aside(edit cursor: Cursor) -> Bool {
   if cursor.skip(:mark('±')) or cursor.skip(:mark('+')) {
     _ = cursor.read_digits()
     return true

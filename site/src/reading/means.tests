@@ -296,7 +296,7 @@ const with_sizes: List<Text> = [
   "cats, M = AVERAGEFIGURES (n = SIZE)",
   "a mean of AVERAGE for men (n = SIZE)",
   "a mean of AVERAGE points in the low-dose group (n = SIZE)",
-  "AVERAGE (SD = 1.20) for men at Time 2, n = SIZE",
+  "ratings of AVERAGE (SD = 1.20) for men at Time 2, n = SIZE",
   "a mean of AVERAGE for the SIZE men",
   "the mean rating (n = SIZE) was AVERAGEFIGURES",
 ]

@@ -5,6 +5,7 @@ import ./epsilons
 import ./finding { Found, Sample, Subject }
 import ./means
 import ./methods { Mention, Methods }
+import ./own_sizes
 import ./samples { Stated }
 import ./sentences
 import ./test_results
@@ -15,12 +16,10 @@ type Sentence { results: List<Found>, mentions: List<Mention>, sizes: Stated }
 
 pub fn find_results(passage: Str) -> List<Found> {
   all_sentences = sentences.split(tokenize(passage)).map(tokens => {
-    found = read_results(tokens)
-    Sentence {
-      mentions: methods.mentions(tokens, found, passage),
-      results: found,
-      sizes: Stated(tokens),
-    }
+    var found = read_results(tokens)
+    sizes = Stated(tokens)
+    own_sizes.fill_in(edit found, tokens, sizes.samples)
+    Sentence { mentions: methods.mentions(tokens, found, passage), results: found, sizes }
   })
 
   // A method may be named after the tests that used it, so all of them are gathered first.
@@ -41,7 +40,7 @@ pub fn find_results(passage: Str) -> List<Found> {
       if edit subject is :test(reported) {
         used.apply(edit reported, found.span, sentence.mentions)
         reported.named_corrections = named_corrections
-      } else if edit subject is :average(average) {
+      } else if edit subject is :average(average) and average.sample is none {
         average.sample = sentence.sizes.likeliest_for(found.span) else earlier_sample
       }
 

@@ -1,10 +1,12 @@
-// Guesses which stated sample size goes with an average. The user has to confirm the guess.
+// Finds the sample sizes that a sentence states, and guesses at one for an average that has none of
+// its own.
 import ../rules/averages { People }
 import ./cursor { Cursor }
 import ./finding { Sample }
+import ./lists
 import ./tokens { Span, Token }
 
-const people_words: List<Text> = [
+pub const people_words: List<Text> = [
   "adults", "children", "men", "participants", "patients", "people", "raters", "respondents",
   "students", "subjects", "undergraduates", "volunteers", "women",
 ]
@@ -35,6 +37,18 @@ fn read_people(edit cursor: Cursor) -> People? {
   number = try cursor.read_number()
   if number.exponent != 0 or not (is_named or cursor.skip_word(people_words)) { return none }
   People.of(number.digits)
+}
+
+// Whether a count such as "28 participants" ends just before the cursor.
+pub fn ends_count(cursor: Cursor) -> Bool {
+  cursor.sees_word(people_words, ahead: -1) and cursor.peek(ahead: -2) is :number(_)
+}
+
+// Whether the size that ends at the cursor is followed by another group's, as in "n = 21 and 20".
+pub fn sees_another(take cursor: Cursor) -> Bool {
+  if not lists.skip_joiner(edit cursor) or cursor.sees_decimal() { return false }
+  cursor.read_digits() is not none
+    and (cursor.peek() is not :word(_) | :mark('%' | '-') or cursor.sees_word(["respectively"]))
 }
 
 // Prefers a size in the average's own words, then the nearest in its clause, then the one before
