@@ -256,3 +256,23 @@ test "an impossible average doesn't pass with its neighbor's size" {
   [query] = queries(tab) else panic("there should be one query")
   expect query.contains("21 people")
 }
+
+const mixed = "We tested 21 participants (12 women). Liking was high (M = 3.48). Trust was low (M = 2.47, n = 20)."
+
+test "an average whose size is a guess among several is left until I type one" {
+  tab = open_with(mixed)
+  expect offer(tab) == "Confirms 1 average"
+  tab.click(control)
+  expect statuses(tab) == ["To confirm", "Flagged"] and not tab.is_visible(control)
+  [query] = queries(tab) else panic("there should be one query")
+  expect query.contains("2.47")
+  type_for(tab, 1, "Sample size", "21")
+  expect offer(tab) == "Confirms 1 average"
+  tab.click(control)
+  expect statuses(tab) == ["Consistent", "Flagged"]
+}
+
+test "the passage's only size is no guess among several" {
+  tab = confirm_all("We tested 21 participants. Liking was high (M = 3.48).")
+  expect statuses(tab) == ["Consistent"]
+}
