@@ -96,20 +96,46 @@ pub fn Notes.is_unanswered(self, item: Result) -> Bool {
   item.subject is :average(_) and @answer_for(item).ratings == :unanswered
 }
 
+// Why confirming all leaves an average for the user to look at.
+pub type Doubt = guessed_size
+
+pub fn Notes.doubt_about(self, item: Result) -> Doubt? {
+  :average(average) = item.subject else return none
+  if not @is_unanswered(item) { return none }
+
+  // An answer that was saved before typing was marked shows it only by its number.
+  answer = @answer_for(item)
+  is_typed = answer.people is not none
+    and (answer.has_typed_size or answer.people != average.sample?.people)
+  if average.has_rival_sizes and not is_typed { :guessed_size } else { none }
+}
+
+// Whether confirming all would say Yes for this result.
+pub fn Notes.would_confirm(self, item: Result) -> Bool {
+  // Only a doubt about its size keeps an unanswered average out, and typing a size settles that.
+  claim if result { @is_unanswered(item) }
+  claim if item.subject is :average(average) and @is_unanswered(item) {
+    answer = @answer_for(item)
+    if not average.has_rival_sizes or (answer.has_typed_size and answer.people is not none) { result }
+  }
+
+  @is_unanswered(item) and @doubt_about(item) is none
+}
+
 spec fn have_own_identities(results: [Result]) -> Bool {
   every later in 0..results.size {
     every earlier in 0..later { results[earlier].identity != results[later].identity }
   }
 }
 
-// Says Yes for each unanswered average, which keeps its own numbers.
+// Says Yes for each unanswered average that isn't in doubt. Each keeps its own numbers.
 pub fn Notes.confirm_all(edit self, results: [Result]) {
   claim identical(self, Notes { ..old self, answers: @answers })
 
   // Each is confirmed, however many there are.
   claim if have_own_identities(results) {
     every item in results {
-      if (old self).is_unanswered(item) {
+      if (old self).would_confirm(item) {
         @answers.get(item.identity)
           == Answer { ..(old self).answer_for(item), ratings: :whole, is_said_of_all: true }
       }
@@ -119,14 +145,27 @@ pub fn Notes.confirm_all(edit self, results: [Result]) {
   // Nothing is said of any other result, so a Yes or No is never overruled.
   claim every identity: Text {
     @answers.get(identity) == (old @answers).get(identity)
-      or any item in results { item.identity == identity and (old self).is_unanswered(item) }
+      or any item in results { item.identity == identity and (old self).would_confirm(item) }
+  }
+
+  // No average is checked with a size that's only a guess among several, unless the user typed it.
+  claim if have_own_identities(results) {
+    every item in results {
+      if item.subject is :average(average)
+          and average.has_rival_sizes
+          and @answers.get(item.identity) != (old @answers).get(item.identity) {
+        (old @answers).get(item.identity) is some(given)
+          and given.people is not none
+          and (given.has_typed_size or given.people != average.sample?.people)
+      }
+    }
   }
 
   for at, item in results {
     invariant if have_own_identities(results) {
       every index, other in results {
         @answers.get(other.identity)
-          == if index < at and (old self).is_unanswered(other) {
+          == if index < at and (old self).would_confirm(other) {
             some(Answer { ..(old self).answer_for(other), ratings: :whole, is_said_of_all: true })
           } else {
             (old @answers).get(other.identity)
@@ -134,7 +173,7 @@ pub fn Notes.confirm_all(edit self, results: [Result]) {
       }
     }
 
-    if @is_unanswered(item) {
+    if @would_confirm(item) {
       @answers[item.identity] = Answer {
         ..@answer_for(item),
         ratings: :whole,
@@ -149,7 +188,7 @@ pub fn Notes.take_back_all(edit self) {
   claim identical(self, Notes { ..old self, answers: @answers })
   claim every identity: Text {
     if (old @answers).get(identity) is some(before) and before.is_said_of_all {
-      @answers.get(identity) == Answer { people: before.people, items: before.items }
+      @answers.get(identity) == Answer { ..before, ratings: :unanswered, is_said_of_all: false }
     } else {
       @answers.get(identity) == (old @answers).get(identity)
     }

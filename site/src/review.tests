@@ -239,7 +239,7 @@ test "any mix of single answers, confirming all and taking it back agrees with a
     of_dogs = of_dogs.after(step, :dogs)
     expect results.map(item => notes.status_of(item))
       == [of_cats.status(), :flagged, :unchecked, of_dogs.status()]
-    expect results.count(item => notes.is_unanswered(item))
+    expect results.count(item => notes.would_confirm(item))
       == [of_cats, of_dogs].count(done => done.own is none and not done.was_covered)
   }
 }

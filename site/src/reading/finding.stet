@@ -19,8 +19,14 @@ pub type Obstacle =
 // A sample size that the passage states, and the words that state it.
 pub data Sample { people: People, span: Span }
 
-// `sample` is the size that's printed with the average, or else the reader's guess.
-pub data Average { mean: Mean, text: Text, sample: Sample? = none }
+pub data Average {
+  mean: Mean,
+  text: Text,
+  // The size that's printed with the average, or else the reader's guess.
+  sample: Sample? = none,
+  // It has no size of its own, and the passage states several different ones.
+  has_rival_sizes: Bool = false,
+}
 
 pub type Subject = test(Test) | average(Average) | unreadable(Obstacle)
 

@@ -33,6 +33,7 @@ pub fn find_results(passage: Str) -> List<Found> {
   )
   named_corrections = correction_names.to_quote(names, passage)
 
+  stated_sizes = Set.of(all_sentences.flat_map(sentence => sentence.sizes.all_sizes))
   var results = List<Found>(), earlier_sample: Sample? = none
   for sentence in all_sentences {
     for found in sentence.results {
@@ -42,6 +43,7 @@ pub fn find_results(passage: Str) -> List<Found> {
         reported.named_corrections = named_corrections
       } else if edit subject is :average(average) and average.sample is none {
         average.sample = sentence.sizes.likeliest_for(found.span) else earlier_sample
+        average.has_rival_sizes = stated_sizes.size > 1
       }
 
       results.push(Found { ..found, subject })

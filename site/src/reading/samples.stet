@@ -4,6 +4,7 @@ import ../rules/averages { People }
 import ./cursor { Cursor }
 import ./finding { Sample }
 import ./lists
+import ./numbers
 import ./tokens { Span, Token }
 
 pub const people_words: List<Text> = [
@@ -11,23 +12,47 @@ pub const people_words: List<Text> = [
   "students", "subjects", "undergraduates", "volunteers", "women",
 ]
 
-// The sample sizes in a sentence, and where its brackets and semicolons cut it into clauses.
-pub type Stated { pub readonly samples: List<Sample>, cuts: List<Size> }
+pub type Stated {
+  // The sentence's sample sizes that could be suggested.
+  pub readonly samples: List<Sample>,
+  // Those, and the ones that are never suggested, as in "ns = 21 and 20".
+  pub readonly all_sizes: List<Int>,
+  // Where its brackets and semicolons cut it into clauses.
+  cuts: List<Size>,
+}
 
 pub fn Stated.new(sentence: [Token]) -> Stated {
-  var samples = List<Sample>(), cuts = List<Size>()
+  var samples = List<Sample>(), named = List<Int>(), cuts = List<Size>()
   for at, token in sentence {
     var cursor = Cursor { tokens: sentence, at }
 
     // The brackets in "3.47 (n = 28)" belong with the number before them.
     opens_clause = token.kind is :open and cursor.peek(ahead: -1) is not :number(_)
     if opens_clause or token.kind is :close | :mark(';') { cuts.push(token.span.start) }
+    named.extend(named_sizes(cursor))
     if read_people(edit cursor) is some(people) {
       samples.push(Sample { people, span: cursor.span_from(at) })
     }
   }
 
-  Stated { samples, cuts }
+  Stated { samples, all_sizes: named + samples.map(sample => Int(sample.people)), cuts }
+}
+
+// The numbers of "n1 = 21", "ns = 21 and 20" or "n = 19–21".
+fn named_sizes(take cursor: Cursor) -> List<Int> {
+  var sizes = List<Int>()
+  :word(name) = cursor.peek() else return sizes
+  if name is not "n" | "ns" and not name.starts_with("n_") { return sizes }
+  cursor.at += 1
+  if cursor.is_touching() { _ = cursor.read_digits() }
+  if not cursor.skip(:relation(:equal)) { return sizes }
+  while cursor.read_digits() is some(text) {
+    if numbers.parse(text) is some(number) and number.exponent == 0 { sizes.push(number.digits) }
+    is_list = sees_another(cursor) and lists.skip_joiner(edit cursor)
+    if not is_list and not cursor.skip(:mark('-')) { break }
+  }
+
+  sizes
 }
 
 // Reads "n = 28" or "28 participants".

@@ -5,12 +5,14 @@ import ./averages { Count, Items, Mean, People, fitting_totals, rounds_to }
 pub type Ratings = unanswered | whole | not_whole
 
 // `items` is how many ratings were averaged to give each person's score. `is_said_of_all` marks a
-// Yes that was given for all the averages at once, and not in this one's own working.
+// Yes that was given for all the averages at once, and not in this one's own working. `has_typed_size`
+// tells a size that the user typed from a suggestion that was kept.
 pub data Answer {
   ratings: Ratings = :unanswered,
   people: People? = none,
   items: Items?,
   is_said_of_all: Bool = false,
+  has_typed_size: Bool = false,
 }
 
 pub Answer is Json
@@ -19,7 +21,7 @@ pub fn Answer.count(self) -> Count? { (try @people) * (try @items) }
 
 // Replaces whatever was said of the ratings, here or for all the averages, and keeps the numbers.
 pub fn Answer.say(edit self, ratings: Ratings) {
-  claim self == Answer { ratings, people: old @people, items: old @items, is_said_of_all: false }
+  claim self == Answer { ..old self, ratings, is_said_of_all: false }
 
   @ratings = ratings
   @is_said_of_all = false

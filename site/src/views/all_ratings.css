@@ -1,6 +1,6 @@
 .all-ratings { display: grid; gap: 0.4rem; margin-bottom: 0.6rem; }
 
-.offer, .said {
+.offer, .left-out, .said {
   align-items: center;
   background: var(--tint);
   border-radius: 0.4rem;
@@ -12,5 +12,6 @@
 }
 
 .offer { flex-wrap: wrap; }
+.left-out { padding-inline: 0.8rem; }
 .said { justify-content: space-between; padding-inline-start: 0.8rem; }
 button { background: var(--paper); border: 1px solid var(--tone); flex: none; }

@@ -10,6 +10,8 @@ fn offer(tab: BrowserTab) -> Text { tab.texts(css("#would-confirm")).join("") }
 
 fn said(tab: BrowserTab) -> Text { tab.texts(css("#has-confirmed")).join("") }
 
+fn why_left(tab: BrowserTab) -> List<Text> { tab.texts(css(".left-out")) }
+
 fn queries(tab: BrowserTab) -> List<Text> {
   tab.click(css("[role=tab]:last-of-type"))
   listed = tab.texts(css(".letter li"))
@@ -173,7 +175,7 @@ fn all_that_shows(tab: BrowserTab) -> List<Text> {
 }
 
 test "each average has the same row, working and query as if it were confirmed singly" {
-  passage = "Liking was high (M = 5.19). {pets}"
+  passage = "Liking was high (M = 5.19). {pets.replace("n = 25", "n = 20")}"
   singly = open_with(passage)
   for number in 1..=4 { press_for(singly, number, "Yes, whole numbers") }
   expect all_that_shows(confirm_all(passage)) == all_that_shows(singly)
@@ -266,10 +268,36 @@ test "an average whose size is a guess among several is left until I type one" {
   expect statuses(tab) == ["To confirm", "Flagged"] and not tab.is_visible(control)
   [query] = queries(tab) else panic("there should be one query")
   expect query.contains("2.47")
+  expect why_left(tab) == [
+    "1 average is left to confirm singly. It has no sample size of its own, and the passage states several.",
+  ]
+  expect tab.texts(css("td small"))[0] == "Which sample size is it?"
   type_for(tab, 1, "Sample size", "21")
   expect offer(tab) == "Confirms 1 average"
   tab.click(control)
-  expect statuses(tab) == ["Consistent", "Flagged"]
+  expect statuses(tab) == ["Consistent", "Flagged"] and why_left(tab).is_empty()
+}
+
+test "a guess is still suggested, and I can say Yes to it" {
+  tab = confirm_all(mixed)
+  tab.click(css("#result-1"))
+  expect tab.value("Sample size") == "12"
+  expect tab.has_text(css("#people-hint"), "“12 women”, but the passage states other sizes too")
+  tab.click("Yes, whole numbers")
+  expect status(tab) == "Flagged"
+}
+
+test "typing the guess itself settles a size, but a blank or another field's number doesn't" {
+  tab = open_with(mixed)
+  type_for(tab, 1, "Ratings per person", "3")
+  expect offer(tab) == "Confirms 1 average"
+  type_for(tab, 1, "Sample size", "")
+  expect offer(tab) == "Confirms 1 average"
+  type_for(tab, 1, "Sample size", "12")
+  tab.click(control)
+  tab.click("Take it back")
+  tab.reload()
+  expect offer(tab) == "Confirms 2 averages"
 }
 
 test "the passage's only size is no guess among several" {

@@ -13,6 +13,11 @@ pub view AverageWorking(result: Result, average: Average) {
 
   fn save() { desk.answer(result, @answer) }
 
+  fn save_size() {
+    @answer.has_typed_size = true
+    save()
+  }
+
   fn choose(choice: Ratings) {
     @answer.say(choice)
     save()
@@ -27,7 +32,7 @@ pub view AverageWorking(result: Result, average: Average) {
         aria-label="Sample size"
         aria-describedby="people-hint"
         value={edit @answer.people}
-        on.input={save()}
+        on.input={save_size()}
       />
       <small id="people-hint">{source_of_size(result, average)}</small>
     </label>
@@ -70,5 +75,6 @@ fn source_of_size(result: Result, average: Average) -> Text {
     "This sentence"
   }
 
-  "{place} says “{sample.span.text_in(desk.passage)}”. Check that it’s the same group."
+  others = if average.has_rival_sizes { ", but the passage states other sizes too" } else { "" }
+  "{place} says “{sample.span.text_in(desk.passage)}”{others}. Check that it’s the same group."
 }

@@ -1,7 +1,7 @@
 // A few words about each result, for the table.
 import ../choices { Method }
 import ../reading/finding { Average, Obstacle }
-import ../review { Notes, Result }
+import ../review { Doubt, Notes, Result }
 import ../rules/averages { is_always_possible }
 import ../rules/ratings { Answer }
 import ../rules/verdict { Test }
@@ -9,6 +9,7 @@ import ./figures
 import ./queries { with_method }
 
 pub fn summary_of(result: Result, notes: Notes) -> Text {
+  if notes.doubt_about(result) is some(doubt) { return doubt_summary(doubt) }
   match result.subject {
     :test(reported) =>
       test_summary(notes.answered(result, reported), notes.choice_for(result).method)
@@ -42,6 +43,20 @@ fn average_summary(average: Average, answer: Answer) -> Text {
   } else {
     "Not possible with {size}"
   }
+}
+
+table doubt_summary(doubt: Doubt) -> Str {
+  :guessed_size => "Which sample size is it?"
+}
+
+// Why confirming all leaves this many averages.
+pub fn left_out(doubt: Doubt, count: Int) -> Text {
+  reason = match doubt {
+    :guessed_size => "has no sample size of its own, and the passage states several."
+  }
+
+  subject = if count == 1 { "It" } else { "Each" }
+  "{count.with_noun("average is", "averages are")} left to confirm singly. {subject} {reason}"
 }
 
 table obstacle_summary(obstacle: Obstacle) -> Str {
