@@ -304,3 +304,11 @@ test "the passage's only size is no guess among several" {
   tab = confirm_all("We tested 21 participants. Liking was high (M = 3.48).")
   expect statuses(tab) == ["Consistent"]
 }
+
+test "a percentage is unchecked, and isn't offered, however it's marked" {
+  tab = open_with(
+    each("Accuracy was 45.51 ± 3.20% (n = 20).", "The mean was 45.51 percent (n = 20).")
+  )
+  expect statuses(tab) == ["Unchecked"] and tab.texts(css("td small")) == ["A percentage"]
+  expect not tab.is_visible(control)
+}
