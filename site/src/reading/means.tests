@@ -338,3 +338,25 @@ test "averages that share their brackets each have their own size" {
   expect averages_in("They differed ({first}{each("; ", ", ")}{second}).")
     == ["3.48 of 21", "4.15 of 20"]
 }
+
+// UNIT stands for a unit, which is the average's wherever it's put.
+const with_units: List<Text> = [
+  "45.51UNIT", "45.51 ± 3.20UNIT", "45.51UNIT ± 3.20UNIT", "45.51 +/- 3.20UNIT", "45.51 (3.20)UNIT",
+  "45.51 (SD = 3.20UNIT)", "45.51 (SD 3.20)UNIT", "45.51, SD = 3.20UNIT", "45.51; SE = 3.20UNIT",
+  "45.51 (± 3.20UNIT)",
+]
+
+test "a percentage is one wherever its sign stands, and however that's spelled" {
+  unit = each("%", " %", " percent", " per cent", " Percent", " percentage points")
+  for opening in ["M = ", "The mean was ", "Accuracy averaged "] {
+    for form in with_units {
+      passage = "{opening}{form.replace("UNIT", unit)} (n = 20)."
+      expect (passage, averages_in(passage)) == (passage, ["percentage"])
+    }
+  }
+}
+
+test "another figure's percent sign doesn't make an average a percentage" {
+  rest = each(" (95% CI [3.10, 3.84])", " (45% agreed)", ", SD = 1.20, 45% agreed", " per person")
+  expect averages_in("The mean was 3.47{rest}.") == ["3.47"]
+}
