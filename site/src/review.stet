@@ -105,8 +105,8 @@ pub fn Notes.doubt_about(self, item: Result) -> Doubt? {
 
   // An answer that was saved before typing was marked shows it only by its number.
   answer = @answer_for(item)
-  is_typed = answer.people is not none
-    and (answer.has_typed_size or answer.people != average.sample?.people)
+  is_typed =
+    answer.people is not none and (answer.has_typed_size or answer.people != average.sample?.people)
   if average.has_rival_sizes and not is_typed { :guessed_size } else { none }
 }
 
@@ -116,7 +116,9 @@ pub fn Notes.would_confirm(self, item: Result) -> Bool {
   claim if result { @is_unanswered(item) }
   claim if item.subject is :average(average) and @is_unanswered(item) {
     answer = @answer_for(item)
-    if not average.has_rival_sizes or (answer.has_typed_size and answer.people is not none) { result }
+    if not average.has_rival_sizes or (answer.has_typed_size and answer.people is not none) {
+      result
+    }
   }
 
   @is_unanswered(item) and @doubt_about(item) is none

@@ -17,6 +17,9 @@ pub fn Cursor.is_touching(self) -> Bool { @tokens.get(@at)?.gap is some(:touchin
 
 pub fn Cursor.is_capital(self) -> Bool { @tokens.get(@at)?.is_capital else false }
 
+// Whether a capital begins a new line here, as it would in the next row of a table.
+pub fn Cursor.begins_row(self) -> Bool { @is_capital() and @tokens[@at].gap == :line }
+
 pub fn Cursor.has_inner_capital(self) -> Bool { @tokens.get(@at)?.has_inner_capital else false }
 
 pub fn Cursor.sees_word(self, words: [Text], ahead: Int = 0) -> Bool {

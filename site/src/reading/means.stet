@@ -3,10 +3,10 @@ import ../rules/averages { Mean, Places, Units }
 import ./cursor { Cursor }
 import ./finding { Average, Subject }
 import ./lists
+import ./units { skip_percentage, spreads }
 
 const names: List<Text> = ["mean", "means", "average", "averages", "averaged"]
 const links: List<Text> = ["averaged", "is", "of", "was", "were"]
-const spreads: List<Text> = ["sd", "se", "sem"]
 
 // These name something that isn't a total divided by a count.
 const other_summaries: List<Text> = [
@@ -36,10 +36,10 @@ pub fn read_average(edit cursor: Cursor, edit listed: Set<Size>) -> Subject? {
   }
 
   number = cursor.read_measure() else return :unreadable(:unclear_number)
-  if cursor.skip(:mark('%')) { return :unreadable(:percentage) }
-  units = Units.of(number.digits) else return :unreadable(:too_many_digits)
+  if skip_percentage(edit cursor) { return :unreadable(:percentage) }
+  digits = Units.of(number.digits) else return :unreadable(:too_many_digits)
   places = Places.of(-number.exponent) else return :unreadable(:too_many_digits)
-  :average(Average { mean: Mean { units, places }, text: number.text })
+  :average(Average { mean: Mean { units: digits, places }, text: number.text })
 }
 
 // A whole number is likelier to be a count, except at the head of a list, as in "were 4 and 4.12".

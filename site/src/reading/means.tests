@@ -357,6 +357,12 @@ test "a percentage is one wherever its sign stands, and however that's spelled" 
 }
 
 test "another figure's percent sign doesn't make an average a percentage" {
-  rest = each(" (95% CI [3.10, 3.84])", " (45% agreed)", ", SD = 1.20, 45% agreed", " per person")
+  rest = each(
+    " (95% CI [3.10, 3.84])",
+    " (45% agreed)",
+    ", SD = 1.20, 45% agreed",
+    " per person",
+    "\nPercent agreement was high",
+  )
   expect averages_in("The mean was 3.47{rest}.") == ["3.47"]
 }

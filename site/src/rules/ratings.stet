@@ -5,8 +5,8 @@ import ./averages { Count, Items, Mean, People, fitting_totals, rounds_to }
 pub type Ratings = unanswered | whole | not_whole
 
 // `items` is how many ratings were averaged to give each person's score. `is_said_of_all` marks a
-// Yes that was given for all the averages at once, and not in this one's own working. `has_typed_size`
-// tells a size that the user typed from a suggestion that was kept.
+// Yes that was given for all the averages at once, and not in this one's own working.
+// `has_typed_size` tells a size that the user typed from a suggestion that was kept.
 pub data Answer {
   ratings: Ratings = :unanswered,
   people: People? = none,

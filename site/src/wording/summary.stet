@@ -45,9 +45,7 @@ fn average_summary(average: Average, answer: Answer) -> Text {
   }
 }
 
-table doubt_summary(doubt: Doubt) -> Str {
-  :guessed_size => "Which sample size is it?"
-}
+table doubt_summary(doubt: Doubt) -> Str { :guessed_size => "Which sample size is it?" }
 
 // Why confirming all leaves this many averages.
 pub fn left_out(doubt: Doubt, count: Int) -> Text {
