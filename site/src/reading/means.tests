@@ -366,3 +366,11 @@ test "another figure's percent sign doesn't make an average a percentage" {
   )
   expect averages_in("The mean was 3.47{rest}.") == ["3.47"]
 }
+
+test "the standard deviation that's listed with an average isn't one" {
+  passage = each(
+    "The mean and standard deviation were 3.48 and 1.11, respectively (n = 21).",
+    "Liking was high (M = 3.48, 1.11 SD, n = 21).",
+  )
+  expect averages_in(passage) == ["3.48 of 21"]
+}

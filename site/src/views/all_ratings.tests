@@ -312,3 +312,15 @@ test "a percentage is unchecked, and isn't offered, however it's marked" {
   expect statuses(tab) == ["Unchecked"] and tab.texts(css("td small")) == ["A percentage"]
   expect not tab.is_visible(control)
 }
+
+test "a standard error, a median, a reliability or a mean square isn't offered" {
+  tab = open_with(
+    each(
+      "The standard error of the mean was 0.21 (n = 20).",
+      "The median was 3.47 (SD = 1.20, n = 20).",
+      "Items were averaged and reliability was .87 (N = 20).",
+      "We tested 20 participants. Groups differed, F(1, 18) = 4.50, MS = 12.47, p = .048.",
+    )
+  )
+  expect not tab.is_visible(control) and not statuses(tab).has("To confirm")
+}
