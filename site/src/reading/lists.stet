@@ -13,7 +13,7 @@ pub const prepositions: List<Text> = [
 // These may begin a list of something else.
 pub const other_headings: List<Text> = [
   "ci", "deviation", "deviations", "median", "medians", "range", "sd", "sds", "se", "sem", "sems",
-  "ses",
+  "ses", "variance", "variances",
 ]
 
 // A bracket that's still open after this many tokens is taken to have lost its other half.

@@ -3,15 +3,19 @@ import ../rules/averages { Mean, Places, Units }
 import ./cursor { Cursor }
 import ./finding { Average, Subject }
 import ./lists
+import ./summaries { links, mean_names }
 import ./units { skip_percentage, spreads }
-
-const names: List<Text> = ["mean", "means", "average", "averages", "averaged"]
-const links: List<Text> = ["averaged", "is", "of", "was", "were"]
 
 // These name something that isn't a total divided by a count.
 const other_summaries: List<Text> = [
-  "difference", "differences", "mad", "mae", "max", "maximum", "md", "mdiff", "mdn", "median",
-  "min", "minimum", "mode", "msb", "mse", "mserror", "msw", "sd", "se", "square",
+  "difference", "differences", "mad", "mae", "max", "maximum", "md", "mdiff", "mdn", "mdns",
+  "median", "medians", "min", "minimum", "mode", "sd", "se", "square",
+]
+
+// With "MS" before them, these are mean squares.
+const square_subscripts: List<Text> = [
+  "b", "between", "e", "effect", "error", "model", "r", "regression", "res", "residual",
+  "treatment", "w", "within",
 ]
 
 // No more words and marks than this may come between "mean" and its number.
@@ -20,21 +24,28 @@ const max_description = 16
 // A list that begins with a whole number has to come to a decimal one within this many tokens.
 const max_lead = 100
 
-// `listed` has the positions of numbers that are averages because their list began with one, and
-// gains those of any list that begins here. If this returns none, the cursor may be left anywhere.
-pub fn read_average(edit cursor: Cursor, edit listed: Set<Size>) -> Subject? {
+// `listed` says whether the number at each position is an average, for the lists that have begun,
+// and gains any that begins here. If this returns none, the cursor may be left anywhere.
+pub fn read_average(edit cursor: Cursor, edit listed: Map<Size, Bool>) -> Subject? {
   start = cursor.at
   if not listed.has(start) {
-    if not sees_number_with_spread(cursor)
-        and not sees_list_with_spread(cursor)
-        and not skip_symbol(edit cursor) {
+    is_bare =
+      sees_number_with_spread(cursor) or sees_list_with_spread(cursor) or sees_other_list(cursor)
+    is_name = cursor.sees_word(mean_names)
+    has_symbol = not is_bare and skip_symbol(edit cursor)
+    if not is_bare and not has_symbol {
       cursor.at = start
       if not skip_phrase(edit cursor) { return none }
     }
 
-    for at in lists.later_items(cursor) { _ = listed.add(at) }
+    if cursor.peek() is not :number(_) { return :unreadable(:unclear_number) }
+    items = [cursor.at] + lists.later_items(cursor)
+    for index, is_average in summaries.are_averages(cursor, items, has_symbol and not is_name) {
+      listed[items[index]] = is_average
+    }
   }
 
+  if listed.get(cursor.at) is some(false) { return none }
   number = cursor.read_measure() else return :unreadable(:unclear_number)
   if skip_percentage(edit cursor) { return :unreadable(:percentage) }
   digits = Units.of(number.digits) else return :unreadable(:too_many_digits)
@@ -70,9 +81,21 @@ fn sees_list_with_spread(cursor: Cursor) -> Bool {
   lists.later_items(cursor).any(at => sees_number_with_spread(Cursor { ..cursor, at }))
 }
 
+// In "medians were 3.47 and 4.12 (SD = 1.20)", the later item would look like an average by itself.
+fn sees_other_list(cursor: Cursor) -> Bool {
+  cursor.sees_decimal()
+    and cursor.sees_word(["was", "were"], ahead: -1)
+    and summaries.follows_other(cursor)
+}
+
 // A single letter is the symbol of some other statistic.
 fn names_other(word: Str) -> Bool {
-  other_summaries.has(word) or (word.char_count() == 1 and word != "a")
+  is_other_summary(word) or (word.char_count() == 1 and word != "a")
+}
+
+fn is_other_summary(word: Str) -> Bool {
+  other_summaries.has(word)
+    or (word.strip_prefix("ms") is some(rest) and square_subscripts.has(rest.trim_prefix("_")))
 }
 
 // Skips "M =". Pasting flattens a subscript, which gives "M1 =", "Mcontrol =" or "M control =".
@@ -80,12 +103,13 @@ fn skip_symbol(edit cursor: Cursor) -> Bool {
   :word(word) = cursor.peek() else return false
   is_capital = cursor.is_capital()
   is_plain = (is_capital and word is "m" | "ms") or word == "x̄"
-  if not (is_plain or word.starts_with("m")) or other_summaries.has(word) { return false }
+  if not (is_plain or word.starts_with("m")) or is_other_summary(word) { return false }
+
+  // "Ms" are means, but "MS" is a mean square.
+  if word == "ms" and cursor.has_inner_capital() { return false }
   cursor.at += 1
   if cursor.is_touching() { _ = cursor.read_digits() }
-  if is_plain and cursor.peek() is :word(label) and not other_summaries.has(label) {
-    cursor.at += 1
-  }
+  if is_plain and cursor.peek() is :word(label) and not is_other_summary(label) { cursor.at += 1 }
 
   skip_spread_label(edit cursor)
   if not cursor.skip(:relation(:equal)) { return false }
@@ -105,7 +129,7 @@ fn skip_spread_label(edit cursor: Cursor) {
 
 // Skips words such as "mean =" or "average rating was".
 fn skip_phrase(edit cursor: Cursor) -> Bool {
-  if not cursor.skip_word(names) { return false }
+  if not cursor.skip_word(mean_names) { return false }
   skip_spread_label(edit cursor)
   if cursor.skip(:relation(:equal)) { return true }
   if cursor.skip(:mark(',')) or cursor.sees_decimal() { return cursor.sees_decimal() }
@@ -121,6 +145,10 @@ fn skip_phrase(edit cursor: Cursor) -> Bool {
 
 // Skips one piece of what an average is of, as in "children’s self-esteem in Study 1 (n = 28)".
 fn skip_description(edit cursor: Cursor) -> Bool {
+  // A second name is let through, as in "the mean and its SD were".
+  back = if cursor.sees_word(["its", "the", "their"], ahead: -1) { -2 } else { -1 }
+  if cursor.sees_word(["and"], ahead: back) and summaries.skip_other(edit cursor) { return true }
+
   is_piece = match cursor.peek() {
     :word("s") if cursor.peek(ahead: -1) is :mark('\'' | '’') => true
     :word(word) => not names_other(word)

@@ -440,3 +440,5 @@ test "pairs of means and standard deviations give just the means" {
   )
   expect averages_in(passage) == ["3.48", "4.15"]
 }
+
+expect averages_in("M = M = 3.48") == ["unclear_number", "3.48"]

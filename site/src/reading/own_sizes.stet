@@ -207,7 +207,10 @@ const turning_words: List<Text> = [
 // Skips words such as "for men at Time 2", and returns whether more figures may follow them.
 fn skip_group(edit cursor: Cursor) -> Bool {
   while cursor.peek() is :word(_) | :number(_) | :mark('-' | '/' | '\'' | '’') {
-    if cursor.begins_row() or cursor.sees_decimal() or cursor.sees_word(turning_words) { return false }
+    if cursor.begins_row() or cursor.sees_decimal() or cursor.sees_word(turning_words) {
+      return false
+    }
+
     cursor.at += 1
   }
 
