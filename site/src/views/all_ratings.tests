@@ -324,3 +324,14 @@ test "a standard error, a median, a reliability or a mean square isn't offered" 
   )
   expect not tab.is_visible(control) and not statuses(tab).has("To confirm")
 }
+
+test "an age and a time are left to confirm singly" {
+  tab = open_with(
+    "We tested 40 participants (Mage = 21.34). Responses were fast (M = 590.41 ms). Liking was high (M = 3.45)."
+  )
+  expect offer(tab) == "Confirms 1 average"
+  tab.click(control)
+  expect statuses(tab) == ["To confirm", "To confirm", "Consistent"] and queries(tab).is_empty()
+  press_for(tab, 1, "Yes, whole numbers")
+  expect statuses(tab) == ["Flagged", "To confirm", "Consistent"]
+}
