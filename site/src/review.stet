@@ -97,11 +97,12 @@ pub fn Notes.is_unanswered(self, item: Result) -> Bool {
 }
 
 // Why confirming all leaves an average for the user to look at.
-pub type Doubt = guessed_size
+pub type Doubt = guessed_size | measurement
 
 pub fn Notes.doubt_about(self, item: Result) -> Doubt? {
   :average(average) = item.subject else return none
   if not @is_unanswered(item) { return none }
+  if average.is_measurement { return :measurement }
 
   // An answer that was saved before typing was marked shows it only by its number.
   answer = @answer_for(item)
@@ -112,13 +113,13 @@ pub fn Notes.doubt_about(self, item: Result) -> Doubt? {
 
 // Whether confirming all would say Yes for this result.
 pub fn Notes.would_confirm(self, item: Result) -> Bool {
-  // Only a doubt about its size keeps an unanswered average out, and typing a size settles that.
+  // Only being a measurement, or a doubt about its size, keeps an unanswered average out. Typing a
+  // size settles the second.
   claim if result { @is_unanswered(item) }
   claim if item.subject is :average(average) and @is_unanswered(item) {
     answer = @answer_for(item)
-    if not average.has_rival_sizes or (answer.has_typed_size and answer.people is not none) {
-      result
-    }
+    has_size = not average.has_rival_sizes or (answer.has_typed_size and answer.people is not none)
+    if has_size and not average.is_measurement { result }
   }
 
   @is_unanswered(item) and @doubt_about(item) is none
@@ -159,6 +160,15 @@ pub fn Notes.confirm_all(edit self, results: [Result]) {
         (old @answers).get(item.identity) is some(given)
           and given.people is not none
           and (given.has_typed_size or given.people != average.sample?.people)
+      }
+    }
+  }
+
+  // Nor is an age or a measurement taken for ratings.
+  claim if have_own_identities(results) {
+    every item in results {
+      if item.subject is :average(average) and average.is_measurement {
+        @answers.get(item.identity) == (old @answers).get(item.identity)
       }
     }
   }

@@ -26,6 +26,8 @@ pub data Average {
   sample: Sample? = none,
   // It has no size of its own, and the passage states several different ones.
   has_rival_sizes: Bool = false,
+  // It's an age, or has a unit of measurement.
+  is_measurement: Bool = false,
 }
 
 pub type Subject = test(Test) | average(Average) | unreadable(Obstacle)

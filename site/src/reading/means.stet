@@ -24,9 +24,12 @@ const max_description = 16
 // A list that begins with a whole number has to come to a decimal one within this many tokens.
 const max_lead = 100
 
-// `listed` says whether the number at each position is an average, for the lists that have begun,
-// and gains any that begins here. If this returns none, the cursor may be left anywhere.
-pub fn read_average(edit cursor: Cursor, edit listed: Map<Size, Bool>) -> Subject? {
+// What a number in a list is. The first two are averages.
+pub type Role = rating | measurement | other
+
+// `listed` has the role of the number at each position, for the lists that have begun, and gains
+// any that begins here. If this returns none, the cursor may be left anywhere.
+pub fn read_average(edit cursor: Cursor, edit listed: Map<Size, Role>) -> Subject? {
   start = cursor.at
   if not listed.has(start) {
     is_bare =
@@ -39,18 +42,37 @@ pub fn read_average(edit cursor: Cursor, edit listed: Map<Size, Bool>) -> Subjec
     }
 
     if cursor.peek() is not :number(_) { return :unreadable(:unclear_number) }
-    items = [cursor.at] + lists.later_items(cursor)
-    for index, is_average in summaries.are_averages(cursor, items, has_symbol and not is_name) {
-      listed[items[index]] = is_average
-    }
+    note_list(cursor, start, has_symbol and not is_name, edit listed)
   }
 
-  if listed.get(cursor.at) is some(false) { return none }
+  role = listed.get(cursor.at) else panic("its list has been noted")
+  if role == :other { return none }
   number = cursor.read_measure() else return :unreadable(:unclear_number)
   if skip_percentage(edit cursor) { return :unreadable(:percentage) }
   digits = Units.of(number.digits) else return :unreadable(:too_many_digits)
   places = Places.of(-number.exponent) else return :unreadable(:too_many_digits)
-  :average(Average { mean: Mean { units: digits, places }, text: number.text })
+  :average(Average {
+    mean: Mean { units: digits, places },
+    text: number.text,
+    is_measurement: role == :measurement,
+  })
+}
+
+// Notes what each number is in the list that begins at the cursor, whose words begin at `start`.
+fn note_list(cursor: Cursor, start: Size, has_symbol: Bool, edit listed: Map<Size, Role>) {
+  items = [cursor.at] + lists.later_items(cursor)
+  are_averages = summaries.are_averages(cursor, items, has_symbol)
+
+  // A list may give its unit just once, as in "590.41 and 612.33 ms".
+  var is_measurement = units.names_measurement(start, cursor)
+  for index, at in items {
+    if are_averages[index] and units.has_unit(Cursor { ..cursor, at }) { is_measurement = true }
+  }
+
+  role: Role = if is_measurement { :measurement } else { :rating }
+  for index, at in items {
+    listed[at] = if are_averages[index] { role } else { :other }
+  }
 }
 
 // A whole number is likelier to be a count, except at the head of a list, as in "were 4 and 4.12".

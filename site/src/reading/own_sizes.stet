@@ -5,6 +5,7 @@ import ./finding { Found, Sample }
 import ./lists
 import ./samples
 import ./tokens { Span, Token, position_of }
+import ./units
 
 // A run of a sentence's tokens.
 data Run { start: Size, end: Size }
@@ -187,7 +188,7 @@ fn end_of_figures(take cursor: Cursor, limit: Size) -> Size {
         if not skip_group(edit cursor) { break }
         continue
       }
-      :word(word) if figure_words.has(word) => {}
+      :word(word) if figure_words.has(word) or units.sees_unit(cursor) => {}
       :word(_) => break
       else => {}
     }

@@ -3,7 +3,7 @@ import ./correction_names
 import ./cursor { Cursor }
 import ./epsilons
 import ./finding { Found, Sample, Subject }
-import ./means
+import ./means { Role }
 import ./methods { Mention, Methods }
 import ./own_sizes
 import ./samples { Stated }
@@ -57,7 +57,7 @@ pub fn find_results(passage: Str) -> List<Found> {
 
 fn read_results(tokens: [Token]) -> List<Found> {
   sentence = Span { start: tokens[0].span.start, end: tokens[tokens.size - 1].span.end }
-  var cursor = Cursor { tokens }, results = List<Found>(), listed = Map<Size, Bool>()
+  var cursor = Cursor { tokens }, results = List<Found>(), listed = Map<Size, Role>()
   while not cursor.is_done() {
     start = cursor.at
     if read_result(edit cursor, edit listed) is some(subject) {
@@ -71,7 +71,7 @@ fn read_results(tokens: [Token]) -> List<Found> {
   results
 }
 
-fn read_result(edit cursor: Cursor, edit listed: Map<Size, Bool>) -> Subject? {
+fn read_result(edit cursor: Cursor, edit listed: Map<Size, Role>) -> Subject? {
   start = cursor.at
   if test_results.read_test(edit cursor) is some(subject) { return subject }
   cursor.at = start

@@ -164,7 +164,7 @@ fn Clause.only_describes(self, name: Name, start: Cursor, end: Cursor) -> Bool {
 }
 
 // Whether the words at the cursor name the number before them, as in "1.11 SD", and not the next.
-fn is_named_after(take cursor: Cursor) -> Bool {
+pub fn is_named_after(take cursor: Cursor) -> Bool {
   if cursor.skip(:open) { return skip_other(edit cursor) and cursor.peek() is :close }
   if cursor.begins_row() or not skip_other(edit cursor) { return false }
   _ = cursor.skip(:open)

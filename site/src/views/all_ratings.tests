@@ -332,6 +332,18 @@ test "an age and a time are left to confirm singly" {
   expect offer(tab) == "Confirms 1 average"
   tab.click(control)
   expect statuses(tab) == ["To confirm", "To confirm", "Consistent"] and queries(tab).is_empty()
+  expect why_left(tab) == [
+    "2 averages are left to confirm singly. Each is an age or has a unit of measurement, so it may not be of ratings.",
+  ]
+  type_for(tab, 2, "Sample size", "40")
+  expect not tab.is_visible(control)
   press_for(tab, 1, "Yes, whole numbers")
   expect statuses(tab) == ["Flagged", "To confirm", "Consistent"]
+}
+
+test "the page gives each reason for leaving an average, even with no button to offer" {
+  tab = open_with("We tested 21 participants (12 women, Mage = 21.34). Liking was high (M = 3.48).")
+  expect why_left(tab).size == 2 and not tab.is_visible(control)
+  expect tab.texts(css("td small"))
+    == ["An age or a measurement. Were its values whole numbers?", "Which sample size is it?"]
 }

@@ -45,12 +45,16 @@ fn average_summary(average: Average, answer: Answer) -> Text {
   }
 }
 
-table doubt_summary(doubt: Doubt) -> Str { :guessed_size => "Which sample size is it?" }
+table doubt_summary(doubt: Doubt) -> Str {
+  :guessed_size => "Which sample size is it?"
+  :measurement  => "An age or a measurement. Were its values whole numbers?"
+}
 
 // Why confirming all leaves this many averages.
 pub fn left_out(doubt: Doubt, count: Int) -> Text {
   reason = match doubt {
     :guessed_size => "has no sample size of its own, and the passage states several."
+    :measurement => "is an age or has a unit of measurement, so it may not be of ratings."
   }
 
   subject = if count == 1 { "It" } else { "Each" }
