@@ -303,7 +303,7 @@ const with_sizes: List<Text> = [
 
 const figures: List<Text> = [
   "", ", SD = 1.20", "; SD = 1.20; SE = 0.20", " ± 1.20", " (1.20)", ", 95% CI [3.0, 4.0]",
-  ", SD 1.20, range 1–7", " out of 7, Mdn = 4",
+  ", SD 1.20, range 1–7", " out of 7, Mdn = 4", ", Cronbach’s α = .87",
 ]
 
 type Groups = List<u8> where 1 <= it.size <= 5
@@ -386,6 +386,7 @@ const with_others: List<Text> = [
   "In Study 2 the NAME for cats and dogs was 1.11 ± 0.20 (M = 3.48).",
   "The NAME of the mean was 1.11 (M = 3.48).",
   "The NAME of the averaged ratings was 1.11 (M = 3.48).",
+  "The NAME of the two group means was 1.11 (M = 3.48).",
   "The average NAME was 1.11 (M = 3.48).",
   "Items were averaged and NAME was 1.11 (M = 3.48).",
   "Items were averaged, with a NAME of 1.11 ± 0.20 (M = 3.48).",

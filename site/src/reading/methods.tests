@@ -322,10 +322,25 @@ test "an ε excuses a test in any form of the letter, with or without its owner,
 }
 
 const own_figures: List<Text> = [
-  ", d = 0.40", "; Cohen’s d = −0.40", " (d = 0.40)", ", Hedges’ g = 0.40 ± 0.10", ", r = .38",
-  ", η²p = .15", ", partial eta squared = .15", ", R² = .15", ", BF10 = 2.1", ", 95% CI [0.1, 0.9]",
-  ", 95% CI [0.1, ∞)", ", 95% CI: −0.9, −0.1", ", 90% confidence interval, 0.1 to 0.9",
-  " with d = 0.40 [0.1, 0.9]", ", mean difference = 0.40", ", Cohen’s f = 0.42", ", f² = .15",
+  ", d = 0.40",
+  "; Cohen’s d = −0.40",
+  " (d = 0.40)",
+  ", Hedges’ g = 0.40 ± 0.10",
+  ", r = .38",
+  ", η²p = .15",
+  ", partial eta squared = .15",
+  ", R² = .15",
+  ", BF10 = 2.1",
+  ", 95% CI [0.1, 0.9]",
+  ", 95% CI [0.1, ∞)",
+  ", 95% CI: −0.9, −0.1",
+  ", 90% confidence interval, 0.1 to 0.9",
+  " with d = 0.40 [0.1, 0.9]",
+  ", mean difference = 0.40",
+  ", Cohen’s f = 0.42",
+  ", f² = .15",
+  ", d_z = 0.40",
+  ", 95% CI for d [0.1, 0.9]",
 ]
 
 // FIGURES stands for any number of those.

@@ -169,9 +169,9 @@ fn holders_of(results: [Found], sentence: [Token]) -> List<Holder> {
 
 // These may be part of the figures that follow an average, as in "SD = 1.10, 95% CI 3.0 to 4.0".
 const figure_words: List<Text> = [
-  "alpha", "and", "cohen", "confidence", "error", "interval", "iqr", "kurtosis", "max", "mdn",
-  "min", "mode", "of", "out", "points", "respectively", "s", "skew", "skewness", "standard", "to",
-  "var", "variance", "with",
+  "alpha", "and", "cohen", "confidence", "cronbach", "error", "interval", "iqr", "kurtosis", "max",
+  "mdn", "min", "mode", "of", "out", "points", "respectively", "s", "skew", "skewness", "standard",
+  "to", "var", "variance", "with",
 ] + lists.other_headings
 
 fn end_of_figures(take cursor: Cursor, limit: Size) -> Size {

@@ -84,9 +84,8 @@ pub fn has_prose(tokens: [Token]) -> Bool {
 
 // Before a p-value these could begin a test of their own, but after one they name an effect size.
 const later_effects: List<Text> = [
-  "beta", "change", "confidence", "dav", "difference", "drm", "effect", "f", "hedge", "hr",
+  "beta", "change", "confidence", "dav", "difference", "drm", "effect", "f", "for", "hedge", "hr",
   "interval", "md", "mdiff", "mean", "odds", "omega", "or", "r", "ratio", "rr", "size", "δ", "δr",
-  "η_p",
 ]
 
 // Whether these tokens, which follow a test, are only its effect sizes, intervals and brackets.
@@ -97,7 +96,8 @@ pub fn are_own_figures(tokens: [Token]) -> Bool {
     match token.kind {
       :word("and" | "with") => is_complete = false
       :word(word) => {
-        if not between_words.has(word) and not later_effects.has(word) { return false }
+        name = word.cut('_').0
+        if not between_words.has(name) and not later_effects.has(name) { return false }
         numbers_due = max(numbers_due, if word is "ci" | "interval" { 2 } else { 1 })
         is_complete = false
       }

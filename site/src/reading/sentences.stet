@@ -150,15 +150,16 @@ const leading_words: List<Text> = [
 
 // And it doesn't end with one of these.
 const unfinished_words: List<Text> = [
-  "a", "all", "an", "are", "averaged", "both", "each", "follows", "had", "is", "its", "our",
-  "revealed", "showed", "the", "their", "these", "was", "were",
+  "a", "adjusted", "all", "an", "are", "averaged", "both", "confirmed", "corrected", "each",
+  "follows", "found", "gave", "had", "indicated", "is", "its", "our", "revealed", "s", "showed",
+  "the", "their", "these", "was", "were", "yielded",
 ]
 
 // Whether the line is a heading for what begins on the next.
 fn heads(line: [Token], next: Cursor) -> Bool {
   begins_afresh = match opening_at(next) {
     some(:capital | :mark) => true
-    some(:symbol) => next.has_inner_capital()
+    some(:symbol) => next.has_inner_capital() or next.peek(ahead: 1) is :open
     some(:number) => next.peek(ahead: 1) is :word(_) | :mark('%' | '-' | '.')
     else => false
   }

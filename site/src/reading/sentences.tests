@@ -19,6 +19,9 @@ test sentence_count {
   "It took 3 mos. longer."                        => 1
   "It rose, t(28) = 2. 20, p = . 036."            => 1
   "Study 1 (N = 40)\nIt rose."                    => 2
+  "Tukey comparisons\nt(28) = 2.20."              => 2
+  "The Tukey test gave\nF(1, 28) = 4.84."         => 1
+  "GG-adjusted\nF(2, 58) = 3.50."                 => 1
   "Appendix A\nIt rose."                          => 2
   "After Bonferroni correction\nAmericans rose."  => 1
   "Tukey tests showed that\nAmericans rose."      => 1

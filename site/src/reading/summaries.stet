@@ -145,14 +145,18 @@ fn Clause.read_name(edit self, edit cursor: Cursor) -> Bool {
   true
 }
 
+// As many tokens as the "of the two group" of "standard error of the two group means".
+const max_modifiers = 4
+
 // Whether the name between the cursors is like the second in "standard error of the mean", "mean ±
 // SD" or "mean for items with a high variance", or the only one in "those above the median".
 fn Clause.only_describes(self, name: Name, start: Cursor, end: Cursor) -> Bool {
   back = if start.sees_word(["a", "the"], ahead: -1) { -2 } else { -1 }
   if name != :other {
-    return @names.last() is some(:other)
-      and @name_end == start.at + back
-      and start.sees_word(["around", "for", "of"], ahead: back)
+    link = Cursor { ..start, at: @name_end else return false }
+    is_near = link.at == start.at + back
+      or (start.at - link.at <= max_modifiers and not end.sees_word(["of"]))
+    return @names.last() is some(:other) and link.sees_word(["around", "for", "of"]) and is_near
   }
 
   if end.sees_word(["of"]) and end.at == end.tokens.size - 1 { return false }

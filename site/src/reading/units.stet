@@ -92,7 +92,8 @@ pub fn names_measurement(start: Size, number: Cursor) -> Bool {
     if at >= start { continue }
     match cursor.peek() {
       :word("years") => return true
-      :word(word) if not fillers.has(word) and cursor.peek(ahead: -1) is not :mark('/' | '°') => break
+      :word(word) if not fillers.has(word) and cursor.peek(ahead: -1) is not :mark('/' | '°') =>
+        break
       :number(_) if cursor.sees_decimal() and cursor.peek(ahead: -1) is :relation(_) => break
       else => {}
     }
