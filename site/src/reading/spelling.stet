@@ -12,6 +12,7 @@ fn is_accent(c: Char) -> Bool { c is '\u{300}'..='\u{36f}' | '´' | 'ˇ' }
 
 // The word without its accents or ligatures, and with any epsilon as "ε".
 pub fn plain(word: Str) -> Text {
+  if word.bytes.all(byte => byte < 0x80) { return Text(word) }
   var letters = ""
   for c in unicode.nfkd(word.replace("ˇ", "").replace("ɛ", "ε")).chars {
     if not is_accent(c) { letters.push_char(c) }
