@@ -87,3 +87,24 @@ test "if either of two copies could be the one that was deleted, the other has n
   tab.click(css("#result-1"))
   expect tab.value("Sample size") == ""
 }
+
+test "an old answer's size counts as typed if it isn't the suggested one" {
+  (people, is_typed) = each((21, true), (12, false))
+  tab = open_with("We tested 21 participants (12 women). M = 3.48")
+  answer =
+    `{"ratings":"unanswered","people":#,"items":1,"is_said_of_all":false}`.replace("#", "{people}")
+  tab.store(:tab, "notes", `{"answers":{"«M = 3.48» n = 12 (1 of 1)":#}}`.replace("#", answer))
+  tab.reload()
+  expect tab.is_visible("Confirms 1 average") == is_typed
+}
+
+test "an old confirmation that no result has any more isn't counted" {
+  tab = open_with("Results\nM = 3.48")
+  tab.store(
+    :tab,
+    "notes",
+    `{"answers":{"Results\n«M = 3.48» n = 0 (1 of 1)":{"ratings":"whole","items":1,"is_said_of_all":true}}}`,
+  )
+  tab.reload()
+  expect tab.is_visible("Confirms 1 average") and not tab.is_visible("Take it back")
+}

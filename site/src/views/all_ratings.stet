@@ -6,7 +6,7 @@ import ../wording/summary { left_out }
 pub view AllRatings() {
   live offered = desk.results.count(result => desk.notes.would_confirm(result))
   live doubts = desk.results.filter_map(result => desk.notes.doubt_about(result))
-  live confirmed = desk.notes.answers.count((_, answer) => answer.is_said_of_all)
+  live confirmed = desk.results.count(result => desk.notes.answer_for(result).is_said_of_all)
 
   if @offered == 0 and @confirmed == 0 and @doubts.is_empty() { return }
 
