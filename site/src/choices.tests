@@ -1,3 +1,4 @@
+import ./helpers { statuses_in }
 import ./review { Notes, Status, results_in }
 import ./wording/queries
 
@@ -8,10 +9,6 @@ fn answering(passage: Str, choice: Choice) -> Notes {
   notes
 }
 
-fn statuses(notes: Notes, passage: Str) -> List<Status> {
-  results_in(passage).map(result => notes.status_of(result))
-}
-
 fn status(
   passage: Str,
   method: Method,
@@ -19,7 +16,12 @@ fn status(
   epsilon: Str = "",
   tails: TailCount = :as_stated,
 ) -> Status {
-  statuses(answering(passage, Choice { method, comparisons: m, epsilon, tails }), passage)[0]
+  statuses_in(passage, notes: answering(passage, Choice {
+    method,
+    comparisons: m,
+    epsilon,
+    tails,
+  }))[0]
 }
 
 test "each method for comparisons has its own range" {
@@ -91,9 +93,9 @@ test "a threshold that a negative t would meet isn't flagged under any answer" {
 
 test "a “pholm” is checked once its method is given" {
   passage = "It rose, t(28) = 2.20, pholm = .072."
-  expect statuses(Notes {}, passage) == [Status.unchecked]
+  expect statuses_in(passage) == [Status.unchecked]
   expect status(passage, :up_to_bonferroni, m: "3") == :consistent
-  expect statuses(Notes {}, "It rose, t(28) = 2.20, p = .036, pbonf = .109.")
+  expect statuses_in("It rose, t(28) = 2.20, p = .036, pbonf = .109.")
     == [Status.consistent, :unchecked]
 }
 
@@ -102,7 +104,7 @@ test "an answer follows its test through an edit, and goes to no other" {
   var notes = answering(passage, Choice { method: :bonferroni, comparisons: "3" })
   longer = "{passage.replace("Cats", "Dogs")} {passage}"
   notes.keep_only(results_in(longer))
-  expect statuses(notes, longer) == [Status.flagged, :consistent]
+  expect statuses_in(longer, notes: notes) == [Status.flagged, :consistent]
   notes.keep_only(results_in(passage.replace("won", "lost")))
   expect notes == Notes {}
 }

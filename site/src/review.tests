@@ -1,9 +1,6 @@
 import sim
+import ./helpers { statuses_in }
 import ./rules/distributions { Distribution }
-
-fn statuses(notes: Notes, passage: Str) -> List<Status> {
-  results_in(passage).map(result => notes.status_of(result))
-}
 
 fn confirming_first(passage: Str) -> Notes {
   first = results_in(passage)[0]
@@ -15,28 +12,31 @@ fn confirming_first(passage: Str) -> Notes {
 const cats = "Cats scored well (M = 5.19, n = 28)."
 
 test "an impossible average waits until it's confirmed" {
-  expect statuses(Notes {}, cats) == [Status.waiting]
-  expect statuses(confirming_first(cats), cats) == [Status.flagged]
+  expect statuses_in(cats) == [Status.waiting]
+  expect statuses_in(cats, notes: confirming_first(cats)) == [Status.flagged]
 }
 
 test "a confirmation follows its sentence through an edit, and goes to no other" {
   notes = confirming_first(cats)
-  expect statuses(notes, "Dogs were slow (M = 5.19, n = 28). {cats}") == [Status.waiting, :flagged]
-  expect statuses(notes, cats.replace("5.19", "5.18")) == [Status.waiting]
-  expect statuses(confirming_first("{cats} {cats}"), "{cats} {cats}") == [Status.flagged, :waiting]
-  expect statuses(confirming_first("{cats} {cats}"), cats) == [Status.waiting]
+  expect statuses_in("Dogs were slow (M = 5.19, n = 28). {cats}", notes: notes)
+    == [Status.waiting, :flagged]
+  expect statuses_in(cats.replace("5.19", "5.18"), notes: notes) == [Status.waiting]
+  expect statuses_in("{cats} {cats}", notes: confirming_first("{cats} {cats}"))
+    == [Status.flagged, :waiting]
+  expect statuses_in(cats, notes: confirming_first("{cats} {cats}")) == [Status.waiting]
 }
 
 test "a confirmation is lost if the words on either side of its average change" {
   passage = "Cats scored 5.19 (SD = 1.20) for grace, n = 28."
   edited = each(passage.replace("Cats", "Dogs"), passage.replace("grace", "speed"))
-  expect statuses(confirming_first(passage), passage) == [Status.flagged]
-  expect statuses(confirming_first(passage), edited) == [Status.waiting]
+  expect statuses_in(passage, notes: confirming_first(passage)) == [Status.flagged]
+  expect statuses_in(edited, notes: confirming_first(passage)) == [Status.waiting]
 }
 
 test "a new sample size in an earlier sentence needs a new confirmation" {
   passage = "We had 28 participants. They scored well (M = 5.19)."
-  expect statuses(confirming_first(passage), passage.replace("28", "27")) == [Status.waiting]
+  expect statuses_in(passage.replace("28", "27"), notes: confirming_first(passage))
+    == [Status.waiting]
 }
 
 test "answers about results that have gone are forgotten" {
@@ -50,24 +50,23 @@ test "answers about results that have gone are forgotten" {
 }
 
 test "a label that follows a t test's p-value makes it one-tailed" {
-  expect statuses(Notes {}, "Recall rose, t(28) = 2.20, p = .036 (one-tailed).") == [Status.flagged]
-  expect statuses(Notes {}, "Recall rose, t(28) = 2.20, p = .018 (one-tailed).")
-    == [Status.consistent]
+  expect statuses_in("Recall rose, t(28) = 2.20, p = .036 (one-tailed).") == [Status.flagged]
+  expect statuses_in("Recall rose, t(28) = 2.20, p = .018 (one-tailed).") == [Status.consistent]
 }
 
 test "a remark about other tests isn't the label of the test before it" {
   passage = "It rose, t(28) = 2.20, p = .036; one-tailed tests were used for the rest."
-  expect statuses(Notes {}, passage) == [Status.consistent]
+  expect statuses_in(passage) == [Status.consistent]
 }
 
 test "a test that's labelled two-tailed can't pass as one-tailed" {
   passage = "Planned tests were one-tailed. It rose, t(28) = 2.20, p = .018, two-tailed."
-  expect statuses(Notes {}, passage) == [Status.flagged]
+  expect statuses_in(passage) == [Status.flagged]
 }
 
 test "a one-tailed label may name its tail, or have lost its hyphen" {
   label = each("right-tailed", "single-tailed", "onetailed")
-  expect statuses(Notes {}, "It rose, t(28) = 2.20, p = .018 ({label}).") == [Status.consistent]
+  expect statuses_in("It rose, t(28) = 2.20, p = .018 ({label}).") == [Status.consistent]
 }
 
 test "a correction in a test's own sentence excuses it, in other words too" {
@@ -77,22 +76,22 @@ test "a correction in a test's own sentence excuses it, in other words too" {
     "It rose, F(2, 58) = 5.20, p = .017, ε = .71.",
     "Bonferroni tests (see Suppl. Table 2) showed a rise, t(28) = 2.20, p = .11.",
   )
-  expect statuses(Notes {}, passage) == [Status.unchecked]
+  expect statuses_in(passage) == [Status.unchecked]
 }
 
 test "a correction in the sentence before doesn't hide a flag" {
   before = each("(We used Bonferroni’s method there.)", "We used Bonferroni’s method there.12")
-  expect statuses(Notes {}, "{before} It fell, t(28) = 2.20, p = .11.") == [Status.flagged]
+  expect statuses_in("{before} It fell, t(28) = 2.20, p = .11.") == [Status.flagged]
 }
 
 // Both are true of t = −2.47, whose one-tailed p-value is .99 if a rise was predicted.
 test "a threshold that a negative t would meet isn't flagged" {
   passage = each("t(28) < 1.70, p = .99 (one-tailed)", "t(28) < 1, p = .02")
-  expect statuses(Notes {}, passage) == [Status.unchecked]
+  expect statuses_in(passage) == [Status.unchecked]
 }
 
 test "an F that's said to be below zero isn't passed" {
-  expect statuses(Notes {}, "F(1, 28) < 0.00, p = .01") == [Status.unchecked]
+  expect statuses_in("F(1, 28) < 0.00, p = .01") == [Status.unchecked]
 }
 
 test "a number that pasting has damaged is neither flagged nor passed" {
@@ -103,13 +102,13 @@ test "a number that pasting has damaged is neither flagged nor passed" {
     "t(28) ¼ 2:70, p ¼ 0:92",
     "t(28) = 0.50, p < 05",
   )
-  expect statuses(Notes {}, passage) == [Status.unchecked]
+  expect statuses_in(passage) == [Status.unchecked]
 }
 
 test "a decimal comma before three digits isn't taken to mark thousands" {
   passage =
     each("t(28) = 2,201, p = .036", "F(1,450, 40,600) = 5.20, p = .017", "M = 3,471, n = 28")
-  expect statuses(Notes {}, passage) == [Status.unchecked]
+  expect statuses_in(passage) == [Status.unchecked]
 }
 
 test "a sound test isn't flagged for a number that belongs to something else" {
@@ -120,11 +119,11 @@ test "a sound test isn't flagged for a number that belongs to something else" {
     "t(28) = 2.20 to 3.10, p = .004",
     "t(28) = 2.20 vs. t(30) = 3.10, p = .036 vs. .004",
   )
-  expect not statuses(Notes {}, passage).has(:flagged)
+  expect not statuses_in(passage).has(:flagged)
 }
 
 test "an average between a statistic and its p-value is listed" {
-  expect statuses(Notes {}, "t(28) = 2.20 (3.47 ± 1.20), p = .036").has(:waiting)
+  expect statuses_in("t(28) = 2.20 (3.47 ± 1.20), p = .036").has(:waiting)
 }
 
 test "a result isn't recomputed as a test that it only looks like" {
@@ -133,7 +132,7 @@ test "a result isn't recomputed as a test that it only looks like" {
     "t²(28) = 4.84, p = .036",
     "χ2(84, 2) = 7.52, p = .023",
   )
-  expect statuses(Notes {}, passage) == [Status.unchecked]
+  expect statuses_in(passage) == [Status.unchecked]
 }
 
 const fragments: List<Text> = [
@@ -173,7 +172,7 @@ test "an honest test passes however it's rounded, and a p-value that's far off d
     p = distribution.p_value(size)
     honest = "{heading} = {size.to_fixed(places)}, p = {p.to_fixed(p_places)}"
     mistaken = "{heading} = {size.to_fixed(4)}, p = {(p + 0.02).to_fixed(3)}"
-    expect statuses(Notes {}, "{honest}; {mistaken}") == [Status.consistent, :flagged]
+    expect statuses_in("{honest}; {mistaken}") == [Status.consistent, :flagged]
   }
 }
 
@@ -246,10 +245,9 @@ test "any mix of single answers, confirming all and taking it back agrees with a
 
 test "a correction doesn't reach past a quotation mark or a heading, but does past a wrapped line" {
   wrong = "t(28) = 2.20, p = .90."
-  expect statuses(Notes {}, "Bonferroni correction was used. “Recall” rose, {wrong}")
-    == [Status.flagged]
-  expect statuses(Notes {}, "Tukey comparisons\nRecall rose, {wrong}") == [Status.flagged]
-  expect statuses(Notes {}, "After Bonferroni correction,\nrecall rose, t(28) = 2.20, p = .108.")
+  expect statuses_in("Bonferroni correction was used. “Recall” rose, {wrong}") == [Status.flagged]
+  expect statuses_in("Tukey comparisons\nRecall rose, {wrong}") == [Status.flagged]
+  expect statuses_in("After Bonferroni correction,\nrecall rose, t(28) = 2.20, p = .108.")
     == [Status.unchecked]
 }
 
@@ -314,7 +312,7 @@ test "a sentence is still one, whichever of its spaces a PDF turns into line bre
       wrapped.add("{gap}{word}")
     }
 
-    expect (wrapped, statuses(Notes {}, wrapped)) == (wrapped, [Status.unchecked])
+    expect (wrapped, statuses_in(wrapped)) == (wrapped, [Status.unchecked])
   }
 }
 
@@ -327,11 +325,10 @@ test "a correction is recognized in these words and spellings too" {
     "By Šídák’s test, recall rose, t(28) = 2.20, p = .105.",
     "In Bonfer-\nroni tests, recall rose, t(28) = 2.20, p = .108.",
   )
-  expect statuses(Notes {}, passage) == [Status.unchecked]
+  expect statuses_in(passage) == [Status.unchecked]
 }
 
-expect statuses(Notes {}, "Adjusted for age, recall rose, t(28) = 2.20, p = .108.")
-  == [Status.flagged]
+expect statuses_in("Adjusted for age, recall rose, t(28) = 2.20, p = .108.") == [Status.flagged]
 
 test "a label holds its test across an effect size or a bracket, or from before the statistic" {
   general = "Some tests were one-tailed. Recall rose"
@@ -340,13 +337,13 @@ test "a label holds its test across an effect size or a bracket, or from before 
     " (t(28) = 2.20, p = .018), two-tailed.",
     ", two-tailed t(28) = 2.20, p = .018.",
   ] {
-    expect statuses(Notes {}, "{general}{result}") == [Status.flagged]
+    expect statuses_in("{general}{result}") == [Status.flagged]
   }
 
-  expect statuses(Notes {}, "{general}, t(28) = 2.20, p = .018.") == [Status.consistent]
+  expect statuses_in("{general}, t(28) = 2.20, p = .018.") == [Status.consistent]
   one_tailed = "Recall rose, t(28) = 2.20, p = .036, d = 0.40, one-tailed."
-  expect statuses(Notes {}, one_tailed) == [Status.flagged]
-  expect statuses(Notes {}, one_tailed.replace(".036", ".018")) == [Status.consistent]
+  expect statuses_in(one_tailed) == [Status.flagged]
+  expect statuses_in(one_tailed.replace(".036", ".018")) == [Status.consistent]
 }
 
 type FewSizes = Int where 19 <= it <= 21
@@ -415,7 +412,7 @@ fn after_confirming_all(sentence: Str) -> List<Status> {
   passage = "We tested 40 participants. {sentence}"
   var notes = Notes {}
   notes.confirm_all(results_in(passage))
-  statuses(notes, passage)
+  statuses_in(passage, notes: notes)
 }
 
 const with_units: List<Text> = [

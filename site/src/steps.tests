@@ -38,3 +38,37 @@ pub fn statuses(tab: BrowserTab) -> List<Text> {
     at => tab.attribute(css("#result-{at + 1}"), "title") else "",
   )
 }
+
+pub const all_whole = "All the ratings were whole numbers"
+
+// What that button says that it would confirm.
+pub fn offer(tab: BrowserTab) -> Text { tab.texts(css("#would-confirm")).join("") }
+
+pub fn why_left(tab: BrowserTab) -> List<Text> { tab.texts(css(".left-out")) }
+
+pub fn listed_queries(tab: BrowserTab) -> List<Text> {
+  tab.click(css("[role=tab]:last-of-type"))
+  listed = tab.texts(css(".letter li"))
+  tab.click(css("[role=tab]:first-of-type"))
+  listed
+}
+
+// Checks the passage, and confirms all its averages.
+pub fn open_confirmed(passage: Str) -> BrowserTab {
+  tab = open_with(passage)
+  tab.click(all_whole)
+  tab
+}
+
+// These open a result's working, and close it afterward.
+pub fn press_for(tab: BrowserTab, number: Int, button: Str) {
+  tab.click(css("#result-{number}"))
+  tab.click(button)
+  tab.click("Close the working")
+}
+
+pub fn type_for(tab: BrowserTab, number: Int, field: Str, text: Str) {
+  tab.click(css("#result-{number}"))
+  tab.type(field, text)
+  tab.click("Close the working")
+}

@@ -1,15 +1,6 @@
 import sim
+import ../helpers { averages_in }
 import ./passage { find_results }
-
-// Each average that's found, with the sample size that's suggested for it.
-fn averages_in(passage: Str) -> List<Text> {
-  find_results(passage).map(found => match found.subject {
-    :average(average) =>
-      "{average.text}{average.sample.map(sample => " of {sample.people}") else ""}"
-    :unreadable(obstacle) => "{obstacle.name}"
-    :test(_) => "test"
-  })
-}
 
 test "an average is read in each of its usual forms" {
   passage = each(
@@ -332,9 +323,8 @@ test "averages that share their brackets each have their own size" {
     "cats: n = SIZE; M = AVERAGE",
     "SIZE women, M = AVERAGE",
   )
-  [first, second] = [("3.48", "21"), ("4.15", "20")].map(
-    ((average, size)) => form.replace("AVERAGE", average).replace("SIZE", size)
-  ) else return
+  first = form.replace("AVERAGE", "3.48").replace("SIZE", "21")
+  second = form.replace("AVERAGE", "4.15").replace("SIZE", "20")
   expect averages_in("They differed ({first}{each("; ", ", ")}{second}).")
     == ["3.48 of 21", "4.15 of 20"]
 }

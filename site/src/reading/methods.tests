@@ -1,13 +1,8 @@
 import sim
 import unicode
+import ../helpers { tests_in, verdicts }
 import ../rules/distributions { Distribution }
-import ../rules/verdict { Verdict }
 import ./passage { find_results }
-
-fn tests_in(passage: Str) -> List<Test> {
-  find_results(passage)
-    .filter_map(found => if found.subject is :test(reported) { some(reported) } else { none })
-}
 
 fn sides(passage: Str) -> List<Sidedness> { tests_in(passage).map(reported => reported.sidedness) }
 
@@ -129,8 +124,6 @@ test "a label that introduces a bare number isn't the label of the p-value befor
     expect (passage, verdicts(passage) is [:agrees(_)]) == (passage, true)
   }
 }
-
-fn verdicts(passage: Str) -> List<Verdict> { tests_in(passage).map(reported => reported.verdict()) }
 
 test "a p-value that may be adjusted is left unchecked, and not flagged" {
   expect tests_in("t(28) = 2.20, p = .11 (Holm).")[0].verdict() is :adjusted

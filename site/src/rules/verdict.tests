@@ -1,16 +1,14 @@
-import ./printed { Printed, Relation }
+import ./printed { Relation, printed }
 import ./significance { Df }
 
-fn number(digits: Int, exponent: Int) -> Printed { Printed { digits, exponent, text: "" } }
-
-fn df(count: Int) -> Df { Df { number: number(count, 0), is_rounded: false } }
+fn df(count: Int) -> Df { Df { number: printed(count, 0), is_rounded: false } }
 
 // t(28) = 2.20 allows p from .03584 to .03662.
 fn t_test(relation: Relation, thousandths: Int) -> Test {
   Test {
     design: :t(df(28)),
-    statistic: Reported { relation: :equal, number: number(220, -2) },
-    p: Reported { relation, number: number(thousandths, -3) },
+    statistic: Reported { relation: :equal, number: printed(220, -2) },
+    p: Reported { relation, number: printed(thousandths, -3) },
   }
 }
 

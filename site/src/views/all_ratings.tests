@@ -1,57 +1,29 @@
 import test_tabs { BrowserTab, css }
-import ../steps { change_text, choose, open_with, status, statuses }
+import ../steps {
+  all_whole, change_text, choose, listed_queries, offer, open_confirmed, open_with, press_for,
+  status, statuses, type_for, why_left,
+}
 
 with test_tabs
 
-const control = "All the ratings were whole numbers"
 const pets = "Cats were liked (M = 3.47, n = 20). Dogs were liked more (M = 4.15, n = 20). Fish came last (M = 2.32, n = 25). The frist two differed, t(38) = 2.50, p = .017."
 
-fn offer(tab: BrowserTab) -> Text { tab.texts(css("#would-confirm")).join("") }
-
 fn said(tab: BrowserTab) -> Text { tab.texts(css("#has-confirmed")).join("") }
-
-fn why_left(tab: BrowserTab) -> List<Text> { tab.texts(css(".left-out")) }
-
-fn queries(tab: BrowserTab) -> List<Text> {
-  tab.click(css("[role=tab]:last-of-type"))
-  listed = tab.texts(css(".letter li"))
-  tab.click(css("[role=tab]:first-of-type"))
-  listed
-}
-
-fn confirm_all(passage: Str) -> BrowserTab {
-  tab = open_with(passage)
-  tab.click(control)
-  tab
-}
-
-// These open an average's working, and close it afterward.
-fn press_for(tab: BrowserTab, number: Int, button: Str) {
-  tab.click(css("#result-{number}"))
-  tab.click(button)
-  tab.click("Close the working")
-}
-
-fn type_for(tab: BrowserTab, number: Int, field: Str, text: Str) {
-  tab.click(css("#result-{number}"))
-  tab.type(field, text)
-  tab.click("Close the working")
-}
 
 test "one press checks every average, and outlasts a reload and a mended typo" {
   tab = open_with(pets)
   expect offer(tab) == "Confirms 3 averages"
-  tab.click(control)
+  tab.click(all_whole)
   if each(false, true) { tab.reload() }
   if each(false, true) { change_text(tab, pets.replace("frist", "first")) }
   expect statuses(tab) == ["Flagged", "Consistent", "Consistent", "Consistent"]
-  expect not tab.is_visible(control)
-  [query] = queries(tab) else panic("there should be one query")
+  expect not tab.is_visible(all_whole)
+  [query] = listed_queries(tab) else panic("there should be one query")
   expect query.contains("reports “M = 3.47”")
 }
 
 fn confirm_all_and_amend() -> BrowserTab {
-  tab = confirm_all(pets)
+  tab = open_confirmed(pets)
   type_for(tab, 1, "Ratings per person", "3")
   press_for(tab, 3, "No, or not sure")
   tab
@@ -60,7 +32,7 @@ fn confirm_all_and_amend() -> BrowserTab {
 test "a later number or No affects its own average alone" {
   tab = confirm_all_and_amend()
   expect statuses(tab) == ["Consistent", "Consistent", "Unchecked", "Consistent"]
-  expect queries(tab).is_empty() and not tab.is_visible(control)
+  expect listed_queries(tab).is_empty() and not tab.is_visible(all_whole)
   tab.click(css("#result-1"))
   expect tab.texts(css(".steps dd"))[2] == "208"
 }
@@ -82,7 +54,7 @@ test "it goes by a size that was typed before, and an earlier Yes isn't taken ba
   press_for(tab, 2, "Yes, whole numbers")
   type_for(tab, 1, "Sample size", "19")
   expect offer(tab) == "Confirms 2 averages" and not tab.is_visible("Take it back")
-  tab.click(control)
+  tab.click(all_whole)
   expect statuses(tab) == ["Consistent", "Consistent", "Consistent", "Consistent"]
   tab.click(css("#result-1"))
   expect tab.texts(css(".steps dd"))[2] == "66"
@@ -94,7 +66,7 @@ test "it goes by a size that was typed before, and an earlier Yes isn't taken ba
 test "a later Yes isn't taken back, and an earlier No isn't overruled" {
   tab = open_with(pets)
   press_for(tab, 3, "No, or not sure")
-  tab.click(control)
+  tab.click(all_whole)
   expect statuses(tab) == ["Flagged", "Consistent", "Unchecked", "Consistent"]
   press_for(tab, 1, "Yes, whole numbers")
   tab.click("Take it back")
@@ -104,9 +76,9 @@ test "a later Yes isn't taken back, and an earlier No isn't overruled" {
 test "an average with no sample size needs only that" {
   tab = open_with("Liking was high (M = 5.19). Trust was low (M = 2.50, n = 10).")
   expect offer(tab) == "Confirms 2 averages"
-  tab.click(control)
+  tab.click(all_whole)
   expect statuses(tab) == ["To confirm", "Consistent"]
-  expect queries(tab).is_empty() and not tab.is_visible(control)
+  expect listed_queries(tab).is_empty() and not tab.is_visible(all_whole)
   tab.click(css("#result-1"))
   expect tab.has_text(css(".conclusion"), "Enter how many people")
   tab.type("Sample size", "28")
@@ -125,30 +97,30 @@ test "it reaches the averages on other pages, and those that the filter hides" {
   tab = open_with(sixty_items())
   tab.click(each("1 Consistent", "Next page"))
   expect offer(tab) == "Confirms 60 averages"
-  tab.click(control)
+  tab.click(all_whole)
   expect tab.texts(css(".tallies strong")) == ["60", "0", "0", "1"]
-  expect queries(tab).size == 60
+  expect listed_queries(tab).size == 60
 }
 
 test "it isn't offered for a percentage or a test" {
   tab = open_with("The mean was 45.5%. Recall rose, t(28) = 2.20, p = .360.")
-  expect statuses(tab) == ["Unchecked", "Flagged"] and not tab.is_visible(control)
+  expect statuses(tab) == ["Unchecked", "Flagged"] and not tab.is_visible(all_whole)
 }
 
 test "an average that's added or edited later has to be confirmed again" {
-  tab = confirm_all(pets)
+  tab = open_confirmed(pets)
   change_text(tab, "{pets.replace("4.15", "4.16")} Mice did well (M = 5.19, n = 28).")
   expect statuses(tab) == ["Flagged", "To confirm", "Consistent", "Consistent", "To confirm"]
   expect offer(tab) == "Confirms 2 averages"
   expect said(tab) == "You confirmed whole numbers here for 2 averages."
-  tab.click(control)
+  tab.click(all_whole)
   expect statuses(tab) == ["Flagged", "Flagged", "Consistent", "Consistent", "Flagged"]
   tab.click("Take it back")
   expect offer(tab) == "Confirms 4 averages"
 }
 
 test "a new passage starts unconfirmed" {
-  tab = confirm_all(pets)
+  tab = open_confirmed(pets)
   tab.click("New passage")
   tab.click("Clear")
   tab.type("Results section", pets)
@@ -158,14 +130,14 @@ test "a new passage starts unconfirmed" {
 
 test "the keyboard keeps its place when a button goes" {
   tab = open_with(pets)
-  for button in [control, "Take it back"] {
+  for button in [all_whole, "Take it back"] {
     tab.press_in(button, "enter")
     expect not tab.is_visible(button) and tab.is_focused(css(".all-ratings"))
   }
 }
 
 fn all_that_shows(tab: BrowserTab) -> List<Text> {
-  var shown = tab.texts(css("tr")) + queries(tab)
+  var shown = tab.texts(css("tr")) + listed_queries(tab)
   for number in 1..=tab.count(css(".mark")) {
     tab.click(css("#result-{number}"))
     shown.extend(tab.texts(css("#working")) + tab.texts(css("#working [aria-pressed=true]")))
@@ -178,11 +150,11 @@ test "each average has the same row, working and query as if it were confirmed s
   passage = "Liking was high (M = 5.19). {pets.replace("n = 25", "n = 20")}"
   singly = open_with(passage)
   for number in 1..=4 { press_for(singly, number, "Yes, whole numbers") }
-  expect all_that_shows(confirm_all(passage)) == all_that_shows(singly)
+  expect all_that_shows(open_confirmed(passage)) == all_that_shows(singly)
 }
 
 fn tests_as_shown(tab: BrowserTab) -> List<Text> {
-  var shown = tab.texts(css("td small"))[1..] + queries(tab)
+  var shown = tab.texts(css("td small"))[1..] + listed_queries(tab)
   for number in 2..=4 {
     tab.click(css("#result-{number}"))
     shown.extend(tab.texts(css("#working")))
@@ -200,9 +172,9 @@ test "neither button changes a test's answer, row, working or query" {
   choose(tab, "Bonferroni")
   press_for(tab, 4, "Ask the authors")
   expect statuses(tab) == ["To confirm", "Flagged", "To confirm", "Unchecked"]
-  expect offer(tab) == "Confirms 1 average" and queries(tab).size == 2
+  expect offer(tab) == "Confirms 1 average" and listed_queries(tab).size == 2
   before = tests_as_shown(tab)
-  for button in [control, "Take it back"] {
+  for button in [all_whole, "Take it back"] {
     tab.click(button)
     expect statuses(tab)[1..] == ["Flagged", "To confirm", "Unchecked"]
     expect tests_as_shown(tab) == before
@@ -213,7 +185,7 @@ test "answers outlast mending the heading above, and then the next sentence" {
   (next, typo, mended) =
     each(("“Dogs” came frist.", "frist", "first"), ("12 poeple left early.", "poeple", "people"))
   var passage = "Reslts\nCats were liked (M = 3.47, n = 20). {next}"
-  tab = confirm_all(passage)
+  tab = open_confirmed(passage)
   type_for(tab, 1, "Ratings per person", "3")
   for (from, to) in [("Reslts", "Results"), (typo, mended)] {
     passage = passage.replace(from, to)
@@ -226,13 +198,13 @@ test "answers outlast mending the heading above, and then the next sentence" {
 test "an answer outlasts mending another sentence into a copy of its own" {
   passage =
     "Study 1\nLiking was high (M = 3.47, n = 20).\nStudy 2\nLiking was hgih (M = 3.47, n = 20)."
-  tab = confirm_all(passage)
+  tab = open_confirmed(passage)
   change_text(tab, passage.replace("hgih", "high"))
   expect statuses(tab) == ["Flagged", "To confirm"]
 }
 
 test "each average is checked with the size that's printed with it" {
-  tab = confirm_all(
+  tab = open_confirmed(
     each(
       "Cats (M = 3.48, SD = 1.10; n = 21) and dogs (M = 4.15, SD = 1.20; n = 20) differed.",
       "Cats (M = 3.48, SD = 1.10, 95% CI [3.0, 4.0], n = 21) and dogs (M = 4.15, SD = 1.20, 95% CI [3.6, 4.7], n = 20) differed.",
@@ -244,18 +216,18 @@ test "each average is checked with the size that's printed with it" {
 }
 
 test "each line's average is checked with that line's size" {
-  tab = confirm_all(
+  tab = open_confirmed(
     "Cats: M = 3.48, SD = 1.10, n = 21\nDogs: M = 4.15, SD = 1.20, n = 20\nFish: M = 2.32, SD = 1.00, n = 25"
   )
   expect statuses(tab) == ["Consistent", "Consistent", "Consistent"]
 }
 
 test "an impossible average doesn't pass with its neighbor's size" {
-  tab = confirm_all(
+  tab = open_confirmed(
     "Cats (M = 3.45, SD = 1.10; n = 20) and dogs (M = 4.15, SD = 1.20; n = 21) differed."
   )
   expect statuses(tab) == ["Consistent", "Flagged"]
-  [query] = queries(tab) else panic("there should be one query")
+  [query] = listed_queries(tab) else panic("there should be one query")
   expect query.contains("21 people")
 }
 
@@ -264,9 +236,9 @@ const mixed = "We tested 21 participants (12 women). Liking was high (M = 3.48).
 test "an average whose size is a guess among several is left until I type one" {
   tab = open_with(mixed)
   expect offer(tab) == "Confirms 1 average"
-  tab.click(control)
-  expect statuses(tab) == ["To confirm", "Flagged"] and not tab.is_visible(control)
-  [query] = queries(tab) else panic("there should be one query")
+  tab.click(all_whole)
+  expect statuses(tab) == ["To confirm", "Flagged"] and not tab.is_visible(all_whole)
+  [query] = listed_queries(tab) else panic("there should be one query")
   expect query.contains("2.47")
   expect why_left(tab) == [
     "1 average is left to confirm singly. It has no sample size of its own, and the passage states several.",
@@ -274,12 +246,12 @@ test "an average whose size is a guess among several is left until I type one" {
   expect tab.texts(css("td small"))[0] == "Which sample size is it?"
   type_for(tab, 1, "Sample size", "21")
   expect offer(tab) == "Confirms 1 average"
-  tab.click(control)
+  tab.click(all_whole)
   expect statuses(tab) == ["Consistent", "Flagged"] and why_left(tab).is_empty()
 }
 
 test "a guess is still suggested, and I can say Yes to it" {
-  tab = confirm_all(mixed)
+  tab = open_confirmed(mixed)
   tab.click(css("#result-1"))
   expect tab.value("Sample size") == "12"
   expect tab.has_text(css("#people-hint"), "“12 women”, but the passage states other sizes too")
@@ -294,14 +266,14 @@ test "typing the guess itself settles a size, but a blank or another field's num
   type_for(tab, 1, "Sample size", "")
   expect offer(tab) == "Confirms 1 average"
   type_for(tab, 1, "Sample size", "12")
-  tab.click(control)
+  tab.click(all_whole)
   tab.click("Take it back")
   tab.reload()
   expect offer(tab) == "Confirms 2 averages"
 }
 
 test "the passage's only size is no guess among several" {
-  tab = confirm_all("We tested 21 participants. Liking was high (M = 3.48).")
+  tab = open_confirmed("We tested 21 participants. Liking was high (M = 3.48).")
   expect statuses(tab) == ["Consistent"]
 }
 
@@ -310,7 +282,7 @@ test "a percentage is unchecked, and isn't offered, however it's marked" {
     each("Accuracy was 45.51 ± 3.20% (n = 20).", "The mean was 45.51 percent (n = 20).")
   )
   expect statuses(tab) == ["Unchecked"] and tab.texts(css("td small")) == ["A percentage"]
-  expect not tab.is_visible(control)
+  expect not tab.is_visible(all_whole)
 }
 
 test "a standard error, a median, a reliability or a mean square isn't offered" {
@@ -322,7 +294,7 @@ test "a standard error, a median, a reliability or a mean square isn't offered" 
       "We tested 20 participants. Groups differed, F(1, 18) = 4.50, MS = 12.47, p = .048.",
     )
   )
-  expect not tab.is_visible(control) and not statuses(tab).has("To confirm")
+  expect not tab.is_visible(all_whole) and not statuses(tab).has("To confirm")
 }
 
 test "an age and a time are left to confirm singly" {
@@ -330,20 +302,21 @@ test "an age and a time are left to confirm singly" {
     "We tested 40 participants (Mage = 21.34). Responses were fast (M = 590.41 ms). Liking was high (M = 3.45)."
   )
   expect offer(tab) == "Confirms 1 average"
-  tab.click(control)
-  expect statuses(tab) == ["To confirm", "To confirm", "Consistent"] and queries(tab).is_empty()
+  tab.click(all_whole)
+  expect statuses(tab) == ["To confirm", "To confirm", "Consistent"]
+    and listed_queries(tab).is_empty()
   expect why_left(tab) == [
     "2 averages are left to confirm singly. Each is an age or has a unit of measurement, so it may not be of ratings.",
   ]
   type_for(tab, 2, "Sample size", "40")
-  expect not tab.is_visible(control)
+  expect not tab.is_visible(all_whole)
   press_for(tab, 1, "Yes, whole numbers")
   expect statuses(tab) == ["Flagged", "To confirm", "Consistent"]
 }
 
 test "the page gives each reason for leaving an average, even with no button to offer" {
   tab = open_with("We tested 21 participants (12 women, Mage = 21.34). Liking was high (M = 3.48).")
-  expect why_left(tab).size == 2 and not tab.is_visible(control)
+  expect why_left(tab).size == 2 and not tab.is_visible(all_whole)
   expect tab.texts(css("td small"))
     == ["An age or a measurement. Were its values whole numbers?", "Which sample size is it?"]
 }

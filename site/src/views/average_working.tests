@@ -1,13 +1,12 @@
 import test_tabs { BrowserTab, css }
-import ../steps { change_text, open_with, status }
+import ../steps { change_text, open_first, status }
 
 with test_tabs
 
 const passage = "Cats (M = 5.19, n = 28) beat dogs (M = 4.32, n = 25)."
 
 fn confirm_first(text: Str) -> BrowserTab {
-  tab = open_with(text)
-  tab.click(css("#result-1"))
+  tab = open_first(text)
   expect status(tab) == "To confirm" and tab.count(css(".steps")) == 0
   tab.click("Yes, whole numbers")
   tab

@@ -1,17 +1,12 @@
-import test_tabs { BrowserTab, css }
-import ../steps { open_example, open_with }
+import test_tabs { css }
+import ../steps { open_example, open_first }
 
 with test_tabs
 
-fn working_for(result: Str) -> BrowserTab {
-  tab = open_with(result)
-  tab.click(css(".mark"))
-  tab
-}
-
 // The recomputed p-values in these tests come from mpmath.
 test "a flagged test opens into its working" {
-  tab = working_for("t(54) = −1.79, p = .03")
+  tab = open_first("t(54) = −1.79, p = .03")
+  expect tab.is_visible("1 of 1")
   expect tab.texts(css(".conclusion")) == ["No values within the printed rounding agree."]
   expect tab.texts(css(".steps dt")) == [
     "t = −1.79 stands for a size of",
@@ -28,11 +23,14 @@ test "F and chi-square tests show their own figures" {
     ("χ²(2) = 7.52, p < .01", ["7.515 to 7.525", ".0232 to .0233", "0 to .01"]),
     ("χ²(2) > 7.52, p < .000", ["7.52 or more", "0 to .0233", "no probability"]),
   )
-  expect working_for(passage).texts(css(".steps dd")).join("|") == values.join("|")
+  tab = open_first(passage)
+  expect tab.is_visible("1 of 1")
+  expect tab.texts(css(".steps dd")).join("|") == values.join("|")
 }
 
 test "an unreadable result says why it wasn't checked" {
-  tab = working_for("t = 2.45, p = .018")
+  tab = open_first("t = 2.45, p = .018")
+  expect tab.is_visible("1 of 1")
   expect tab.has_text(css(".conclusion"), "No degrees of freedom were found")
   expect tab.texts(css("#working .verdict")) == ["Unchecked"] and tab.count(css(".steps")) == 0
 }
@@ -60,5 +58,7 @@ test "the working names the degrees of freedom and the tails that it used" {
     ("Welch’s F(2, 41) = 5.2, p = .01", "With df = 2 and 40.5 to 41.5, that gives a p-value of"),
     ("t(28) = 2.20, p = .018, one-tailed", "With df = 28, that gives a one-tailed p-value of"),
   )
-  expect working_for(passage).texts(css(".steps dt"))[1] == words
+  tab = open_first(passage)
+  expect tab.is_visible("1 of 1")
+  expect tab.texts(css(".steps dt"))[1] == words
 }

@@ -1,5 +1,5 @@
 import test_tabs { BrowserTab, css }
-import ../steps { change_text, choose, open_first, status, statuses }
+import ../steps { change_text, choose, listed_queries, open_first, status, statuses, type_for }
 
 with test_tabs
 
@@ -35,25 +35,20 @@ test "one answer settles all the flagged tests, and outlasts a reload" {
   ]
 }
 
-fn queries_after_typing(tab: BrowserTab, count: Str) -> List<Text> {
-  tab.click(css("#result-1"))
-  tab.type("Number of comparisons", count)
-  tab.click("Close the working")
-  tab.click(css("[role=tab]:last-of-type"))
-  tab.texts(css(".letter li"))
-}
-
 test "a later change to one of them, or to its text, leaves the others alone" {
   tab = share_with_flagged()
-  [query] = queries_after_typing(tab, "6") else panic("there should be one query")
+  type_for(tab, 1, "Number of comparisons", "6")
+  [query] = listed_queries(tab) else panic("there should be one query")
   expect query.contains(".0604 to .0620, with a Bonferroni adjustment for 6 comparisons")
   expect statuses(tab) == ["Flagged", "Consistent", "Consistent", "Consistent"]
   for count in ["", "0", "2.5"] {
-    expect queries_after_typing(tab, count).is_empty()
+    type_for(tab, 1, "Number of comparisons", count)
+    expect listed_queries(tab).is_empty()
     expect statuses(tab) == ["To confirm", "Consistent", "Consistent", "Consistent"]
   }
 
-  expect queries_after_typing(tab, "3").is_empty()
+  type_for(tab, 1, "Number of comparisons", "3")
+  expect listed_queries(tab).is_empty()
   change_text(tab, passage.replace("1.20", "1.21"))
   expect statuses(tab) == ["Consistent", "Flagged", "Consistent", "Consistent"]
   tab.click(css("#result-2"))
