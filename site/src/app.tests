@@ -1,5 +1,5 @@
 import test_tabs { css, open_tab }
-import ./steps { change_text, open_example, open_with }
+import ./steps { all_whole, change_text, listed_queries, open_example, open_with, statuses }
 
 with test_tabs
 
@@ -18,6 +18,21 @@ test "the example's results are underlined by their status" {
   expect tab.texts(css(".mark.is-waiting")) == ["M = 5.19", "M = 4.32"]
   expect tab.texts(css(".mark.is-unchecked")) == ["r(82) = .34, p = .002", "t = 2.45, p = .018"]
   expect tab.count(css(".mark.is-consistent")) == 4
+}
+
+test "the passage in README.md gives the statuses and the queries that are shown there" {
+  tab = open_with(
+    "We tested 20 participants. Liking was high (M = 3.47, SD = 1.10). Recall rose, t(19) = 2.20, p = .004, and so did trust, F(1, 19) = 4.84, p = .040. They were related, r(18) = .52, p = .019."
+  )
+  expect tab.texts(css(".mark"))
+    == ["M = 3.47", "t(19) = 2.20, p = .004", "F(1, 19) = 4.84, p = .040", "r(18) = .52, p = .019"]
+  expect statuses(tab) == ["To confirm", "Flagged", "Consistent", "Unchecked"]
+  tab.click(all_whole)
+  expect statuses(tab) == ["Flagged", "Flagged", "Consistent", "Unchecked"]
+  expect listed_queries(tab) == [
+    "The sentence beginning “Liking was high…” reports “M = 3.47”. If this is the average of 1 whole-number rating from each of 20 people, the nearest possible values are 3.4500 and 3.5000. Could you please confirm the average, and how many responses it is based on?",
+    "The sentence beginning “Recall rose…” reports “t(19) = 2.20, p = .004”. From the statistic and its degrees of freedom, allowing for rounding, we calculate a two-tailed p-value of .0400 to .0408. Could you please check these values, or let us know if the p-value was obtained in another way?",
+  ]
 }
 
 test "the passage is shown just as it was pasted" {

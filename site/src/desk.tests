@@ -1,5 +1,5 @@
 import test_tabs { css, open_tab }
-import ./steps { change_text, open_with }
+import ./steps { change_text, listed_queries, open_first, open_with, press_for, statuses }
 
 with test_tabs
 
@@ -76,6 +76,26 @@ test "a typo that's made or mended in one sentence leaves each of the others its
     tab.click(css("#result-{number}"))
     expect tab.value("Sample size") == if number == edited + 1 { "" } else { "{number}" }
   }
+}
+
+const near_copies = "Recall rose, t(28) = 2.20, p = .108. Recall rsoe, t(28) = 2.20, p = .108."
+
+test "a test's method stays its own when another sentence is mended into a copy of it" {
+  tab = open_first(near_copies)
+  steps.choose(tab, "Bonferroni")
+  tab.type("Number of comparisons", "3")
+  change_text(tab, near_copies.replace("rsoe", "rose"))
+  if each(false, true) { tab.reload() }
+  expect statuses(tab) == ["Consistent", "Flagged"]
+}
+
+test "a test stays out of the queries when another sentence is mended into a copy of it" {
+  tab = open_with(near_copies)
+  press_for(tab, 1, "Ask the authors")
+  change_text(tab, near_copies.replace("rsoe", "rose"))
+  expect statuses(tab) == ["Flagged", "Flagged"] and listed_queries(tab).size == 1
+  tab.click(css("#result-1"))
+  expect not tab.is_checked("Ask the authors")
 }
 
 test "if either of two copies could be the one that was deleted, the other has no answer" {

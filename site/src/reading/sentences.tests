@@ -1,3 +1,5 @@
+import ../helpers { statuses_in }
+import ../review { Status }
 import ./tokens { tokenize }
 
 fn texts(passage: Str) -> List<Text> {
@@ -29,4 +31,13 @@ test sentence_count {
   "Tukey tests showed a rise\n(t(28) = 2.20)."    => 1
   "Greenhouse–\nGeisser tests rose."              => 1
   "Tukey tests of all the words showed a rise in older\nAmericans." => 1
+}
+
+test "a heading has up to eight words, and a longer one needs a blank line under it" {
+  wrong = "Recall rose, t(28) = 2.20, p = .90."
+  eight = "Tukey comparisons of all the second study words"
+  nine = "Tukey comparisons of all the words in two studies"
+  expect statuses_in("{eight}\n{wrong}") == [Status.flagged]
+  expect statuses_in("{nine}\n{wrong}") == [Status.unchecked]
+  expect statuses_in("{nine}\n\n{wrong}") == [Status.flagged]
 }
