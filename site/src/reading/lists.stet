@@ -2,18 +2,13 @@
 // (1.10) for dogs". It ends where the sentence turns to something else, as in "3.47, and 12 dropped
 // out".
 import ./cursor { Cursor }
+import ./vocabulary/summary_words
 
 const conjunctions: List<Text> = ["and", "or", "versus", "vs"]
 
 // These begin the words that say which group a number is for.
 pub const prepositions: List<Text> = [
   "after", "among", "at", "before", "during", "for", "in", "on", "under", "when", "with", "without",
-]
-
-// These may begin a list of something else.
-pub const other_headings: List<Text> = [
-  "ci", "deviation", "deviations", "median", "medians", "range", "sd", "sds", "se", "sem", "sems",
-  "ses", "variance", "variances",
 ]
 
 // A bracket that's still open after this many tokens is taken to have lost its other half.
@@ -108,8 +103,7 @@ fn read_item(edit cursor: Cursor) -> Item? {
     match cursor.peek() {
       :word(word) if not conjunctions.has(word) => {
         if item.first_word is none { item.first_word = word }
-        is_standard_error = word == "standard" and cursor.sees_word(["error", "errors"], ahead: 1)
-        if other_headings.has(word) or is_standard_error { return item }
+        if summary_words.sees_list_end(cursor) { return item }
       }
       :number(text) if not text.has('.') => {}
       :mark('-' | '/' | '%' | '\'' | '’') => {}
@@ -123,7 +117,9 @@ fn read_item(edit cursor: Cursor) -> Item? {
 
 fn skip_loose_sd(edit cursor: Cursor) -> Bool {
   start = cursor.at
-  if cursor.skip(:mark(',')) and cursor.skip_word(["sd"]) and cursor.read_reported() is not none {
+  if cursor.skip(:mark(','))
+      and cursor.skip_word(summary_words.deviations)
+      and cursor.read_reported() is not none {
     return true
   }
 

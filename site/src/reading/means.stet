@@ -4,19 +4,8 @@ import ./cursor { Cursor }
 import ./finding { Average, Subject }
 import ./lists
 import ./summaries { links, mean_names }
-import ./units { skip_percentage, spreads }
-
-// These name something that isn't a total divided by a count.
-const other_summaries: List<Text> = [
-  "difference", "differences", "mad", "mae", "max", "maximum", "md", "mdiff", "mdn", "mdns",
-  "median", "medians", "min", "minimum", "mode", "sd", "se", "square",
-]
-
-// With "MS" before them, these are mean squares.
-const square_subscripts: List<Text> = [
-  "b", "between", "e", "effect", "error", "model", "r", "regression", "res", "residual",
-  "treatment", "w", "within",
-]
+import ./units { skip_percentage }
+import ./vocabulary/summary_words { is_not_mean, spreads }
 
 // No more words and marks than this may come between "mean" and its number.
 const max_description = 16
@@ -86,7 +75,7 @@ fn sees_value(cursor: Cursor) -> Bool {
 pub fn sees_number_with_spread(cursor: Cursor) -> Bool {
   if not cursor.sees_decimal() or cursor.peek(ahead: -1) is :relation(_) { return false }
   cursor.peek(ahead: 1) is :mark('±')
-    or (cursor.peek(ahead: 1) is :open and cursor.sees_word(["sd"], ahead: 2))
+    or (cursor.peek(ahead: 1) is :open and cursor.sees_word(summary_words.deviations, ahead: 2))
 }
 
 // In "ratings were 3.47 and 4.12 (SD = 1.20)", only a later item shows that these are averages.
@@ -97,7 +86,7 @@ fn sees_list_with_spread(cursor: Cursor) -> Bool {
     or cursor.sees_word(["between", "to"], ahead: -1)
   is_named = [-1, -2].any(
     ahead => cursor.peek(ahead: ahead) is :word(word)
-      and (names_other(word) or lists.other_headings.has(word))
+      and (names_other(word) or summary_words.list_ends.has(word))
   )
   if is_in_range or is_named { return false }
   lists.later_items(cursor).any(at => sees_number_with_spread(Cursor { ..cursor, at }))
@@ -112,12 +101,7 @@ fn sees_other_list(cursor: Cursor) -> Bool {
 
 // A single letter is the symbol of some other statistic.
 fn names_other(word: Str) -> Bool {
-  is_other_summary(word) or (word.char_count() == 1 and word != "a")
-}
-
-fn is_other_summary(word: Str) -> Bool {
-  other_summaries.has(word)
-    or (word.strip_prefix("ms") is some(rest) and square_subscripts.has(rest.trim_prefix("_")))
+  is_not_mean(word) or (word.char_count() == 1 and word != "a")
 }
 
 // Skips "M =". Pasting flattens a subscript, which gives "M1 =", "Mcontrol =" or "M control =".
@@ -125,13 +109,13 @@ fn skip_symbol(edit cursor: Cursor) -> Bool {
   :word(word) = cursor.peek() else return false
   is_capital = cursor.is_capital()
   is_plain = (is_capital and word is "m" | "ms") or word == "x̄"
-  if not (is_plain or word.starts_with("m")) or is_other_summary(word) { return false }
+  if not (is_plain or word.starts_with("m")) or is_not_mean(word) { return false }
 
   // "Ms" are means, but "MS" is a mean square.
   if word == "ms" and cursor.has_inner_capital() { return false }
   cursor.at += 1
   if cursor.is_touching() { _ = cursor.read_digits() }
-  if is_plain and cursor.peek() is :word(label) and not is_other_summary(label) { cursor.at += 1 }
+  if is_plain and cursor.peek() is :word(label) and not is_not_mean(label) { cursor.at += 1 }
 
   skip_spread_label(edit cursor)
   if not cursor.skip(:relation(:equal)) { return false }

@@ -6,6 +6,7 @@ import ./lists
 import ./samples
 import ./tokens { Span, Token, position_of }
 import ./units
+import ./vocabulary/summary_words
 
 // A run of a sentence's tokens.
 data Run { start: Size, end: Size }
@@ -168,11 +169,8 @@ fn holders_of(results: [Found], sentence: [Token]) -> List<Holder> {
 }
 
 // These may be part of the figures that follow an average, as in "SD = 1.10, 95% CI 3.0 to 4.0".
-const figure_words: List<Text> = [
-  "alpha", "and", "cohen", "confidence", "cronbach", "error", "interval", "iqr", "kurtosis", "max",
-  "mdn", "min", "mode", "of", "out", "points", "respectively", "s", "skew", "skewness", "standard",
-  "to", "var", "variance", "with",
-] + lists.other_headings
+const figure_words: List<Text> =
+  ["and", "cohen", "of", "out", "points", "respectively", "s", "to", "with"] + summary_words.figures
 
 fn end_of_figures(take cursor: Cursor, limit: Size) -> Size {
   var has_group = false

@@ -2,14 +2,10 @@
 // in "the median was 3.47", "the mean and variance were 3.48 and 1.11" or "1.11 SD".
 import ./cursor { Cursor }
 import ./lists
+import ./vocabulary/summary_words
 
 pub const mean_names: List<Text> = ["mean", "means", "average", "averages", "averaged"]
 pub const links: List<Text> = ["averaged", "is", "of", "was", "were"]
-
-const other_names: List<Text> = [
-  "alpha", "alphas", "mdn", "mdns", "median", "medians", "reliabilities", "reliability", "sd",
-  "sds", "se", "sem", "sems", "variance", "variances",
-]
 
 // Before one of these, a name only says which is meant, as in "the median split".
 const described: List<Text> = [
@@ -18,15 +14,8 @@ const described: List<Text> = [
 
 // Skips the name of a summary that isn't an average, or stays put if there isn't one.
 pub fn skip_other(edit cursor: Cursor) -> Bool {
-  var after = Cursor { ..cursor, at: cursor.at + 1 }
-  is_name = match cursor.peek() {
-    :word("standard") => after.skip_suffix(["deviation", "deviations", "error", "errors"])
-    :word("mean") => after.skip_suffix(["square", "squared", "squares"])
-    :word("reliability") if after.sees_word(["rating", "ratings"]) => false
-    else => cursor.sees_word(other_names)
-  }
-
-  if not is_name or after.sees_word(described) { return false }
+  var after = copy cursor
+  if not summary_words.skip_name(edit after) or after.sees_word(described) { return false }
   cursor.at = after.at
   true
 }

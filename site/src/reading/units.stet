@@ -2,8 +2,7 @@
 import ./cursor { Cursor }
 import ./lists
 import ./summaries
-
-pub const spreads: List<Text> = ["sd", "se", "sem"]
+import ./vocabulary/summary_words { spreads }
 
 // With the cursor just after an average's number, these are where its unit may be: there, after its
 // brackets, or after its spread, as in "45.51 ± 3.20%" or "45.51 (SD = 3.20%)".
