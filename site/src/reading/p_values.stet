@@ -6,6 +6,7 @@ import ./labels
 import ./lists
 import ./means
 import ./tokens { Token }
+import ./vocabulary/effect_words
 
 // These name a correction that was made to this p-value, and say nothing of any other.
 pub const corrected_names: List<Text> = [
@@ -13,12 +14,6 @@ pub const corrected_names: List<Text> = [
 ]
 
 const p_names: List<Text> = ["p", "p_adj", "padj", "ps"] + corrected_names
-
-const between_words: List<Text> = [
-  "adjusted", "and", "b", "bf", "ci", "cohen", "corrected", "cramer", "cramér", "d", "dz", "eta",
-  "g", "ges", "hedges", "mse", "n", "p", "partial", "phi", "s", "se", "squared",
-  "to", "v", "w", "with", "β", "ε", "η", "ηg", "ηp", "φ", "ϕ", "ω", "ωp",
-]
 
 // Which other figures may share a statistic's p-value, and so stand before it.
 pub data Sharing {
@@ -29,8 +24,6 @@ pub data Sharing {
   // After a chi-square, w is an effect size. Elsewhere it's Wilcoxon's statistic.
   w: Bool = true,
 }
-
-const change_words: List<Text> = ["change", "δ", "δr"]
 
 // No more tokens than this may come between a statistic and its p-value.
 const max_distance = 40
@@ -75,18 +68,12 @@ pub fn has_prose(tokens: [Token]) -> Bool {
   var cursor = Cursor { tokens }
   while not cursor.is_done() {
     if labels.read(edit cursor) is not none { continue }
-    if cursor.peek() is :word(word) and not between_words.has(word) { return true }
+    if cursor.peek() is :word(word) and not effect_words.before_p.has(word) { return true }
     cursor.at += 1
   }
 
   false
 }
-
-// Before a p-value these could begin a test of their own, but after one they name an effect size.
-const later_effects: List<Text> = [
-  "beta", "change", "confidence", "dav", "difference", "drm", "effect", "f", "for", "hedge", "hr",
-  "interval", "md", "mdiff", "mean", "odds", "omega", "or", "r", "ratio", "rr", "size", "δ", "δr",
-]
 
 // Whether these tokens, which follow a test, are only its effect sizes, intervals and brackets.
 // Each number needs a name, since the .018 of "p = .036 (.018, one-tailed)" is another p-value.
@@ -97,7 +84,7 @@ pub fn are_own_figures(tokens: [Token]) -> Bool {
       :word("and" | "with") => is_complete = false
       :word(word) => {
         name = word.cut('_').0
-        if not between_words.has(name) and not later_effects.has(name) { return false }
+        if not effect_words.after_p.has(name) { return false }
         numbers_due = max(numbers_due, if word is "ci" | "interval" { 2 } else { 1 })
         is_complete = false
       }
@@ -164,12 +151,12 @@ fn starts_something_else(
   match cursor.peek() {
     // Only half of ".01 < p < .05" would be checked.
     :word(word) if p_names.has(word) => last is :relation(_)
-    :word(word) if change_words.has(word) => not sharing.change
+    :word(word) if effect_words.changes.has(word) => not sharing.change
     :word("b" | "β") => is_new_clause or not sharing.coefficient
     :word("w") => is_new_clause or not sharing.w
     // R² is an effect size, but a correlation has a p-value of its own.
     :word("r") => cursor.peek(ahead: 1) is not :number("2")
-    :word(word) => not between_words.has(word)
+    :word(word) => not effect_words.before_p.has(word)
     :number(_) if means.sees_number_with_spread(cursor) => true
     // This is a second statistic, as in "t(28) = 2.20 to 3.10".
     :number(_) if cursor.at == start + 1 and last is :mark('&' | ';') | :word("to") =>

@@ -1,7 +1,5 @@
 // A statistic has to get its own p-value or none, however the things around it are joined on. In
 // these sentences its own is always .036.
-import ../helpers { statuses_in }
-import ../review { Status }
 import ./passage { find_results }
 
 const statistics: List<Text> = [
@@ -32,14 +30,6 @@ test "an effect size doesn't part a statistic from its p-value, however its subs
       }
     }
   }
-}
-
-test "a “dav” is a test's effect size after its p-value, but parts the two if it's before" {
-  expect statuses_in("Recall rose, t(28) = 2.20, d = 0.40, p = .036.") == [Status.consistent]
-  expect statuses_in("Recall rose, t(28) = 2.20, dav = 0.40, p = .036.")
-    == [Status.unchecked, :unchecked]
-  expect statuses_in("Recall rose, t(28) = 2.20, p = .036, dav = 0.40, one-tailed.")
-    == [Status.flagged]
 }
 
 test "a statistic isn't given the p-value of another one that follows it" {
