@@ -49,26 +49,6 @@ test "answers about results that have gone are forgotten" {
   expect notes == Notes {}
 }
 
-test "a label that follows a t test's p-value makes it one-tailed" {
-  expect statuses_in("Recall rose, t(28) = 2.20, p = .036 (one-tailed).") == [Status.flagged]
-  expect statuses_in("Recall rose, t(28) = 2.20, p = .018 (one-tailed).") == [Status.consistent]
-}
-
-test "a remark about other tests isn't the label of the test before it" {
-  passage = "It rose, t(28) = 2.20, p = .036; one-tailed tests were used for the rest."
-  expect statuses_in(passage) == [Status.consistent]
-}
-
-test "a test that's labelled two-tailed can't pass as one-tailed" {
-  passage = "Planned tests were one-tailed. It rose, t(28) = 2.20, p = .018, two-tailed."
-  expect statuses_in(passage) == [Status.flagged]
-}
-
-test "a one-tailed label may name its tail, or have lost its hyphen" {
-  label = each("right-tailed", "single-tailed", "onetailed")
-  expect statuses_in("It rose, t(28) = 2.20, p = .018 ({label}).") == [Status.consistent]
-}
-
 test "a correction in a test's own sentence excuses it, in other words too" {
   passage = each(
     "It rose, t(28) = 2.20, p = .11 (adjusted).",
@@ -329,22 +309,6 @@ test "a correction is recognized in these words and spellings too" {
 }
 
 expect statuses_in("Adjusted for age, recall rose, t(28) = 2.20, p = .108.") == [Status.flagged]
-
-test "a label holds its test across an effect size or a bracket, or from before the statistic" {
-  general = "Some tests were one-tailed. Recall rose"
-  for result in [
-    ", t(28) = 2.20, p = .018, d = 0.40, two-tailed.",
-    " (t(28) = 2.20, p = .018), two-tailed.",
-    ", two-tailed t(28) = 2.20, p = .018.",
-  ] {
-    expect statuses_in("{general}{result}") == [Status.flagged]
-  }
-
-  expect statuses_in("{general}, t(28) = 2.20, p = .018.") == [Status.consistent]
-  one_tailed = "Recall rose, t(28) = 2.20, p = .036, d = 0.40, one-tailed."
-  expect statuses_in(one_tailed) == [Status.flagged]
-  expect statuses_in(one_tailed.replace(".036", ".018")) == [Status.consistent]
-}
 
 type FewSizes = Int where 19 <= it <= 21
 

@@ -2,8 +2,9 @@
 // there's doubt this finds none.
 import ./cursor { Cursor }
 import ./finding { Found, Subject }
-import ./p_values
 import ./tokens { Token, position_of }
+import ./vocabulary/effect_words
+import ./vocabulary/tail_words
 
 const symbols: List<Text> = ["epsilon", "ε", "ε_gg", "ε_hf", "εgg", "εhf", "ϵ"]
 const owners: List<Text> = ["feldt", "geisser", "gg", "greenhouse", "hf", "huynh"]
@@ -53,14 +54,16 @@ fn may_be_f(subject: Subject) -> Bool {
 fn seek(take cursor: Cursor, end: Size) -> Text? {
   while not cursor.is_done() {
     if read(cursor) is some(epsilon) { return epsilon }
-    is_prose = cursor.sees_word(["and", "with"])
-      or (p_values.has_prose(cursor.tokens[cursor.at..cursor.at + 1])
-        and not cursor.sees_word(owners))
-    if cursor.at >= end and is_prose { break }
+    if cursor.at >= end and cursor.peek() is :word(word) and not may_lead_to_epsilon(word) { break }
     cursor.at += 1
   }
 
   none
+}
+
+fn may_lead_to_epsilon(word: Str) -> Bool {
+  if word is "and" | "with" { return false }
+  effect_words.before_p.has(word) or owners.has(word) or tail_words.in_one_word(word) is not none
 }
 
 fn read(take cursor: Cursor) -> Text? {

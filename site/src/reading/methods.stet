@@ -1,16 +1,15 @@
 // What a passage says about its methods, where that changes which p-values could be right.
 import ../rules/significance { Design, Df }
-import ../rules/verdict { Sidedness, Test }
+import ../rules/verdict { Test }
 import ./correction_names
 import ./cursor { Cursor }
-import ./finding { Found }
-import ./labels
+import ./labels { Label }
 import ./lists
 import ./p_values
 import ./spelling
-import ./tokens { Span, Token, position_of }
+import ./tokens { Span, Token }
 
-type Cue = one_tailed | two_tailed | adjusted | corrected_p | estimated_error_df | sphericity
+type Cue = adjusted | corrected_p | estimated_error_df | sphericity
 
 table cue_of(word: Str, next: Str) -> Cue? {
   "bonferroni" or "holm" or "tukey" or "hsd" or "dunnett" or "howell" | _   => :adjusted
@@ -36,19 +35,17 @@ table cue_of(word: Str, next: Str) -> Cue? {
   _                                         | _                             => none
 }
 
-// `label_of` is the test whose tails a label gives. In "p = .036 (one-tailed p = .018)" there's
-// none, and `second_p_of` is the test that the first p-value belongs to.
-pub data Mention { cue: Cue, span: Span, label_of: Span? = none, second_p_of: Span? = none }
+pub data Mention { cue: Cue, span: Span }
 
 pub fn Mention.is_correction(self) -> Bool { @cue is :adjusted | :corrected_p | :sphericity }
 
-pub fn mentions(sentence: [Token], results: [Found], passage: Str) -> List<Mention> {
+pub fn mentions(sentence: [Token], passage: Str) -> List<Mention> {
   // A hyphen at a line's end may break one word or join two, so both readings are searched.
   var found = method_mentions(spelling.mended(sentence, passage))
   ends = Set.of(found.map(mention => mention.span.end))
   found.extend(method_mentions(sentence).filter(mention => not ends.has(mention.span.end)))
   found.sort_by(mention => mention.span.start)
-  found + label_mentions(sentence, results)
+  found
 }
 
 fn method_mentions(sentence: [Token]) -> List<Mention> {
@@ -109,93 +106,19 @@ fn sees_comparisons(take cursor: Cursor) -> Bool {
   false
 }
 
-fn label_mentions(sentence: [Token], all_results: [Found]) -> List<Mention> {
-  results = all_results.filter(found => not is_cohens_f(found, sentence))
-  var found = List<Mention>()
-  for at, token in sentence {
-    var cursor = Cursor { tokens: sentence, at }
-    label = labels.read(edit cursor) else continue
-    cue: Cue = if label == :one_tailed { :one_tailed } else { :two_tailed }
-    var mention = Mention { cue, span: token.span }
-    mention.find_test(at, cursor, results)
-    found.push(mention)
-  }
+// What's said anywhere in the passage, and so may be true of any of its tests. `mentions_one_tail`
+// leaves out the labels that belong to one test.
+pub type Methods { cues: Set<Cue>, mentions_one_tail: Bool }
 
-  found
-}
+pub fn Methods.new() -> Methods { Methods { cues: Set<Cue>(), mentions_one_tail: false } }
 
-// "f = 0.42" and "f² = .15" are listed as results, but are effect sizes too.
-fn is_cohens_f(found: Found, sentence: [Token]) -> Bool {
-  var cursor = Cursor { tokens: sentence, at: position_of(found.span.start, sentence) }
-  if cursor.is_capital() or not cursor.skip_word(["f"]) { return false }
-  _ = cursor.skip(:number("2"))
-  cursor.read_reported() is not none and cursor.at == position_of(found.span.end, sentence)
-}
-
-// Finds the test, if any, that this label is about. It runs from `start` to the cursor.
-fn Mention.find_test(edit self, start: Size, end: Cursor, results: [Found]) {
-  sentence = end.tokens
-  before = Cursor { ..end, at: start }.peek(ahead: -1)
-  next = results.partition_point(found => found.span.start < @span.start)
-  if results.get(next - 1) is some(last) {
-    if last.span.has(@span.start) {
-      @label_of = test_span(last)
-      return
-    }
-
-    between = sentence[position_of(last.span.end, sentence)..start]
-    is_beside = p_values.are_own_figures(between)
-    if leads_to_p(end, before is :open) {
-      has_p = last.subject is :test(reported) and reported.p is not none
-      if has_p and (is_beside or not p_values.has_prose(between)) { @second_p_of = last.span }
-      return
-    }
-
-    if is_beside and not labels.goes_on(end, before is :mark(';')) {
-      @label_of = test_span(last)
-      return
-    }
-
-    // In a column of results, the label that ends a line isn't the next line's.
-    if is_beside and sentence[end.at].gap == :line { return }
-  }
-
-  coming = results.get(next) else return
-  coming_at = position_of(coming.span.start, sentence)
-  if end.at <= coming_at and labels.introduces(before, sentence[end.at..coming_at]) {
-    @label_of = test_span(coming)
-  }
-}
-
-fn test_span(found: Found) -> Span? {
-  if found.subject is :test(_) { found.span } else { none }
-}
-
-// Whether the label that ends at the cursor introduces a p-value. It does in "(one-tailed, p =
-// .018)", but without the brackets a comma closes it, as in "p = .018, one-tailed, p = .036, …".
-fn leads_to_p(take cursor: Cursor, opens_brackets: Bool) -> Bool {
-  _ = cursor.skip_word(["test"])
-  _ = cursor.skip(:mark(':')) or (opens_brackets and cursor.skip(:mark(',')))
-
-  // The "pbonf" of "p = .018 (one-tailed, pbonf = .054)" is a multiple of the p-value before it.
-  not cursor.sees_word(p_values.corrected_names) and p_values.skip_name_or_phrase(edit cursor)
-}
-
-// What's said anywhere in the passage, and so may be true of any of its tests.
-pub type Methods { cues: Set<Cue> }
-
-pub fn Methods.new() -> Methods { Methods { cues: Set<Cue>() } }
-
-pub fn Methods.note(edit self, mentioned: [Mention]) {
-  for mention in mentioned {
-    is_about_one_test = mention.cue == :one_tailed
-      and (mention.label_of is not none or mention.second_p_of is not none)
-    if not is_about_one_test { _ = @cues.add(mention.cue) }
-  }
+pub fn Methods.note(edit self, mentioned: [Mention], labels: [Label]) {
+  for mention in mentioned { _ = @cues.add(mention.cue) }
+  if labels.has(Label { tails: :one, owner: :nobody }) { @mentions_one_tail = true }
 }
 
 // Applies what the passage says, and what's `nearby` in its own sentence, to the test at `span`.
-pub fn Methods.apply(self, edit reported: Test, span: Span, nearby: [Mention]) {
+pub fn Methods.apply(self, edit reported: Test, span: Span, nearby: [Mention], labels: [Label]) {
   // The printed numbers stay as they were read.
   claim reported.statistic == old reported.statistic and reported.p == old reported.p
   claim reported.design == @with_estimates(old reported.design)
@@ -208,24 +131,24 @@ pub fn Methods.apply(self, edit reported: Test, span: Span, nearby: [Mention]) {
 
   // A test is held to one tail only by a label of its own. It keeps its two tails if its label says
   // so, or if one-tailed tests aren't mentioned.
-  spec ones = nearby.filter(mention => mention.cue == :one_tailed)
-  spec says_one = any label in ones { label.label_of == span }
-  spec says_two = any label in nearby { label.cue == :two_tailed and label.label_of == span }
+  spec ones = labels.filter(label => label.tails == :one)
+  spec says_one = any label in ones { label.owner == :test(span) }
+  spec says_two = any label in labels { label.tails == :two and label.owner == :test(span) }
   claim if old reported.sidedness == :two { (reported.sidedness == :one) == says_one }
-  claim if not says_one and (says_two or (ones.is_empty() and not @cues.has(:one_tailed))) {
+  claim if not says_one and (says_two or (ones.is_empty() and not @mentions_one_tail)) {
     reported.sidedness == old reported.sidedness
   }
 
-  claim if @cues.has(:one_tailed) and not says_two { reported.sidedness != :two }
+  claim if @mentions_one_tail and not says_two { reported.sidedness != :two }
 
   // A label may be meant for its neighbours too, but not for one that gives that p-value
   // separately.
-  may_share_label = nearby.any(mention => mention.cue == :one_tailed)
-    and not nearby.any(mention => mention.cue == :one_tailed and mention.second_p_of == span)
-  is_two_tailed = nearby.any(mention => mention.cue == :two_tailed and mention.label_of == span)
-  if nearby.any(mention => mention.cue == :one_tailed and mention.label_of == span) {
+  may_share_label = labels.any(label => label.tails == :one)
+    and not labels.has(Label { tails: :one, owner: :second_p(span) })
+  is_two_tailed = labels.has(Label { tails: :two, owner: :test(span) })
+  if labels.has(Label { tails: :one, owner: :test(span) }) {
     reported.sidedness = :one
-  } else if (@cues.has(:one_tailed) or may_share_label) and not is_two_tailed {
+  } else if (@mentions_one_tail or may_share_label) and not is_two_tailed {
     reported.sidedness = :either
   }
 

@@ -2,11 +2,10 @@
 // this gives up at the first word that isn't part of an effect size or the like.
 import ../rules/printed { Reported }
 import ./cursor { Cursor }
-import ./labels
 import ./lists
 import ./means
-import ./tokens { Token }
 import ./vocabulary/effect_words
+import ./vocabulary/tail_words
 
 // These name a correction that was made to this p-value, and say nothing of any other.
 pub const corrected_names: List<Text> = [
@@ -63,63 +62,12 @@ pub fn skip_name_or_phrase(edit cursor: Cursor) -> Bool {
   cursor.skip_word(["is", "of", "was"]) and cursor.peek() is :number(_) | :relation(_)
 }
 
-// Whether there's a word that isn't part of an effect size, a label or the like.
-pub fn has_prose(tokens: [Token]) -> Bool {
-  var cursor = Cursor { tokens }
-  while not cursor.is_done() {
-    if labels.read(edit cursor) is not none { continue }
-    if cursor.peek() is :word(word) and not effect_words.before_p.has(word) { return true }
-    cursor.at += 1
-  }
-
-  false
-}
-
-// Whether these tokens, which follow a test, are only its effect sizes, intervals and brackets.
-// Each number needs a name, since the .018 of "p = .036 (.018, one-tailed)" is another p-value.
-pub fn are_own_figures(tokens: [Token]) -> Bool {
-  var numbers_due = 0, is_complete = true
-  for at, token in tokens {
-    match token.kind {
-      :word("and" | "with") => is_complete = false
-      :word(word) => {
-        name = word.cut('_').0
-        if not effect_words.after_p.has(name) { return false }
-        numbers_due = max(numbers_due, if word is "ci" | "interval" { 2 } else { 1 })
-        is_complete = false
-      }
-      :open if sees_interval(Cursor { tokens, at: at + 1 }) => numbers_due = 2
-      :open | :close | :mark(',' | ';') => {}
-      :number(_) | :mark('∞') => {
-        if token.kind.is_decimal() {
-          if numbers_due == 0 { return false }
-          numbers_due -= 1
-        }
-
-        is_complete = true
-      }
-      :relation(_) | :mark(_) => {
-        numbers_due = max(numbers_due, 1)
-        is_complete = false
-      }
-    }
-  }
-
-  is_complete
-}
-
-fn sees_interval(cursor: Cursor) -> Bool {
-  cursor.peek() is :number(_)
-    and cursor.peek(ahead: 1) is :mark(',' | ';' | '-') | :word("to")
-    and cursor.peek(ahead: 2) is :number(_) | :mark('∞')
-}
-
 // Moves to the relation of the p-value that follows a statistic, or stays put if there isn't one.
 pub fn seek(edit cursor: Cursor, sharing: Sharing = Sharing {}) -> Bool {
   start = cursor.at
   var depth = 0
   while not cursor.is_done() and cursor.at < start + max_distance and depth >= 0 {
-    if labels.read(edit cursor) is not none { continue }
+    if tail_words.read(edit cursor) is not none { continue }
     if skip_bonferroni_name(edit cursor) { return true }
     if starts_something_else(cursor, start, depth > 0, sharing) { break }
     if not may_be_subscript(cursor) and skip_name(edit cursor) { return true }

@@ -3,6 +3,7 @@ import ./correction_names
 import ./cursor { Cursor }
 import ./epsilons
 import ./finding { Found, Sample, Subject }
+import ./labels { Label }
 import ./means { Role }
 import ./methods { Mention, Methods }
 import ./own_sizes
@@ -12,19 +13,19 @@ import ./test_results
 import ./tokens { Span, Token, tokenize }
 import ./unknown_forms
 
-type Sentence { results: List<Found>, mentions: List<Mention>, sizes: Stated }
+type Sentence { results: List<Found>, mentions: List<Mention>, labels: List<Label>, sizes: Stated }
 
 pub fn find_results(passage: Str) -> List<Found> {
   all_sentences = sentences.split(tokenize(passage)).map(tokens => {
     var found = read_results(tokens)
     sizes = Stated(tokens)
     own_sizes.fill_in(edit found, tokens, sizes.samples)
-    Sentence { mentions: methods.mentions(tokens, found, passage), results: found, sizes }
+    Sentence { mentions: methods.mentions(tokens, passage), labels: labels.find(tokens, found), results: found, sizes }
   })
 
   // A method may be named after the tests that used it, so all of them are gathered first.
   var used = Methods()
-  for sentence in all_sentences { used.note(sentence.mentions) }
+  for sentence in all_sentences { used.note(sentence.mentions, sentence.labels) }
 
   names = all_sentences.flat_map(
     sentence => sentence.mentions
@@ -39,7 +40,7 @@ pub fn find_results(passage: Str) -> List<Found> {
     for found in sentence.results {
       var subject = found.subject
       if edit subject is :test(reported) {
-        used.apply(edit reported, found.span, sentence.mentions)
+        used.apply(edit reported, found.span, sentence.mentions, sentence.labels)
         reported.named_corrections = named_corrections
       } else if edit subject is :average(average) and average.sample is none {
         average.sample = sentence.sizes.likeliest_for(found.span) else earlier_sample
