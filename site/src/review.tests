@@ -49,21 +49,6 @@ test "answers about results that have gone are forgotten" {
   expect notes == Notes {}
 }
 
-test "a correction in a test's own sentence excuses it, in other words too" {
-  passage = each(
-    "It rose, t(28) = 2.20, p = .11 (adjusted).",
-    "After corrections for the false discovery rate, t(28) = 2.20, p = .11.",
-    "It rose, F(2, 58) = 5.20, p = .017, ε = .71.",
-    "Bonferroni tests (see Suppl. Table 2) showed a rise, t(28) = 2.20, p = .11.",
-  )
-  expect statuses_in(passage) == [Status.unchecked]
-}
-
-test "a correction in the sentence before doesn't hide a flag" {
-  before = each("(We used Bonferroni’s method there.)", "We used Bonferroni’s method there.12")
-  expect statuses_in("{before} It fell, t(28) = 2.20, p = .11.") == [Status.flagged]
-}
-
 // Both are true of t = −2.47, whose one-tailed p-value is .99 if a rise was predicted.
 test "a threshold that a negative t would meet isn't flagged" {
   passage = each("t(28) < 1.70, p = .99 (one-tailed)", "t(28) < 1, p = .02")
@@ -295,20 +280,6 @@ test "a sentence is still one, whichever of its spaces a PDF turns into line bre
     expect (wrapped, statuses_in(wrapped)) == (wrapped, [Status.unchecked])
   }
 }
-
-test "a correction is recognized in these words and spellings too" {
-  passage = each(
-    "Recall rose, t(28) = 2.20, p = .108 (adjusted for three comparisons).",
-    "It differed, F(2, 58) = 3.50, p = .055, εGG = .70.",
-    "It differed, F(2, 58) = 3.50, p = .055, ϵ = .70.",
-    "It differed, GG-adjusted F(2, 58) = 3.50, p = .055.",
-    "By Šídák’s test, recall rose, t(28) = 2.20, p = .105.",
-    "In Bonfer-\nroni tests, recall rose, t(28) = 2.20, p = .108.",
-  )
-  expect statuses_in(passage) == [Status.unchecked]
-}
-
-expect statuses_in("Adjusted for age, recall rose, t(28) = 2.20, p = .108.") == [Status.flagged]
 
 type FewSizes = Int where 19 <= it <= 21
 

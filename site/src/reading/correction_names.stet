@@ -1,10 +1,7 @@
 // Picks the words to quote for the corrections that a passage names.
 import unicode
-import ./cursor { Cursor }
+import ./corrections { Correction }
 import ./spelling
-import ./tokens { Span }
-
-const first_halves: List<Text> = ["benjamini", "games", "greenhouse", "huynh", "monte", "newman"]
 
 // These say that there was a correction, but not which.
 const vague_words: List<Text> = [
@@ -13,25 +10,12 @@ const vague_words: List<Text> = [
   "pcorr", "ε",
 ]
 
-// All of the name whose telling word is at the cursor, as "Geisser" is of "Greenhouse–Geisser".
-pub fn whole_name(take cursor: Cursor) -> Span {
-  back = if cursor.peek(ahead: -1) is :mark('-') { 2 } else { 1 }
-  start = if cursor.sees_word(first_halves, ahead: -back) { cursor.at - back } else { cursor.at }
-  goes_on = cursor.sees_word(["false", "family", "gg", "hf", "multiple", "sphericity"])
-  cursor.at += 1
-  if goes_on {
-    _ = cursor.skip(:mark('-'))
-    cursor.at += 1
-  }
-
-  cursor.span_from(start)
-}
-
 // Each name once, as it was first printed. Vague ones are left out if there's a better.
-pub fn to_quote(names: [Span], passage: Str) -> List<Text> {
+pub fn to_quote(named: [Correction], passage: Str) -> List<Text> {
   var methods = Map<Text, Text>(), vague = Map<Text, Text>()
-  for name in names {
-    printed = on_one_line(name.text_in(passage))
+  for correction in named {
+    if not correction.adjusts_p() { continue }
+    printed = on_one_line(correction.span.text_in(passage))
     key = spelling.plain(unicode.lower(printed))
     edit found = if vague_words.has(key.cut(' ').0) { vague } else { methods }
     _ = found.get_or_insert(key, printed)

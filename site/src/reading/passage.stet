@@ -1,11 +1,12 @@
 // Finds all the results in a passage.
 import ./correction_names
+import ./corrections { Correction }
 import ./cursor { Cursor }
 import ./epsilons
 import ./finding { Found, Sample, Subject }
 import ./labels { Label }
 import ./means { Role }
-import ./methods { Mention, Methods }
+import ./methods { Methods }
 import ./own_sizes
 import ./samples { Stated }
 import ./sentences
@@ -13,26 +14,32 @@ import ./test_results
 import ./tokens { Span, Token, tokenize }
 import ./unknown_forms
 
-type Sentence { results: List<Found>, mentions: List<Mention>, labels: List<Label>, sizes: Stated }
+type Sentence {
+  results: List<Found>,
+  corrections: List<Correction>,
+  labels: List<Label>,
+  sizes: Stated,
+}
 
 pub fn find_results(passage: Str) -> List<Found> {
   all_sentences = sentences.split(tokenize(passage)).map(tokens => {
     var found = read_results(tokens)
     sizes = Stated(tokens)
     own_sizes.fill_in(edit found, tokens, sizes.samples)
-    Sentence { mentions: methods.mentions(tokens, passage), labels: labels.find(tokens, found), results: found, sizes }
+    Sentence {
+      corrections: corrections.find(tokens, passage),
+      labels: labels.find(tokens, found),
+      results: found,
+      sizes,
+    }
   })
 
   // A method may be named after the tests that used it, so all of them are gathered first.
   var used = Methods()
-  for sentence in all_sentences { used.note(sentence.mentions, sentence.labels) }
+  for sentence in all_sentences { used.note(sentence.corrections, sentence.labels) }
 
-  names = all_sentences.flat_map(
-    sentence => sentence.mentions
-      .filter(mention => mention.is_correction())
-      .map(mention => mention.span)
-  )
-  named_corrections = correction_names.to_quote(names, passage)
+  named = all_sentences.flat_map(sentence => sentence.corrections)
+  named_corrections = correction_names.to_quote(named, passage)
 
   stated_sizes = Set.of(all_sentences.flat_map(sentence => sentence.sizes.all_sizes))
   var results = List<Found>(), earlier_sample: Sample? = none
@@ -40,7 +47,7 @@ pub fn find_results(passage: Str) -> List<Found> {
     for found in sentence.results {
       var subject = found.subject
       if edit subject is :test(reported) {
-        used.apply(edit reported, found.span, sentence.mentions, sentence.labels)
+        used.apply(edit reported, found.span, sentence.corrections, sentence.labels)
         reported.named_corrections = named_corrections
       } else if edit subject is :average(average) and average.sample is none {
         average.sample = sentence.sizes.likeliest_for(found.span) else earlier_sample
