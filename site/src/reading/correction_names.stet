@@ -2,13 +2,7 @@
 import unicode
 import ./corrections { Correction }
 import ./spelling
-
-// These say that there was a correction, but not which.
-const vague_words: List<Text> = [
-  "adjust", "adjusted", "adjusting", "adjustment", "adjustments", "corrected", "correcting",
-  "correction", "corrections", "epsilon", "multiple", "multiplicity", "p_adj", "p_corr", "padj",
-  "pcorr", "ε",
-]
+import ./vocabulary/correction_words
 
 // Each name once, as it was first printed. Vague ones are left out if there's a better.
 pub fn to_quote(named: [Correction], passage: Str) -> List<Text> {
@@ -17,7 +11,7 @@ pub fn to_quote(named: [Correction], passage: Str) -> List<Text> {
     if not correction.adjusts_p() { continue }
     printed = on_one_line(correction.span.text_in(passage))
     key = spelling.plain(unicode.lower(printed))
-    edit found = if vague_words.has(key.cut(' ').0) { vague } else { methods }
+    edit found = if correction_words.vague.has(key.cut(' ').0) { vague } else { methods }
     _ = found.get_or_insert(key, printed)
   }
 

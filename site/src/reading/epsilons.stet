@@ -3,11 +3,9 @@
 import ./cursor { Cursor }
 import ./finding { Found, Subject }
 import ./tokens { Token, position_of }
+import ./vocabulary/correction_words
 import ./vocabulary/effect_words
 import ./vocabulary/tail_words
-
-const symbols: List<Text> = ["epsilon", "ε", "ε_gg", "ε_hf", "εgg", "εhf", "ϵ"]
-const owners: List<Text> = ["feldt", "geisser", "gg", "greenhouse", "hf", "huynh"]
 
 // Gives each F test among a sentence's results its own ε.
 pub fn fill_in(edit results: List<Found>, sentence: [Token]) {
@@ -63,10 +61,15 @@ fn seek(take cursor: Cursor, end: Size) -> Text? {
 
 fn may_lead_to_epsilon(word: Str) -> Bool {
   if word is "and" | "with" { return false }
-  effect_words.before_p.has(word) or owners.has(word) or tail_words.in_one_word(word) is not none
+  effect_words.before_p.has(word)
+    or correction_words.before_epsilon.has(word)
+    or tail_words.in_one_word(word) is not none
 }
 
 fn read(take cursor: Cursor) -> Text? {
-  if not (cursor.skip_word(symbols) and cursor.skip(:relation(:equal))) { return none }
+  if not (cursor.skip_word(correction_words.epsilons) and cursor.skip(:relation(:equal))) {
+    return none
+  }
+
   cursor.read_measure()?.text
 }

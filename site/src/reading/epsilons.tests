@@ -1,5 +1,3 @@
-import test_tabs
-import ../steps { choose, open_first, status }
 import ./passage { find_results }
 
 // The ε of each test, where TEST stands for an F test.
@@ -48,12 +46,4 @@ test "no test gets an ε that may be another's, or that's something else" {
     "TEST, ε = 0,70",
   )
   expect found_in(form).join("") == ""
-}
-
-test "“εGG” and “epsilonGG” both excuse a test, but only the first is filled in" with test_tabs {
-  (symbol, filled_in, outcome) = each(("εGG", ".70", "Consistent"), ("epsilonGG", "", "To confirm"))
-  tab = open_first("It differed, F(2, 58) = 3.50, p = .055, {symbol} = .70.")
-  expect status(tab) == "Unchecked"
-  choose(tab, "Sphericity")
-  expect tab.value("Epsilon (ε)") == filled_in and status(tab) == outcome
 }

@@ -3,6 +3,7 @@ import ./cursor { Cursor }
 import ./finding { Found }
 import ./p_values
 import ./tokens { Kind, Span, Token, position_of }
+import ./vocabulary/correction_words
 import ./vocabulary/effect_words
 import ./vocabulary/tail_words { Tailed }
 
@@ -76,7 +77,7 @@ fn leads_to_p(take cursor: Cursor, opens_brackets: Bool) -> Bool {
   _ = cursor.skip(:mark(':')) or (opens_brackets and cursor.skip(:mark(',')))
 
   // The "pbonf" of "p = .018 (one-tailed, pbonf = .054)" is a multiple of the p-value before it.
-  not cursor.sees_word(p_values.corrected_names) and p_values.skip_name_or_phrase(edit cursor)
+  not cursor.sees_word(correction_words.corrected_ps) and p_values.skip_name_or_phrase(edit cursor)
 }
 
 // A label on a second p-value holds the test to nothing, so more may come `between` than the test's

@@ -1,9 +1,10 @@
 // Applies the corrections and the labels that a passage has to each of its tests.
 import ../rules/significance { Design, Df }
 import ../rules/verdict { Test }
-import ./corrections { Correction, Kind }
+import ./corrections { Correction }
 import ./labels { Label }
 import ./tokens { Span }
+import ./vocabulary/correction_words { Kind }
 
 // What's said anywhere in the passage, and so may be true of any of its tests. `mentions_one_tail`
 // leaves out the labels that belong to one test.

@@ -4,15 +4,11 @@ import ../rules/printed { Reported }
 import ./cursor { Cursor }
 import ./lists
 import ./means
+import ./vocabulary/correction_words
 import ./vocabulary/effect_words
 import ./vocabulary/tail_words
 
-// These name a correction that was made to this p-value, and say nothing of any other.
-pub const corrected_names: List<Text> = [
-  "p_bonf", "p_corr", "p_holm", "p_tukey", "pbonf", "pcorr", "pholm", "ptukey",
-]
-
-const p_names: List<Text> = ["p", "p_adj", "padj", "ps"] + corrected_names
+const p_names: List<Text> = ["p", "ps"] + correction_words.p_names
 
 // Which other figures may share a statistic's p-value, and so stand before it.
 pub data Sharing {
@@ -47,8 +43,7 @@ pub fn skip_name(edit cursor: Cursor) -> Bool {
 // Skips "Bonferroni-adjusted p", if a relation comes next.
 fn skip_bonferroni_name(edit cursor: Cursor) -> Bool {
   start = cursor.at
-  is_named = cursor.skip_word(["bonferroni"]) and cursor.skip_suffix(["adjusted", "corrected"])
-  if is_named and skip_name(edit cursor) { return true }
+  if correction_words.skip_p_prefix(edit cursor) and skip_name(edit cursor) { return true }
   cursor.at = start
   false
 }

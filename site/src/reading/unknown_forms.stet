@@ -4,6 +4,7 @@ import ./cursor { Cursor }
 import ./degrees
 import ./finding { Subject }
 import ./p_values
+import ./vocabulary/correction_words
 
 // If this returns none, the cursor may be left anywhere.
 pub fn read(edit cursor: Cursor) -> Subject? {
@@ -47,10 +48,8 @@ fn sees_subscript(cursor: Cursor) -> Bool {
 
 // Pasting flattens these into the "p" before them.
 const p_subscripts: List<Text> = [
-  "", "adj", "adjusted", "bonf", "bonferroni", "boot", "corr", "corrected", "exact", "fdr", "fwe",
-  "gg", "hf", "holm", "int", "interaction", "one", "perm", "s", "trend", "tukey", "two", "unc",
-  "uncorr",
-]
+  "", "exact", "int", "interaction", "one", "s", "trend", "two", "unc", "uncorr",
+] + correction_words.p_subscripts
 
 // Skips "p ≈ .04", "pFDR = .11", "p (adjusted) = .11" or "P for trend = .03".
 fn skip_p_value(edit cursor: Cursor) -> Bool {
