@@ -168,7 +168,12 @@ test "an average is underlined and read as it was printed, wherever it stands" (
 
 type Listed = List<Hundredths> where it.size >= 2
 
-const openings: List<Text> = ["Means were ", "Ms = ", "The mean ratings were ", "Scores averaged "]
+const list_openings: List<Text> = [
+  "Means were ",
+  "Ms = ",
+  "The mean ratings were ",
+  "Scores averaged ",
+]
 
 // What comes between two items, and what comes before the last.
 const joiners: List<(Text, Text)> = [
@@ -212,7 +217,7 @@ test "a list gives all of its averages, and no other number" (listed: Listed) {
   printed = listed.map(written)
   for detail in details {
     list = written_as_list(printed.map(number => "{number}{detail}"))
-    expect averages_in("{sim.one_of(openings)}{list}{sim.one_of(endings)}") == printed
+    expect averages_in("{sim.one_of(list_openings)}{list}{sim.one_of(endings)}") == printed
   }
 
   // Only its end shows that this one is a list of averages.

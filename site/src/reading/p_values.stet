@@ -3,7 +3,7 @@
 import ../rules/printed { Reported }
 import ./cursor { Cursor }
 import ./lists
-import ./means
+import ./openings
 import ./vocabulary/correction_words
 import ./vocabulary/effect_words
 import ./vocabulary/tail_words
@@ -100,7 +100,7 @@ fn starts_something_else(
     // R² is an effect size, but a correlation has a p-value of its own.
     :word("r") => cursor.peek(ahead: 1) is not :number("2")
     :word(word) => not effect_words.before_p.has(word)
-    :number(_) if means.sees_number_with_spread(cursor) => true
+    :number(_) if openings.sees_number_with_spread(cursor) => true
     // This is a second statistic, as in "t(28) = 2.20 to 3.10".
     :number(_) if cursor.at == start + 1 and last is :mark('&' | ';') | :word("to") =>
       cursor.peek(ahead: 1) is not :mark('%')

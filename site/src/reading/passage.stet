@@ -5,7 +5,7 @@ import ./cursor { Cursor }
 import ./epsilons
 import ./finding { Found, Sample, Subject }
 import ./labels { Label }
-import ./means { Role }
+import ./means { AverageReader }
 import ./methods { Methods }
 import ./own_sizes
 import ./samples { Stated }
@@ -65,10 +65,10 @@ pub fn find_results(passage: Str) -> List<Found> {
 
 fn read_results(tokens: [Token]) -> List<Found> {
   sentence = Span { start: tokens[0].span.start, end: tokens[tokens.size - 1].span.end }
-  var cursor = Cursor { tokens }, results = List<Found>(), listed = Map<Size, Role>()
+  var cursor = Cursor { tokens }, results = List<Found>(), averages = AverageReader()
   while not cursor.is_done() {
     start = cursor.at
-    if read_result(edit cursor, edit listed) is some(subject) {
+    if read_result(edit cursor, edit averages) is some(subject) {
       results.push(Found { span: cursor.span_from(start), sentence, subject })
     } else {
       cursor.at = start + 1
@@ -79,11 +79,11 @@ fn read_results(tokens: [Token]) -> List<Found> {
   results
 }
 
-fn read_result(edit cursor: Cursor, edit listed: Map<Size, Role>) -> Subject? {
+fn read_result(edit cursor: Cursor, edit averages: AverageReader) -> Subject? {
   start = cursor.at
   if test_results.read_test(edit cursor) is some(subject) { return subject }
   cursor.at = start
-  if means.read_average(edit cursor, edit listed) is some(subject) { return subject }
+  if averages.read(edit cursor) is some(subject) { return subject }
   cursor.at = start
   if test_results.read_other_test(edit cursor) is some(subject) { return subject }
   cursor.at = start

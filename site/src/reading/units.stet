@@ -65,9 +65,15 @@ pub fn sees_unit(cursor: Cursor) -> Bool {
 pub fn has_unit(number: Cursor) -> Bool {
   after = Cursor { ..number, at: number.at + 1 }
   number.peek(ahead: -1) is :mark('$' | '€' | '£' | '¥')
-    or summaries.is_named_after(after)
     or (after.peek() is :open and sees_unit(Cursor { ..after, at: after.at + 1 }))
     or places_after(after).any(at => sees_unit(Cursor { ..after, at }))
+}
+
+// Whether the number at the cursor is counted in standard deviations or the like, as in "the mean
+// gain was 0.52 SD". That makes the first of a list a measurement, since its opening has called it
+// an average. A later one isn't an average at all, as in "M = 3.48, 1.11 SD".
+pub fn is_in_deviations(number: Cursor) -> Bool {
+  summaries.is_named_after(Cursor { ..number, at: number.at + 1 })
 }
 
 const age_words: List<Text> = ["age", "aged", "ages", "m_age", "mage", "meanage"]

@@ -97,7 +97,8 @@ pub const epsilons = words_with(Use.epsilon, rows)
 pub const before_epsilon = words_with(Use.before_epsilon, rows)
 
 // Skips the words of "Bonferroni-adjusted p" that come before its "p". No other method's name may
-// stand between a statistic and its p-value. If this returns false, the cursor may be left anywhere.
+// stand between a statistic and its p-value. If this returns false, the cursor may be left
+// anywhere.
 pub fn skip_p_prefix(edit cursor: Cursor) -> Bool {
   cursor.skip_word(["bonferroni"]) and cursor.skip_suffix(["adjusted", "corrected"])
 }
