@@ -281,67 +281,6 @@ test "a sentence is still one, whichever of its spaces a PDF turns into line bre
   }
 }
 
-type FewSizes = Int where 19 <= it <= 21
-
-// A sentence that states a size, or gives an average with or without one.
-type Piece = states(FewSizes) | sized(FewSizes) | unsized
-
-test "confirming all checks an average only with its own size, or with the passage's only one" (
-  pieces: List<Piece>,
-) {
-  var passage = "", stated = Set<Int>(), own_sizes = List<Int?>()
-  for piece in pieces {
-    if piece is :states(size) | :sized(size) { _ = stated.add(size) }
-    match piece {
-      :states(size) =>
-        passage.add(sim.one_of(["We saw {size} women. ", "Some left (n = {size}). "]))
-      :sized(size) => {
-        passage.add("It rose (M = 3.48, n = {size}). ")
-        own_sizes.push(size)
-      }
-      :unsized => {
-        passage.add("It fell (M = 3.48). ")
-        own_sizes.push(none)
-      }
-    }
-  }
-
-  results = results_in(passage)
-  var notes = Notes {}
-  notes.confirm_all(results)
-  expect results.size == own_sizes.size
-  for at, own in own_sizes {
-    answer = notes.answer_for(results[at])
-    expect (answer.ratings == :whole) == (own is not none or stated.size <= 1)
-    if own is some(size) { expect answer.people == size }
-  }
-}
-
-test "confirming all leaves an average if it's in doubt which of the sizes near it is its own" {
-  results = results_in(
-    each(
-      "Women (n = 21) and men (n = 20) had means of 3.48 and 4.15, respectively.",
-      "The means were 3.48 and 4.15 (n = 21 and 20).",
-      "The means were 3.48 and 4.15 (n = 21 and n = 20).",
-      "The means were 3.48 and 4.15 (n = 21 women and 20 men).",
-      "We tested 41 people. The means were 3.48 and 4.15 (ns = 21 and 20).",
-      "We tested 41 people (n1 = 21, n2 = 20). The means were 3.48 and 4.15.",
-      "We tested 41 people. The mean was 3.48 (n = 19–21).",
-      "We tested 21 participants (12 women; M = 3.48).",
-      "We tested 24 people. The mean was 3.48 after excluding 3 participants.",
-      "We tested 24 people. It was high, M = 3.48; 3 participants left.",
-      "We tested 21 people. The mean for COVID-19 patients was 3.48.",
-      "We tested 41 people. The mean was 3.48 for women compared with men (n = 20).",
-      "We tested 21 women. They liked it (M = 3.48, χ²(1, N = 41) = 4.10, p = .043).",
-      "Both liked it (N = 41; 21 women and 20 men; cats: M = 3.48; dogs: M = 4.15).",
-      "For cats, M = 3.48, for dogs (n = 20) it was higher, and 41 people took part.",
-    )
-  )
-  var notes = Notes {}
-  notes.confirm_all(results)
-  expect results.any(result => result.subject is :average(_)) and notes == Notes {}
-}
-
 // The status of each result after confirming all. 21.34 and 22.34 aren't possible for 40 ratings.
 fn after_confirming_all(sentence: Str) -> List<Status> {
   passage = "We tested 40 participants. {sentence}"

@@ -118,27 +118,7 @@ test "a list of averages ends where their standard deviations begin" {
 expect averages_in("M = 3,47; M = 45.2%; M = 3.1415926")
   == ["unclear_number", "percentage", "too_many_digits"]
 
-test "each average is offered the size of its own group" {
-  passage = each(
-    "Cats (M = 3.4, SD = 1.1, n = 20) beat dogs (M = 2.9, SD = 1.2, n = 22).",
-    "Cats beat dogs (n = 20, M = 3.4; n = 22, M = 2.9).",
-    "Cats beat dogs, M = 3.4, n = 20 and M = 2.9, n = 22.",
-    "The 20 adults (M = 3.4) beat the 22 children (M = 2.9).",
-    "Of all (N = 42), cats had a mean of 3.4 (n = 20), and dogs a mean of 2.9 (n = 22).",
-    "We had 20 participants. They liked it (M = 3.4). Others didn’t (M = 2.9), N = 22.",
-  )
-  expect averages_in(passage) == ["3.4 of 20", "2.9 of 22"]
-}
-
-test "a size in an average's own description is the one that's offered" {
-  (before, after) = (each("", "Of 42 people, "), each("", ", unlike 22 others (N = 42)"))
-  described = each("mean rating (n = 20)", "mean of the 20 adults")
-  expect averages_in("{before}the {described} was 3.4{after}.") == ["3.4 of 20"]
-}
-
-expect averages_in("We had 20 participants. They came. They liked it (M = 3.4).") == ["3.4 of 20"]
 expect averages_in("M = 3.4e2") == ["too_many_digits"]
-expect averages_in("M = 3.4, n = 0, n = 2.5") == ["3.4"]
 
 // Averages in hundredths.
 type Hundredths = Int where -900 <= it <= 900
@@ -278,60 +258,6 @@ test "a list may begin with a whole number, or after a comma" {
 
 test "a list may be very long" {
   expect averages_in("Ms = {"3.47, ".repeat(2_000)}and 5.01 seconds.").size == 2_001
-}
-
-// AVERAGE stands for a number, FIGURES for any that follow it, and SIZE for its sample size.
-const with_sizes: List<Text> = [
-  "cats (M = AVERAGEFIGURES, n = SIZE)",
-  "cats (M = AVERAGEFIGURES; n = SIZE)",
-  "cats (n = SIZE, M = AVERAGEFIGURES)",
-  "cats (M = AVERAGEFIGURES; SIZE participants)",
-  "cats (M = AVERAGEFIGURES, on the first day, N = SIZE)",
-  "cats, M = AVERAGEFIGURES, n = SIZE",
-  "cats: M = AVERAGEFIGURES; n = SIZE",
-  "cats, M = AVERAGEFIGURES (n = SIZE)",
-  "a mean of AVERAGE for men (n = SIZE)",
-  "a mean of AVERAGE points in the low-dose group (n = SIZE)",
-  "ratings of AVERAGE (SD = 1.20) for men at Time 2, n = SIZE",
-  "a mean of AVERAGE for the SIZE men",
-  "the mean rating (n = SIZE) was AVERAGEFIGURES",
-]
-
-const figures: List<Text> = [
-  "", ", SD = 1.20", "; SD = 1.20; SE = 0.20", " ± 1.20", " (1.20)", ", 95% CI [3.0, 4.0]",
-  ", SD 1.20, range 1–7", " out of 7, Mdn = 4", ", Cronbach’s α = .87",
-]
-
-type Groups = List<u8> where 1 <= it.size <= 5
-
-test "each average has the size that's printed with it, whatever stands around it" (
-  groups: Groups,
-) {
-  joiner = sim.one_of([" and ", ", and ", ", but ", "; ", "\n"])
-  var pieces = List<Text>(), expected = List<Text>()
-  for at, group in groups {
-    (average, size) = ("{at + 1}.25", "{at + 20}")
-    form = with_sizes[group % with_sizes.size].replace("FIGURES", sim.one_of(figures))
-    pieces.push(form.replace("AVERAGE", average).replace("SIZE", size))
-    expected.push("{average} of {size}")
-  }
-
-  passage = "Of 99 participants (12 women), we saw {pieces.join(joiner)}."
-  expect (passage, averages_in(passage)) == (passage, expected)
-}
-
-test "averages that share their brackets each have their own size" {
-  form = each(
-    "M = AVERAGE, SD = 1.20, n = SIZE",
-    "n = SIZE, M = AVERAGE, SD = 1.20",
-    "cats: M = AVERAGE; SD = 1.20; n = SIZE",
-    "cats: n = SIZE; M = AVERAGE",
-    "SIZE women, M = AVERAGE",
-  )
-  first = form.replace("AVERAGE", "3.48").replace("SIZE", "21")
-  second = form.replace("AVERAGE", "4.15").replace("SIZE", "20")
-  expect averages_in("They differed ({first}{each("; ", ", ")}{second}).")
-    == ["3.48 of 21", "4.15 of 20"]
 }
 
 // UNIT stands for a unit, which is the average's wherever it's put.

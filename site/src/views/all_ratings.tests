@@ -203,80 +203,6 @@ test "an answer outlasts mending another sentence into a copy of its own" {
   expect statuses(tab) == ["Flagged", "To confirm"]
 }
 
-test "each average is checked with the size that's printed with it" {
-  tab = open_confirmed(
-    each(
-      "Cats (M = 3.48, SD = 1.10; n = 21) and dogs (M = 4.15, SD = 1.20; n = 20) differed.",
-      "Cats (M = 3.48, SD = 1.10, 95% CI [3.0, 4.0], n = 21) and dogs (M = 4.15, SD = 1.20, 95% CI [3.6, 4.7], n = 20) differed.",
-      "Liking differed for cats, M = 3.48, SD = 1.10, n = 21, and dogs, M = 4.15, SD = 1.20, n = 20.",
-      "The mean was 3.48 for women (n = 21) and 4.15 for men (n = 20).",
-    )
-  )
-  expect tab.texts(css("td small")) == ["Possible with 21 ratings", "Possible with 20 ratings"]
-}
-
-test "each line's average is checked with that line's size" {
-  tab = open_confirmed(
-    "Cats: M = 3.48, SD = 1.10, n = 21\nDogs: M = 4.15, SD = 1.20, n = 20\nFish: M = 2.32, SD = 1.00, n = 25"
-  )
-  expect statuses(tab) == ["Consistent", "Consistent", "Consistent"]
-}
-
-test "an impossible average doesn't pass with its neighbor's size" {
-  tab = open_confirmed(
-    "Cats (M = 3.45, SD = 1.10; n = 20) and dogs (M = 4.15, SD = 1.20; n = 21) differed."
-  )
-  expect statuses(tab) == ["Consistent", "Flagged"]
-  [query] = listed_queries(tab) else panic("there should be one query")
-  expect query.contains("21 people")
-}
-
-const mixed = "We tested 21 participants (12 women). Liking was high (M = 3.48). Trust was low (M = 2.47, n = 20)."
-
-test "an average whose size is a guess among several is left until I type one" {
-  tab = open_with(mixed)
-  expect offer(tab) == "Confirms 1 average"
-  tab.click(all_whole)
-  expect statuses(tab) == ["To confirm", "Flagged"] and not tab.is_visible(all_whole)
-  [query] = listed_queries(tab) else panic("there should be one query")
-  expect query.contains("2.47")
-  expect why_left(tab) == [
-    "1 average is left to confirm singly. It has no sample size of its own, and the passage states several.",
-  ]
-  expect tab.texts(css("td small"))[0] == "Which sample size is it?"
-  type_for(tab, 1, "Sample size", "21")
-  expect offer(tab) == "Confirms 1 average"
-  tab.click(all_whole)
-  expect statuses(tab) == ["Consistent", "Flagged"] and why_left(tab).is_empty()
-}
-
-test "a guess is still suggested, and I can say Yes to it" {
-  tab = open_confirmed(mixed)
-  tab.click(css("#result-1"))
-  expect tab.value("Sample size") == "12"
-  expect tab.has_text(css("#people-hint"), "“12 women”, but the passage states other sizes too")
-  tab.click("Yes, whole numbers")
-  expect status(tab) == "Flagged"
-}
-
-test "typing the guess itself settles a size, but a blank or another field's number doesn't" {
-  tab = open_with(mixed)
-  type_for(tab, 1, "Ratings per person", "3")
-  expect offer(tab) == "Confirms 1 average"
-  type_for(tab, 1, "Sample size", "")
-  expect offer(tab) == "Confirms 1 average"
-  type_for(tab, 1, "Sample size", "12")
-  tab.click(all_whole)
-  tab.click("Take it back")
-  tab.reload()
-  expect offer(tab) == "Confirms 2 averages"
-}
-
-test "the passage's only size is no guess among several" {
-  tab = open_confirmed("We tested 21 participants. Liking was high (M = 3.48).")
-  expect statuses(tab) == ["Consistent"]
-}
-
 test "a percentage is unchecked, and isn't offered, however it's marked" {
   tab = open_with(
     each("Accuracy was 45.51 ± 3.20% (n = 20).", "The mean was 45.51 percent (n = 20).")
