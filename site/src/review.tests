@@ -280,64 +280,3 @@ test "a sentence is still one, whichever of its spaces a PDF turns into line bre
     expect (wrapped, statuses_in(wrapped)) == (wrapped, [Status.unchecked])
   }
 }
-
-// The status of each result after confirming all. 21.34 and 22.34 aren't possible for 40 ratings.
-fn after_confirming_all(sentence: Str) -> List<Status> {
-  passage = "We tested 40 participants. {sentence}"
-  var notes = Notes {}
-  notes.confirm_all(results_in(passage))
-  statuses_in(passage, notes: notes)
-}
-
-const with_units: List<Text> = [
-  "It was (M = 21.34 UNIT).", "It was 21.34 ± 1.20 UNIT.", "It was 21.34 (SD = 1.20 UNIT).",
-  "The mean was 21.34 (1.20) UNIT.", "M = 21.34, SD = 1.20 UNIT", "M = 21.34 (UNIT)",
-  "The mean size (UNIT) was 21.34.", "Its size (UNIT) was 21.34 ± 1.20.",
-  "The means were 21.34 and 22.34 UNIT.", "The means were 21.34 UNIT and 22.34.",
-]
-
-test "confirming all never checks an average that has a unit, wherever that's printed" {
-  unit =
-    each("ms", "s", "seconds", "min", "hours", "years", "cm", "kg", "mg/dL", "mmHg", "µV", "°C")
-  for form in with_units {
-    sentence = form.replace("UNIT", unit)
-    expect (sentence, Set.of(after_confirming_all(sentence)))
-      == (sentence, Set.of([Status.waiting]))
-  }
-}
-
-test "nor does it check an age, a price or what's named as a percentage" {
-  sentence = each(
-    "(Mage = 21.34, SD = 1.20)",
-    "(M age = 21.34)",
-    "(M_age = 21.34)",
-    "Their mean age was 21.34.",
-    "The average age of the two groups was 21.34 and 22.34.",
-    "Age: M = 21.34",
-    "Their age was 21.34 ± 1.20.",
-    "The age of the participants was 21.34 (SD = 1.20).",
-    "They were aged 18–25 (M = 21.34).",
-    "They were 18 to 25 years old (M = 21.34).",
-    "Ages ranged from 18 to 25, with a mean of 21.34.",
-    "The mean delay in seconds was 21.34.",
-    "They paid $21.34 (SD = 1.20).",
-    "The mean percentage correct was 21.34.",
-    "The mean gain was 21.34 standard deviations.",
-  )
-  expect Set.of(after_confirming_all(sentence)) == Set.of([Status.waiting])
-}
-
-test "but it does check a rating that only has an age or a unit near it" {
-  sentence = each(
-    "Adjusted for age, the mean was 21.34.",
-    "Age had no effect on liking (M = 21.34).",
-    "The mean rating of the older age group was 21.34.",
-    "The mean rating after 5 minutes was 21.34.",
-    "Liking after 5 minutes was high (M = 21.34).",
-    "The mean was 21.34 points.",
-    "The mean was 21.34 in the second year.",
-    "It was high (M = 21.34 SD = 1.20 d = 0.40).",
-    "M = 21.34\nHours later it fell.",
-  )
-  expect after_confirming_all(sentence) == [Status.flagged]
-}

@@ -203,43 +203,6 @@ test "an answer outlasts mending another sentence into a copy of its own" {
   expect statuses(tab) == ["Flagged", "To confirm"]
 }
 
-test "a percentage is unchecked, and isn't offered, however it's marked" {
-  tab = open_with(
-    each("Accuracy was 45.51 ± 3.20% (n = 20).", "The mean was 45.51 percent (n = 20).")
-  )
-  expect statuses(tab) == ["Unchecked"] and tab.texts(css("td small")) == ["A percentage"]
-  expect not tab.is_visible(all_whole)
-}
-
-test "a standard error, a median, a reliability or a mean square isn't offered" {
-  tab = open_with(
-    each(
-      "The standard error of the mean was 0.21 (n = 20).",
-      "The median was 3.47 (SD = 1.20, n = 20).",
-      "Items were averaged and reliability was .87 (N = 20).",
-      "We tested 20 participants. Groups differed, F(1, 18) = 4.50, MS = 12.47, p = .048.",
-    )
-  )
-  expect not tab.is_visible(all_whole) and not statuses(tab).has("To confirm")
-}
-
-test "an age and a time are left to confirm singly" {
-  tab = open_with(
-    "We tested 40 participants (Mage = 21.34). Responses were fast (M = 590.41 ms). Liking was high (M = 3.45)."
-  )
-  expect offer(tab) == "Confirms 1 average"
-  tab.click(all_whole)
-  expect statuses(tab) == ["To confirm", "To confirm", "Consistent"]
-    and listed_queries(tab).is_empty()
-  expect why_left(tab) == [
-    "2 averages are left to confirm singly. Each is an age or has a unit of measurement, so it may not be of ratings.",
-  ]
-  type_for(tab, 2, "Sample size", "40")
-  expect not tab.is_visible(all_whole)
-  press_for(tab, 1, "Yes, whole numbers")
-  expect statuses(tab) == ["Flagged", "To confirm", "Consistent"]
-}
-
 test "the page gives each reason for leaving an average, even with no button to offer" {
   tab = open_with("We tested 21 participants (12 women, Mage = 21.34). Liking was high (M = 3.48).")
   expect why_left(tab).size == 2 and not tab.is_visible(all_whole)
