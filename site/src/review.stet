@@ -76,15 +76,20 @@ const context_bytes = 200
 fn context_of(found: Found, passage: Str) -> Text {
   before = passage[found.sentence.start..found.span.start].last_bytes(context_bytes)
   after = passage[found.span.end..found.sentence.end].first_bytes(context_bytes)
-  people = if found.subject is :average(average) { average.sample?.people else 0 } else { 0 }
-  "{before}«{found.span.text_in(passage)}»{after} n = {people}"
+  sample_size = if found.subject is :average(average) {
+    average.sample?.sample_size else 0
+  } else {
+    0
+  }
+
+  "{before}«{found.span.text_in(passage)}»{after} n = {sample_size}"
 }
 
 // The user's answer, or else an unconfirmed one with the sample size that the passage suggests.
 pub fn Notes.answer_for(self, result: Result) -> Answer {
   if @answers.get(result.identity) is some(answer) { return answer }
-  people = if result.subject is :average(average) { average.sample?.people } else { none }
-  Answer { people, items: 1 }
+  sample_size = if result.subject is :average(average) { average.sample?.sample_size } else { none }
+  Answer { sample_size, items: 1 }
 }
 
 // Whether this is an average that has had neither a Yes nor a No.
@@ -106,8 +111,8 @@ pub fn Notes.doubt_about(self, item: Result) -> Doubt? {
 
   // An answer that was saved before typing was marked shows it only by its number.
   answer = @answer_for(item)
-  is_typed =
-    answer.people is not none and (answer.has_typed_size or answer.people != average.sample?.people)
+  is_typed = answer.sample_size is not none
+    and (answer.has_typed_size or answer.sample_size != average.sample?.sample_size)
   if average.has_rival_sizes and not is_typed { :guessed_size } else { none }
 }
 
@@ -118,7 +123,8 @@ pub fn Notes.would_confirm(self, item: Result) -> Bool {
   claim if result { @is_unanswered(item) }
   claim if item.subject is :average(average) and @is_unanswered(item) {
     answer = @answer_for(item)
-    has_size = not average.has_rival_sizes or (answer.has_typed_size and answer.people is not none)
+    has_size =
+      not average.has_rival_sizes or (answer.has_typed_size and answer.sample_size is not none)
     if has_size and not average.is_measurement { result }
   }
 
@@ -158,8 +164,8 @@ pub fn Notes.confirm_all(edit self, results: [Result]) {
           and average.has_rival_sizes
           and @answers.get(item.identity) != (old @answers).get(item.identity) {
         (old @answers).get(item.identity) is some(given)
-          and given.people is not none
-          and (given.has_typed_size or given.people != average.sample?.people)
+          and given.sample_size is not none
+          and (given.has_typed_size or given.sample_size != average.sample?.sample_size)
       }
     }
   }

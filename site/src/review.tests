@@ -156,12 +156,12 @@ type Pet = cats | dogs
 type Step = confirm_all | take_back | yes(Pet) | no(Pet) | blank_size(Pet) | size_of_60(Pet)
 
 // What the user did about one average, in the ticket's terms.
-data Done { own: Bool? = none, was_covered: Bool = false, people: Int? }
+data Done { own: Bool? = none, was_covered: Bool = false, sample_size: Int? }
 
 fn Done.status(self) -> Status {
   if @own is some(false) { return :unchecked }
-  if (@own is none and not @was_covered) or @people is none { return :waiting }
-  if @people is some(20) { :flagged } else { :consistent }
+  if (@own is none and not @was_covered) or @sample_size is none { return :waiting }
+  if @sample_size is some(20) { :flagged } else { :consistent }
 }
 
 fn Done.after(self, step: Step, pet: Pet) -> Done {
@@ -170,8 +170,8 @@ fn Done.after(self, step: Step, pet: Pet) -> Done {
     :take_back => Done { ..self, was_covered: false }
     :yes(which) if which == pet => Done { ..self, own: true }
     :no(which) if which == pet => Done { ..self, own: false }
-    :blank_size(which) if which == pet => Done { ..self, people: none }
-    :size_of_60(which) if which == pet => Done { ..self, people: 60 }
+    :blank_size(which) if which == pet => Done { ..self, sample_size: none }
+    :size_of_60(which) if which == pet => Done { ..self, sample_size: 60 }
     else => self
   }
 }
@@ -180,7 +180,7 @@ test "any mix of single answers, confirming all and taking it back agrees with a
   steps: List<Step>,
 ) {
   results = results_in(herd)
-  var notes = Notes {}, of_cats = Done { people: 20 }, of_dogs = Done { people: 19 }
+  var notes = Notes {}, of_cats = Done { sample_size: 20 }, of_dogs = Done { sample_size: 19 }
   for step in steps {
     match step {
       :confirm_all => notes.confirm_all(results)
@@ -191,8 +191,8 @@ test "any mix of single answers, confirming all and taking it back agrees with a
         match step {
           :yes(_) => answer.say(:whole)
           :no(_) => answer.say(:not_whole)
-          :blank_size(_) => answer.people = none
-          else => answer.people = 60
+          :blank_size(_) => answer.sample_size = none
+          else => answer.sample_size = 60
         }
 
         notes.answers[item.identity] = answer

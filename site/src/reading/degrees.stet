@@ -69,8 +69,8 @@ pub fn design(family: Family, texts: [Text]) -> Design? {
     (:chi_square, [df]) => :chi_square(try single_df(df))
     // The second number in "χ2(1, 90)" is the sample size, but some authors put that first.
     (:chi_square, [first, second]) => {
-      (df, people) = (try single_df(first), try numbers.parse(second))
-      if df.number.value() < people.value() { :chi_square(df) } else { none }
+      (df, sample_size) = (try single_df(first), try numbers.parse(second))
+      if df.number.value() < sample_size.value() { :chi_square(df) } else { none }
     }
     (:f, [effect, error]) => :f(try single_df(effect), try parse_df(error))
     (:f, [both]) => {

@@ -1,5 +1,5 @@
 // What the reader finds in a passage.
-import ../rules/averages { Mean, People }
+import ../rules/averages { Mean, SampleSize }
 import ../rules/verdict { Test }
 import ./tokens { Span }
 
@@ -17,13 +17,13 @@ pub type Obstacle =
   | too_many_digits
 
 // A sample size that the passage states, and the words that state it.
-pub data Sample { people: People, span: Span }
+pub data StatedSize { sample_size: SampleSize, span: Span }
 
 pub data Average {
   mean: Mean,
   text: Text,
   // The size that's printed with the average, or else the reader's guess.
-  sample: Sample? = none,
+  sample: StatedSize? = none,
   // It has no size of its own, and the passage states several different ones.
   has_rival_sizes: Bool = false,
   // It's an age, or has a unit of measurement.

@@ -1,9 +1,9 @@
 // Finds the sample size that's printed with an average. Another group's could flag a sound one, so
 // where there's doubt this finds none.
 import ./cursor { Cursor }
-import ./finding { Found, Sample }
+import ./finding { Found, StatedSize }
 import ./lists
-import ./samples
+import ./stated_sizes
 import ./tokens { Span, Token, position_of }
 import ./units
 import ./vocabulary/summary_words
@@ -20,10 +20,10 @@ data Holder { index: Size, words: Run, figures_end: Size }
 
 // A size that goes with an average. A firm one, such as "n = 21", outranks a count such as "12
 // women". One that isn't clear, as in "n = 21 and 20", can still be another's rival.
-data Candidate { sample: Sample, is_firm: Bool, is_clear: Bool }
+data Candidate { sample: StatedSize, is_firm: Bool, is_clear: Bool }
 
 // Gives each average among a sentence's results its own size, if it has one among those `stated`.
-pub fn fill_in(edit results: List<Found>, sentence: [Token], stated: [Sample]) {
+pub fn fill_in(edit results: List<Found>, sentence: [Token], stated: [StatedSize]) {
   if stated.is_empty() { return }
   holders = holders_of(results, sentence)
   brackets = brackets_of(sentence)
@@ -67,7 +67,7 @@ fn is_in_result(span: Span, results: [Found]) -> Bool {
 }
 
 fn candidate_for(
-  sample: Sample,
+  sample: StatedSize,
   sentence: [Token],
   is_in_words: Bool,
   brackets: Run?,
@@ -78,8 +78,8 @@ fn candidate_for(
   if from.sees_word(["n"]) {
     return Candidate {
       sample,
-      is_firm: not to.sees_word(samples.people_words),
-      is_clear: not samples.sees_another(to),
+      is_firm: not to.sees_word(stated_sizes.people_words),
+      is_clear: not stated_sizes.sees_another(to),
     }
   }
 
@@ -87,16 +87,20 @@ fn candidate_for(
   // patients", and the second of "21 participants (12 women".
   begins_well = from.peek(ahead: -1) is :open | :mark(',' | ';' | ':')
     or from.sees_word(["all", "among", "for", "from", "in", "of", "on", "the"], ahead: -1)
-  is_subgroup = brackets is some(run) and samples.ends_count(Cursor { ..from, at: run.start })
+  is_subgroup = brackets is some(run) and stated_sizes.ends_count(Cursor { ..from, at: run.start })
   is_clear = begins_well and not is_subgroup and (is_in_words or ends_figure(to))
   Candidate { sample, is_firm: is_in_words and is_clear, is_clear }
 }
 
-fn undisputed(candidates: [Candidate]) -> Sample? {
+fn undisputed(candidates: [Candidate]) -> StatedSize? {
   has_firm = candidates.any(candidate => candidate.is_firm)
   rivals = candidates.filter(candidate => candidate.is_firm == has_firm)
   clear = try rivals.first_where(candidate => candidate.is_clear)
-  if rivals.all(rival => rival.sample.people == clear.sample.people) { clear.sample } else { none }
+  if rivals.all(rival => rival.sample.sample_size == clear.sample.sample_size) {
+    clear.sample
+  } else {
+    none
+  }
 }
 
 fn ends_figure(cursor: Cursor) -> Bool {
@@ -180,7 +184,7 @@ fn end_of_figures(take cursor: Cursor, limit: Size) -> Size {
     match cursor.peek() {
       :open | :close => break
       :word(word) if word.char_count() <= 2 and cursor.peek(ahead: 1) is :relation(_) => {}
-      :word(_) if samples.ends_count(Cursor { ..cursor, at: cursor.at + 1 }) => {}
+      :word(_) if stated_sizes.ends_count(Cursor { ..cursor, at: cursor.at + 1 }) => {}
       :word(word) if lists.prepositions.has(word) and not follows_separator and not has_group => {
         has_group = true
         if not skip_group(edit cursor) { break }

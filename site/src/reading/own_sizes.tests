@@ -113,7 +113,7 @@ test "confirming all checks an average only with its own size, or with the passa
   for at, own in own_sizes {
     answer = notes.answer_for(results[at])
     expect (answer.ratings == :whole) == (own is not none or stated.size <= 1)
-    if own is some(size) { expect answer.people == size }
+    if own is some(size) { expect answer.sample_size == size }
   }
 }
 

@@ -3,13 +3,13 @@ import ./correction_names
 import ./corrections { Correction }
 import ./cursor { Cursor }
 import ./epsilons
-import ./finding { Found, Sample, Subject }
+import ./finding { Found, StatedSize, Subject }
 import ./labels { Label }
 import ./means { AverageReader }
 import ./methods { Methods }
 import ./own_sizes
-import ./samples { Stated }
 import ./sentences
+import ./stated_sizes { Stated }
 import ./test_results
 import ./tokens { Span, Token, tokenize }
 import ./unknown_forms
@@ -42,7 +42,7 @@ pub fn find_results(passage: Str) -> List<Found> {
   named_corrections = correction_names.to_quote(named, passage)
 
   stated_sizes = Set.of(all_sentences.flat_map(sentence => sentence.sizes.all_sizes))
-  var results = List<Found>(), earlier_sample: Sample? = none
+  var results = List<Found>(), earlier_sample: StatedSize? = none
   for sentence in all_sentences {
     for found in sentence.results {
       var subject = found.subject

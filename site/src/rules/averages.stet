@@ -3,7 +3,7 @@
 must only panic explicitly
 
 // These limits keep every product below inside an Int.
-pub type People = Int where 1 <= it <= 1_000_000, "Enter a whole number from 1 to 1,000,000."
+pub type SampleSize = Int where 1 <= it <= 1_000_000, "Enter a whole number from 1 to 1,000,000."
 pub type Items = Int where 1 <= it <= 1_000, "Enter a whole number from 1 to 1,000."
 pub type Count = Int where 1 <= it <= 1_000_000_000
 pub type Units = Int where -1_000_000_000 <= it <= 1_000_000_000

@@ -1,6 +1,6 @@
 // Decides whether an average is flagged, given what the user has said about its ratings.
 import json { Json }
-import ./averages { Count, Items, Mean, People, fitting_totals, rounds_to }
+import ./averages { Count, Items, Mean, SampleSize, fitting_totals, rounds_to }
 
 pub type Ratings = unanswered | whole | not_whole
 
@@ -9,15 +9,16 @@ pub type Ratings = unanswered | whole | not_whole
 // `has_typed_size` tells a size that the user typed from a suggestion that was kept.
 pub data Answer {
   ratings: Ratings = :unanswered,
-  people: People? = none,
+  sample_size: SampleSize? = none,
   items: Items?,
   is_said_of_all: Bool = false,
   has_typed_size: Bool = false,
 }
 
-pub Answer is Json
+// Saved answers have the sample size under this name.
+pub Answer is Json { sample_size as "people" }
 
-pub fn Answer.count(self) -> Count? { (try @people) * (try @items) }
+pub fn Answer.count(self) -> Count? { (try @sample_size) * (try @items) }
 
 // Replaces whatever was said of the ratings, here or for all the averages, and keeps the numbers.
 pub fn Answer.say(edit self, ratings: Ratings) {
@@ -32,13 +33,13 @@ pub type Verdict = unconfirmed | not_whole | needs_size | possible | impossible
 pub fn verdict(mean: Mean, answer: Answer) -> Verdict {
   // An average is checked when, and only when, whole numbers are confirmed and the size is known.
   claim (result is :possible | :impossible)
-    == (answer.ratings == :whole and answer.people is not none and answer.items is not none)
+    == (answer.ratings == :whole and answer.sample_size is not none and answer.items is not none)
 
   // It's then possible if any whole total gives it, and is otherwise flagged.
   claim if answer.ratings == :whole
-      and answer.people is some(people)
+      and answer.sample_size is some(sample_size)
       and answer.items is some(items) {
-    (result == :impossible) == every total: Int { not rounds_to(total, people * items, mean) }
+    (result == :impossible) == every total: Int { not rounds_to(total, sample_size * items, mean) }
   }
 
   if answer.ratings == :unanswered { return :unconfirmed }

@@ -4,7 +4,7 @@ import ../drawing/number_lines { RulerLine }
 import ../drawing/scales
 import ../reading/finding { Average }
 import ../review { Result }
-import ../rules/ratings { Answer, Ratings }
+import ../rules/ratings { Ratings }
 import ../wording/working { average_conclusion, average_steps }
 import ./panel { Conclusion, Steps }
 
@@ -31,7 +31,7 @@ pub view AverageWorking(result: Result, average: Average) {
         inputmode="numeric"
         aria-label="Sample size"
         aria-describedby="people-hint"
-        value={edit @answer.people}
+        value={edit @answer.sample_size}
         on.input={save_size()}
       />
       <small id="people-hint">{source_of_size(result, average)}</small>

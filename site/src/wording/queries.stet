@@ -185,9 +185,9 @@ pub fn p_value_name(reported: Test) -> Str {
 fn average_question(mean: Mean, answer: Answer) -> Text? {
   if ratings.verdict(mean, answer) != :impossible { return none }
 
-  (people, items, count) = (try answer.people, try answer.items, try answer.count())
+  (sample_size, items, count) = (try answer.sample_size, try answer.items, try answer.count())
   totals = fitting_totals(mean, count)
-  source = "If this is the average of {items.with_noun("whole-number rating", "whole-number ratings")} from each of {people.with_noun("person", "people")}"
+  source = "If this is the average of {items.with_noun("whole-number rating", "whole-number ratings")} from each of {sample_size.with_noun("person", "people")}"
   nearest =
     "{figures.average(totals.last, count, mean)} and {figures.average(totals.first, count, mean)}"
   "{source}, the nearest possible values are {nearest}. Could you please confirm the average, and how many responses it is based on?"

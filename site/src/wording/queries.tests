@@ -21,7 +21,7 @@ test "an impossible average is queried with what was assumed" {
   expect queries_about("M = 5.19", notes: notes).is_empty()
   notes.answers[results_in("M = 5.19")[0].identity] = Answer {
     ratings: :whole,
-    people: 10,
+    sample_size: 10,
     items: 2,
   }
 

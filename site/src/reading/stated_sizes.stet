@@ -1,8 +1,8 @@
 // Finds the sample sizes that a sentence states, and guesses at one for an average that has none of
 // its own.
-import ../rules/averages { People }
+import ../rules/averages { SampleSize }
 import ./cursor { Cursor }
-import ./finding { Sample }
+import ./finding { StatedSize }
 import ./lists
 import ./numbers
 import ./tokens { Span, Token }
@@ -14,7 +14,7 @@ pub const people_words: List<Text> = [
 
 pub type Stated {
   // The sentence's sample sizes that could be suggested.
-  pub readonly samples: List<Sample>,
+  pub readonly samples: List<StatedSize>,
   // Those, and the ones that are never suggested, as in "ns = 21 and 20".
   pub readonly all_sizes: List<Int>,
   // Where its brackets and semicolons cut it into clauses.
@@ -22,7 +22,7 @@ pub type Stated {
 }
 
 pub fn Stated.new(sentence: [Token]) -> Stated {
-  var samples = List<Sample>(), named = List<Int>(), cuts = List<Size>()
+  var samples = List<StatedSize>(), named = List<Int>(), cuts = List<Size>()
   for at, token in sentence {
     var cursor = Cursor { tokens: sentence, at }
 
@@ -30,12 +30,12 @@ pub fn Stated.new(sentence: [Token]) -> Stated {
     opens_clause = token.kind is :open and cursor.peek(ahead: -1) is not :number(_)
     if opens_clause or token.kind is :close | :mark(';') { cuts.push(token.span.start) }
     named.extend(named_sizes(cursor))
-    if read_people(edit cursor) is some(people) {
-      samples.push(Sample { people, span: cursor.span_from(at) })
+    if read_size(edit cursor) is some(sample_size) {
+      samples.push(StatedSize { sample_size, span: cursor.span_from(at) })
     }
   }
 
-  Stated { samples, all_sizes: named + samples.map(sample => Int(sample.people)), cuts }
+  Stated { samples, all_sizes: named + samples.map(sample => Int(sample.sample_size)), cuts }
 }
 
 // The numbers of "n1 = 21", "ns = 21 and 20" or "n = 19–21".
@@ -56,12 +56,12 @@ fn named_sizes(take cursor: Cursor) -> List<Int> {
 }
 
 // Reads "n = 28" or "28 participants".
-fn read_people(edit cursor: Cursor) -> People? {
+fn read_size(edit cursor: Cursor) -> SampleSize? {
   is_named = cursor.skip_word(["n"])
   if is_named and not cursor.skip(:relation(:equal)) { return none }
   number = try cursor.read_number()
   if number.exponent != 0 or not (is_named or cursor.skip_word(people_words)) { return none }
-  People.of(number.digits)
+  SampleSize.of(number.digits)
 }
 
 // Whether a count such as "28 participants" ends just before the cursor.
@@ -78,7 +78,7 @@ pub fn sees_another(take cursor: Cursor) -> Bool {
 
 // Prefers a size in the average's own words, then the nearest in its clause, then the one before
 // it, then the one after.
-pub fn Stated.likeliest_for(self, average: Span) -> Sample? {
+pub fn Stated.likeliest_for(self, average: Span) -> StatedSize? {
   next = @samples.partition_point(sample => sample.span.start < average.start)
   before = @samples.get(next - 1) else return @samples.get(next)
   after = @samples.get(next) else return before
