@@ -20,7 +20,7 @@ pub fn verdicts(passage: Str) -> List<Verdict> {
 pub fn averages_in(passage: Str) -> List<Text> {
   find_results(passage).map(found => match found.subject {
     :average(average) =>
-      "{average.text}{average.sample.map(sample => " of {sample.sample_size}") else ""}"
+      "{average.text}{average.suggested_size().map(size => " of {size}") else ""}"
     :unreadable(obstacle) => "{obstacle.name}"
     :test(_) => "test"
   })

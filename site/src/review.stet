@@ -76,11 +76,7 @@ const context_bytes = 200
 fn context_of(found: Found, passage: Str) -> Text {
   before = passage[found.sentence.start..found.span.start].last_bytes(context_bytes)
   after = passage[found.span.end..found.sentence.end].first_bytes(context_bytes)
-  sample_size = if found.subject is :average(average) {
-    average.sample?.sample_size else 0
-  } else {
-    0
-  }
+  sample_size = if found.subject is :average(average) { average.suggested_size() else 0 } else { 0 }
 
   "{before}«{found.span.text_in(passage)}»{after} n = {sample_size}"
 }
@@ -88,7 +84,7 @@ fn context_of(found: Found, passage: Str) -> Text {
 // The user's answer, or else an unconfirmed one with the sample size that the passage suggests.
 pub fn Notes.answer_for(self, result: Result) -> Answer {
   if @answers.get(result.identity) is some(answer) { return answer }
-  sample_size = if result.subject is :average(average) { average.sample?.sample_size } else { none }
+  sample_size = if result.subject is :average(average) { average.suggested_size() } else { none }
   Answer { sample_size, items: 1 }
 }
 
@@ -112,8 +108,8 @@ pub fn Notes.doubt_about(self, item: Result) -> Doubt? {
   // An answer that was saved before typing was marked shows it only by its number.
   answer = @answer_for(item)
   is_typed = answer.sample_size is not none
-    and (answer.has_typed_size or answer.sample_size != average.sample?.sample_size)
-  if average.has_rival_sizes and not is_typed { :guessed_size } else { none }
+    and (answer.has_typed_size or answer.sample_size != average.suggested_size())
+  if average.suggestion is :guess_among_several(_) and not is_typed { :guessed_size } else { none }
 }
 
 // Whether confirming all would say Yes for this result.
@@ -123,8 +119,8 @@ pub fn Notes.would_confirm(self, item: Result) -> Bool {
   claim if result { @is_unanswered(item) }
   claim if item.subject is :average(average) and @is_unanswered(item) {
     answer = @answer_for(item)
-    has_size =
-      not average.has_rival_sizes or (answer.has_typed_size and answer.sample_size is not none)
+    has_size = average.suggestion is not :guess_among_several(_)
+      or (answer.has_typed_size and answer.sample_size is not none)
     if has_size and not average.is_measurement { result }
   }
 
@@ -161,11 +157,11 @@ pub fn Notes.confirm_all(edit self, results: [Result]) {
   claim if have_own_identities(results) {
     every item in results {
       if item.subject is :average(average)
-          and average.has_rival_sizes
+          and average.suggestion is :guess_among_several(_)
           and @answers.get(item.identity) != (old @answers).get(item.identity) {
         (old @answers).get(item.identity) is some(given)
           and given.sample_size is not none
-          and (given.has_typed_size or given.sample_size != average.sample?.sample_size)
+          and (given.has_typed_size or given.sample_size != average.suggested_size())
       }
     }
   }

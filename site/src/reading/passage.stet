@@ -3,61 +3,60 @@ import ./correction_names
 import ./corrections { Correction }
 import ./cursor { Cursor }
 import ./epsilons
-import ./finding { Found, StatedSize, Subject }
+import ./finding { Found, Subject }
 import ./labels { Label }
 import ./means { AverageReader }
 import ./methods { Methods }
-import ./own_sizes
 import ./sentences
 import ./stated_sizes { Stated }
+import ./suggested_sizes { Suggester }
 import ./test_results
 import ./tokens { Span, Token, tokenize }
 import ./unknown_forms
 
 type Sentence {
+  tokens: List<Token>,
   results: List<Found>,
   corrections: List<Correction>,
   labels: List<Label>,
-  sizes: Stated,
+  stated: Stated,
+}
+
+fn Sentence.new(take tokens: List<Token>, passage: Str) -> Sentence {
+  results = read_results(tokens)
+  Sentence {
+    corrections: corrections.find(tokens, passage),
+    labels: labels.find(tokens, results),
+    stated: Stated(tokens),
+    results,
+    tokens,
+  }
 }
 
 pub fn find_results(passage: Str) -> List<Found> {
-  all_sentences = sentences.split(tokenize(passage)).map(tokens => {
-    var found = read_results(tokens)
-    sizes = Stated(tokens)
-    own_sizes.fill_in(edit found, tokens, sizes.samples)
-    Sentence {
-      corrections: corrections.find(tokens, passage),
-      labels: labels.find(tokens, found),
-      results: found,
-      sizes,
-    }
-  })
+  var all_sentences = List<Sentence>()
+  for tokens in take sentences.split(tokenize(passage)) {
+    all_sentences.push(Sentence(tokens, passage))
+  }
 
-  // A method may be named after the tests that used it, so all of them are gathered first.
+  // A method or a size may be named after the results that it bears on, so all are gathered first.
   var used = Methods()
   for sentence in all_sentences { used.note(sentence.corrections, sentence.labels) }
-
   named = all_sentences.flat_map(sentence => sentence.corrections)
   named_corrections = correction_names.to_quote(named, passage)
+  var suggester = Suggester(all_sentences.flat_map(sentence => sentence.stated.all_sizes))
 
-  stated_sizes = Set.of(all_sentences.flat_map(sentence => sentence.sizes.all_sizes))
-  var results = List<Found>(), earlier_sample: StatedSize? = none
-  for sentence in all_sentences {
-    for found in sentence.results {
-      var subject = found.subject
-      if edit subject is :test(reported) {
+  var results = List<Found>()
+  for edit sentence in all_sentences {
+    suggester.fill_in(edit sentence.results, sentence.tokens, sentence.stated.sizes)
+    for edit found in sentence.results {
+      if edit found.subject is :test(reported) {
         used.apply(edit reported, found.span, sentence.corrections, sentence.labels)
         reported.named_corrections = named_corrections
-      } else if edit subject is :average(average) and average.sample is none {
-        average.sample = sentence.sizes.likeliest_for(found.span) else earlier_sample
-        average.has_rival_sizes = stated_sizes.size > 1
       }
-
-      results.push(Found { ..found, subject })
     }
 
-    earlier_sample = sentence.sizes.samples.last() else earlier_sample
+    results.extend(sentence.results)
   }
 
   results

@@ -1,11 +1,10 @@
-// Finds the sample sizes that a sentence states, and guesses at one for an average that has none of
-// its own.
+// Finds the sample sizes that a sentence states.
 import ../rules/averages { SampleSize }
 import ./cursor { Cursor }
 import ./finding { StatedSize }
 import ./lists
 import ./numbers
-import ./tokens { Span, Token }
+import ./tokens { Token }
 
 pub const people_words: List<Text> = [
   "adults", "children", "men", "participants", "patients", "people", "raters", "respondents",
@@ -14,28 +13,22 @@ pub const people_words: List<Text> = [
 
 pub type Stated {
   // The sentence's sample sizes that could be suggested.
-  pub readonly samples: List<StatedSize>,
+  pub readonly sizes: List<StatedSize>,
   // Those, and the ones that are never suggested, as in "ns = 21 and 20".
   pub readonly all_sizes: List<Int>,
-  // Where its brackets and semicolons cut it into clauses.
-  cuts: List<Size>,
 }
 
 pub fn Stated.new(sentence: [Token]) -> Stated {
-  var samples = List<StatedSize>(), named = List<Int>(), cuts = List<Size>()
-  for at, token in sentence {
+  var sizes = List<StatedSize>(), named = List<Int>()
+  for at in 0..sentence.size {
     var cursor = Cursor { tokens: sentence, at }
-
-    // The brackets in "3.47 (n = 28)" belong with the number before them.
-    opens_clause = token.kind is :open and cursor.peek(ahead: -1) is not :number(_)
-    if opens_clause or token.kind is :close | :mark(';') { cuts.push(token.span.start) }
     named.extend(named_sizes(cursor))
     if read_size(edit cursor) is some(sample_size) {
-      samples.push(StatedSize { sample_size, span: cursor.span_from(at) })
+      sizes.push(StatedSize { sample_size, span: cursor.span_from(at) })
     }
   }
 
-  Stated { samples, all_sizes: named + samples.map(sample => Int(sample.sample_size)), cuts }
+  Stated { sizes, all_sizes: named + sizes.map(stated => Int(stated.sample_size)) }
 }
 
 // The numbers of "n1 = 21", "ns = 21 and 20" or "n = 19–21".
@@ -76,21 +69,9 @@ pub fn sees_another(take cursor: Cursor) -> Bool {
     and (cursor.peek() is not :word(_) | :mark('%' | '-') or cursor.sees_word(["respectively"]))
 }
 
-// Prefers a size in the average's own words, then the nearest in its clause, then the one before
-// it, then the one after.
-pub fn Stated.likeliest_for(self, average: Span) -> StatedSize? {
-  next = @samples.partition_point(sample => sample.span.start < average.start)
-  before = @samples.get(next - 1) else return @samples.get(next)
-  after = @samples.get(next) else return before
-  if after.span.start < average.end { return after }
-
-  clause = @clause_of(average)
-  is_after_nearer = after.span.start - average.end < average.start - before.span.end
-  if @clause_of(after.span) == clause and (is_after_nearer or @clause_of(before.span) != clause) {
-    after
-  } else {
-    before
-  }
+// Whether the size that ends at the cursor stands by itself, unlike that of "3 participants left".
+pub fn ends_figure(cursor: Cursor) -> Bool {
+  cursor.peek() is not :word(_) | :open
+    or cursor.sees_word(["and", "per", "versus", "vs"])
+    or cursor.tokens[cursor.at].gap == :line
 }
-
-fn Stated.clause_of(self, span: Span) -> Int { @cuts.partition_point(cut => cut < span.start) }

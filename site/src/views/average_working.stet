@@ -68,13 +68,18 @@ pub view AverageWorking(result: Result, average: Average) {
 }
 
 fn source_of_size(result: Result, average: Average) -> Text {
-  sample = average.sample else return "None was found in or before this sentence."
-  place = if sample.span.start < result.sentence.start {
+  stated = average.suggestion.stated() else return "None was found in or before this sentence."
+  place = if stated.span.start < result.sentence.start {
     "An earlier sentence"
   } else {
     "This sentence"
   }
 
-  others = if average.has_rival_sizes { ", but the passage states other sizes too" } else { "" }
-  "{place} says “{sample.span.text_in(desk.passage)}”{others}. Check that it’s the same group."
+  others = if average.suggestion is :guess_among_several(_) {
+    ", but the passage states other sizes too"
+  } else {
+    ""
+  }
+
+  "{place} says “{stated.span.text_in(desk.passage)}”{others}. Check that it’s the same group."
 }

@@ -1,5 +1,5 @@
-// Finds the sample size that's printed with an average. Another group's could flag a sound one, so
-// where there's doubt this finds none.
+// Works out which of a sentence's stated sizes are near which of its averages. What to make of that
+// is left to suggested_sizes.stet.
 import ./cursor { Cursor }
 import ./finding { Found, StatedSize }
 import ./lists
@@ -9,56 +9,112 @@ import ./units
 import ./vocabulary/summary_words
 
 // A run of a sentence's tokens.
-data Run { start: Size, end: Size }
+pub data Run { start: Size, end: Size }
 
 fn run_of(span: Span, sentence: [Token]) -> Run {
   Run { start: position_of(span.start, sentence), end: position_of(span.end, sentence) }
 }
 
+pub type Layout {
+  sentence: [Token],
+  sizes: [StatedSize],
+  // The innermost pair of brackets around each token.
+  brackets: List<Run?>,
+  // The offsets at which brackets and semicolons cut the sentence into clauses.
+  cuts: List<Size>,
+}
+
+// Brackets that hold more tokens than this are taken to have lost a half.
+const max_bracketed = 200
+
+pub fn Layout.new(sentence: [Token], sizes: [StatedSize]) -> Layout {
+  var brackets: List<Run?> = List.filled(sentence.size, none)
+  var opened = List<Size>(), cuts = List<Size>()
+  for at, token in sentence {
+    match token.kind {
+      :open => {
+        opened.push(at)
+
+        // The brackets in "3.47 (n = 28)" belong with the number before them.
+        if sentence.get(at - 1)?.kind is not some(:number(_)) { cuts.push(token.span.start) }
+      }
+      :close => {
+        cuts.push(token.span.start)
+        start = opened.pop() else continue
+        if at - start > max_bracketed { continue }
+        for inside in start..at {
+          if brackets[inside] is none { brackets[inside] = Run { start, end: at } }
+        }
+      }
+      :mark(';') => cuts.push(token.span.start)
+      else => {}
+    }
+  }
+
+  Layout { sentence, sizes, brackets, cuts }
+}
+
+// The size that's nearest to an average, whoever's it is. That's one in the average's own words, or
+// else the nearest in its clause, the one before it, or the one after.
+pub fn Layout.nearest_to(self, average: Span) -> StatedSize? {
+  next = @sizes.partition_point(stated => stated.span.start < average.start)
+  before = @sizes.get(next - 1) else return @sizes.get(next)
+  after = @sizes.get(next) else return before
+  if after.span.start < average.end { return after }
+
+  clause = @clause_of(average)
+  is_after_nearer = after.span.start - average.end < average.start - before.span.end
+  if @clause_of(after.span) == clause and (is_after_nearer or @clause_of(before.span) != clause) {
+    after
+  } else {
+    before
+  }
+}
+
+fn Layout.clause_of(self, span: Span) -> Int { @cuts.partition_point(cut => cut < span.start) }
+
+// A size that's printed with the average whose `index` among the results this is. `is_in_words` is
+// true of "the mean rating (n = 20) was", and `brackets` are those around the size.
+pub data Placed { index: Size, stated: StatedSize, words: Run, is_in_words: Bool, brackets: Run? }
+
 // An average, its `index` among the results, and where the figures that follow it end.
 data Holder { index: Size, words: Run, figures_end: Size }
 
-// A size that goes with an average. A firm one, such as "n = 21", outranks a count such as "12
-// women". One that isn't clear, as in "n = 21 and 20", can still be another's rival.
-data Candidate { sample: StatedSize, is_firm: Bool, is_clear: Bool }
-
-// Gives each average among a sentence's results its own size, if it has one among those `stated`.
-pub fn fill_in(edit results: List<Found>, sentence: [Token], stated: [StatedSize]) {
-  if stated.is_empty() { return }
-  holders = holders_of(results, sentence)
-  brackets = brackets_of(sentence)
-  var candidates = Map<Size, List<Candidate>>(), last_led: Int? = none
-  for sample in stated {
-    size = run_of(sample.span, sentence)
+// The sizes that are printed with an average: in its words, among the figures that follow it, or in
+// its brackets. None is given to two averages.
+pub fn Layout.printed_with_averages(self, results: [Found]) -> List<Placed> {
+  holders = holders_of(results, @sentence)
+  var placed = List<Placed>(), last_led: Int? = none
+  for stated in @sizes {
+    size = run_of(stated.span, @sentence)
+    brackets = @brackets[size.start]
     next = holders.partition_point(holder => holder.words.start < size.start)
     last = holders.get(next - 1)
     is_in_words = last is some(holder) and size.start < holder.words.end
 
     // The N of "χ²(1, N = 41)" is the test's.
-    if not is_in_words and is_in_result(sample.span, results) { continue }
+    if not is_in_words and is_in_result(stated.span, results) { continue }
 
-    follows =
-      last is some(holder) and size.start < holder.figures_end and not begins_clause(size, sentence)
-    leads = holders.get(next) is some(holder) and comes_just_before(size, holder.words, sentence)
+    follows = last is some(holder)
+      and size.start < holder.figures_end
+      and not begins_clause(size, @sentence)
+    leads = holders.get(next) is some(holder) and comes_just_before(size, holder.words, @sentence)
 
     // In "n = 20, M = 3.4, n = 22, M = 2.9" the 22 does both, and goes the way that the 20 did.
     owner = if is_in_words or (follows and not (leads and last_led == next - 1)) {
       next - 1
     } else if leads {
       last_led = next
-      if brackets[size.start] is none { continue }
+      if brackets is none { continue }
       next
     } else {
-      sole_holder(size, brackets[size.start] else continue, holders, sentence) else continue
+      sole_holder(size, brackets else continue, holders, @sentence) else continue
     }
 
-    candidates.get_or_insert(holders[owner].index, [])
-      .push(candidate_for(sample, sentence, is_in_words, brackets[size.start]))
+    placed.push(Placed { index: holders[owner].index, stated, words: size, is_in_words, brackets })
   }
 
-  for index, found in candidates {
-    if edit results[index].subject is :average(average) { average.sample = undisputed(found) }
-  }
+  placed
 }
 
 fn is_in_result(span: Span, results: [Found]) -> Bool {
@@ -66,54 +122,12 @@ fn is_in_result(span: Span, results: [Found]) -> Bool {
   next > 0 and results[next - 1].span.has(span.start)
 }
 
-fn candidate_for(
-  sample: StatedSize,
-  sentence: [Token],
-  is_in_words: Bool,
-  brackets: Run?,
-) -> Candidate {
-  size = run_of(sample.span, sentence)
-  (from, to) =
-    (Cursor { tokens: sentence, at: size.start }, Cursor { tokens: sentence, at: size.end })
-  if from.sees_word(["n"]) {
-    return Candidate {
-      sample,
-      is_firm: not to.sees_word(stated_sizes.people_words),
-      is_clear: not stated_sizes.sees_another(to),
-    }
-  }
-
-  // These aren't its size: "after excluding 3 participants", "3 participants left", "COVID-19
-  // patients", and the second of "21 participants (12 women".
-  begins_well = from.peek(ahead: -1) is :open | :mark(',' | ';' | ':')
-    or from.sees_word(["all", "among", "for", "from", "in", "of", "on", "the"], ahead: -1)
-  is_subgroup = brackets is some(run) and stated_sizes.ends_count(Cursor { ..from, at: run.start })
-  is_clear = begins_well and not is_subgroup and (is_in_words or ends_figure(to))
-  Candidate { sample, is_firm: is_in_words and is_clear, is_clear }
-}
-
-fn undisputed(candidates: [Candidate]) -> StatedSize? {
-  has_firm = candidates.any(candidate => candidate.is_firm)
-  rivals = candidates.filter(candidate => candidate.is_firm == has_firm)
-  clear = try rivals.first_where(candidate => candidate.is_clear)
-  if rivals.all(rival => rival.sample.sample_size == clear.sample.sample_size) {
-    clear.sample
-  } else {
-    none
-  }
-}
-
-fn ends_figure(cursor: Cursor) -> Bool {
-  cursor.peek() is not :word(_) | :open
-    or cursor.sees_word(["and", "per", "versus", "vs"])
-    or cursor.tokens[cursor.at].gap == :line
-}
-
 // Whether the size begins something new, as in "; n = 22, M = 2.9" or "; n = 22 men had".
 fn begins_clause(size: Run, sentence: [Token]) -> Bool {
   after = Cursor { tokens: sentence, at: size.end }
   is_before_average = after.peek() is :mark(',') and after.sees_word(["m", "mean"], ahead: 1)
-  sentence[size.start - 1].kind is :mark(';') and (is_before_average or not ends_figure(after))
+  sentence[size.start - 1].kind is :mark(';')
+    and (is_before_average or not stated_sizes.ends_figure(after))
 }
 
 fn comes_just_before(size: Run, average: Run, sentence: [Token]) -> Bool {
@@ -136,25 +150,6 @@ fn sole_holder(size: Run, brackets: Run, holders: [Holder], sentence: [Token]) -
   }
 
   none
-}
-
-// Brackets that hold more tokens than this are taken to have lost a half.
-const max_bracketed = 200
-
-// The innermost pair of brackets around each token.
-fn brackets_of(sentence: [Token]) -> List<Run?> {
-  var around: List<Run?> = List.filled(sentence.size, none), opened = List<Size>()
-  for end, token in sentence {
-    if token.kind is :open { opened.push(end) }
-    if token.kind is not :close { continue }
-    start = opened.pop() else continue
-    if end - start > max_bracketed { continue }
-    for at in start..end {
-      if around[at] is none { around[at] = Run { start, end } }
-    }
-  }
-
-  around
 }
 
 fn holders_of(results: [Found], sentence: [Token]) -> List<Holder> {
