@@ -1,13 +1,7 @@
-import ./helpers { statuses_in }
-import ./review { Notes, Status, results_in }
+import ./helpers { answering, statuses_in }
+import ./identities { results_in }
+import ./review { Status }
 import ./wording/queries
-
-// Gives the answer to the passage's first result.
-fn answering(passage: Str, choice: Choice) -> Notes {
-  var notes = Notes {}
-  notes.choices[results_in(passage)[0].identity] = choice
-  notes
-}
 
 fn status(
   passage: Str,
@@ -97,16 +91,6 @@ test "a “pholm” is checked once its method is given" {
   expect status(passage, :up_to_bonferroni, m: "3") == :consistent
   expect statuses_in("It rose, t(28) = 2.20, p = .036, pbonf = .109.")
     == [Status.consistent, :unchecked]
-}
-
-test "an answer follows its test through an edit, and goes to no other" {
-  passage = "Cats won, t(39) = 2.70, p = .031."
-  var notes = answering(passage, Choice { method: :bonferroni, comparisons: "3" })
-  longer = "{passage.replace("Cats", "Dogs")} {passage}"
-  notes.keep_only(results_in(longer))
-  expect statuses_in(longer, notes: notes) == [Status.flagged, :consistent]
-  notes.keep_only(results_in(passage.replace("won", "lost")))
-  expect notes == Notes {}
 }
 
 test "a test that's waiting has no query, and one obtained another way has one only on request" {

@@ -2,7 +2,8 @@
 import storage
 import ./choices { Choice }
 import ./example { example }
-import ./review { Notes, Result, Status, results_in }
+import ./identities { Result, Version, results_in }
+import ./review { Notes, Status }
 import ./rules/ratings { Answer }
 import ./wording/queries
 
@@ -46,16 +47,12 @@ pub fn check_draft() {
 pub fn check_example() { check(example) }
 
 fn check(text: Str) {
-  (before, earlier) = (copy @passage, copy @results)
+  before = Version { passage: @passage, results: @results }
   @saved_passage.set(text)
   @filter = none
   @open_number = none
-  present = @results
-  @saved_notes.change(it => {
-    it.follow_edit(before, earlier, text, present)
-    it.keep_only(present)
-  })
-
+  after = Version { passage: @passage, results: @results }
+  @saved_notes.change(it => it.follow_edit(before, after))
   drop_draft()
 }
 

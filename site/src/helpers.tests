@@ -1,6 +1,9 @@
 // What the tests that need no page share.
+import ./choices { Choice }
+import ./identities { results_in }
 import ./reading/passage { find_results }
-import ./review { Notes, Status, results_in }
+import ./review { Notes, Status }
+import ./rules/ratings { Answer }
 import ./rules/verdict { Test, Verdict }
 
 pub fn statuses_in(passage: Str, notes: Notes = Notes {}) -> List<Status> {
@@ -24,4 +27,19 @@ pub fn averages_in(passage: Str) -> List<Text> {
     :unreadable(obstacle) => "{obstacle.name}"
     :test(_) => "test"
   })
+}
+
+// Says Yes for the passage's first result.
+pub fn confirming_first(passage: Str) -> Notes {
+  first = results_in(passage)[0]
+  var notes = Notes {}
+  notes.answers[first.identity] = Answer { ..notes.answer_for(first), ratings: :whole }
+  notes
+}
+
+// Gives the answer to the passage's first result.
+pub fn answering(passage: Str, choice: Choice) -> Notes {
+  var notes = Notes {}
+  notes.choices[results_in(passage)[0].identity] = choice
+  notes
 }

@@ -2,7 +2,8 @@
 // p-values come from the model in areas.tests, and none of the rounding is the program's.
 import sim
 import ./choices { Choice, Method, TailCount }
-import ./review { Notes, Status, results_in }
+import ./identities { results_in }
+import ./review { Notes, Status }
 import ./rules/areas { true_p }
 import ./rules/distributions { Distribution }
 

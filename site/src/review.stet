@@ -1,9 +1,7 @@
 // Puts the results in a passage together with what the user has said about them.
 import json { Json }
 import ./choices { Choice }
-import ./reading/finding { Found, Subject }
-import ./reading/passage { find_results }
-import ./reading/tokens { Span }
+import ./identities { Followed, Result, Version, have_own_identities }
 import ./rules/ratings { Answer }
 import ./rules/verdict { Test }
 
@@ -14,20 +12,6 @@ pub table Status | label: Str {
   consistent     | "Consistent"
 }
 
-// `number` counts from 1. `context` stays the same while the result's own sentence does, and
-// `identity` also tells it from its copies.
-pub data Result {
-  key number: Int,
-  context: Text,
-  identity: Text,
-  span: Span,
-  sentence: Span,
-  subject: Subject,
-}
-
-// Whether the user can say how this result's p-value was obtained.
-pub fn Result.asks_method(self) -> Bool { @subject is :test(reported) and reported.p is not none }
-
 // What the user has said, by each result's identity.
 pub data Notes {
   answers: Map<Text, Answer> = Map(),
@@ -36,50 +20,6 @@ pub data Notes {
 }
 
 pub Notes is Json
-
-pub fn results_in(passage: Str) -> List<Result> {
-  // Everything that the reader finds is listed as it was found, under a number of its own.
-  claim result.size == find_results(passage).size
-  claim every at, item in result {
-    item.number == at + 1
-      and Found { span: item.span, sentence: item.sentence, subject: item.subject }
-        == find_results(passage)[at]
-  }
-
-  all_found = find_results(passage)
-  contexts = all_found.map(found => context_of(found, passage))
-  var totals = Map<Text, Int>(), seen = Map<Text, Int>(), results = List<Result>()
-  for context in contexts { totals.get_or_insert(context, 0) += 1 }
-
-  // If one of two identical sentences is deleted, the other mustn't inherit its answers.
-  for at, found in all_found {
-    context = contexts[at]
-    edit copies = seen.get_or_insert(context, 0)
-    copies += 1
-    identity = "{context} ({copies} of {totals.get_or_insert(context, 0)})"
-    results.push(Result {
-      number: at + 1,
-      context,
-      identity,
-      span: found.span,
-      sentence: found.sentence,
-      subject: found.subject,
-    })
-  }
-
-  results
-}
-
-// A pasted table can be one enormous sentence, so only this much on each side of a result counts.
-const context_bytes = 200
-
-fn context_of(found: Found, passage: Str) -> Text {
-  before = passage[found.sentence.start..found.span.start].last_bytes(context_bytes)
-  after = passage[found.span.end..found.sentence.end].first_bytes(context_bytes)
-  sample_size = if found.subject is :average(average) { average.suggested_size() else 0 } else { 0 }
-
-  "{before}«{found.span.text_in(passage)}»{after} n = {sample_size}"
-}
 
 // The user's answer, or else an unconfirmed one with the sample size that the passage suggests.
 pub fn Notes.answer_for(self, result: Result) -> Answer {
@@ -125,12 +65,6 @@ pub fn Notes.would_confirm(self, item: Result) -> Bool {
   }
 
   @is_unanswered(item) and @doubt_about(item) is none
-}
-
-spec fn have_own_identities(results: [Result]) -> Bool {
-  every later in 0..results.size {
-    every earlier in 0..later { results[earlier].identity != results[later].identity }
-  }
 }
 
 // Says Yes for each unanswered average that isn't in doubt. Each keeps its own numbers.
@@ -222,11 +156,12 @@ pub fn Notes.answered(self, item: Result, reported: Test) -> Test {
   @choice_for(item).applied_to(reported)
 }
 
-// Gives a method and its m to the tests that have these identities. An ε is its own test's alone.
-pub fn Notes.share(edit self, given: Choice, identities: [Text]) {
+// Gives a method and its m to the tests whose identities are `ticked`. An ε is its own test's
+// alone.
+pub fn Notes.share(edit self, given: Choice, ticked: [Text]) {
   claim identical(self, Notes { ..old self, choices: @choices })
   claim every identity: Text {
-    if given.method != :sphericity and identities.has(identity) {
+    if given.method != :sphericity and ticked.has(identity) {
       before = (old @choices).get(identity) else Choice {}
       @choices.get(identity)
         == Choice { ..before, method: given.method, comparisons: given.comparisons }
@@ -236,7 +171,7 @@ pub fn Notes.share(edit self, given: Choice, identities: [Text]) {
   }
 
   if given.method == :sphericity { return }
-  for identity in identities {
+  for identity in ticked {
     own = @choices.get(identity) else Choice {}
     @choices[identity] = Choice { ..own, method: given.method, comparisons: given.comparisons }
   }
@@ -288,38 +223,19 @@ pub proof fn only_its_own_answer_counts(before: Notes, after: Notes, item: Resul
   claim before.status_of(item) == after.status_of(item)
 }
 
-// A result's identity counts its copies, so an edit to another sentence can change it. This moves
-// what was said of each such result, if it's plainly before or after all that was edited.
-pub fn Notes.follow_edit(edit self, before: Str, earlier: [Result], after: Str, results: [Result]) {
-  same_start = before.bytes.common_prefix(after.bytes).size
-  same_end = before.bytes.reversed().common_prefix(after.bytes.reversed()).size
+// Keeps what was said of each result that's still in the passage, and forgets the rest.
+pub fn Notes.follow_edit(edit self, before: Version, after: Version) {
+  followed = identities.follow(before, after)
+  @answers = carried_over(@answers, followed)
+  @choices = carried_over(@choices, followed)
+  @is_queried = carried_over(@is_queried, followed)
+}
 
-  // Where the two overlap, as when one of two copies is deleted, the edit could be anywhere.
-  shorter = min(before.size, after.size)
-  (head, tail) = (min(same_start, shorter - same_end), min(same_end, shorter - same_start))
-
-  by_start = Map.of(earlier, item => (Int(item.span.start), item.number))
-  said = copy self
-  for item in results {
-    is_in_head = item.sentence.end <= head
-    if not is_in_head and item.sentence.start < after.size - tail { continue }
-    shift = if is_in_head { 0 } else { before.size - after.size }
-    was = earlier[(by_start.get(item.span.start + shift) else continue) - 1]
-    if was.context != item.context { continue }
-    put(edit @answers, item.identity, said.answers.get(was.identity))
-    put(edit @choices, item.identity, said.choices.get(was.identity))
-    put(edit @is_queried, item.identity, said.is_queried.get(was.identity))
+fn carried_over<T: Copy>(said: Map<Text, T>, followed: [Followed]) -> Map<Text, T> {
+  var kept = Map<Text, T>()
+  for identity in followed {
+    if said.get(identity.was) is some(given) { kept[identity.now] = given }
   }
-}
 
-fn put<T>(edit said: Map<Text, T>, identity: Str, take value: T?) {
-  if take value is some(given) { said[identity] = given } else { _ = said.swap_remove(identity) }
-}
-
-// Forgets what was said about results that are no longer in the passage.
-pub fn Notes.keep_only(edit self, results: [Result]) {
-  present = Set.of(results.map(result => result.identity))
-  @answers.retain((identity, _) => present.has(identity))
-  @choices.retain((identity, _) => present.has(identity))
-  @is_queried.retain((identity, _) => present.has(identity))
+  kept
 }

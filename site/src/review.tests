@@ -1,52 +1,12 @@
 import sim
-import ./helpers { statuses_in }
+import ./helpers { confirming_first, statuses_in }
+import ./identities { results_in }
 import ./rules/distributions { Distribution }
 
-fn confirming_first(passage: Str) -> Notes {
-  first = results_in(passage)[0]
-  var notes = Notes {}
-  notes.answers[first.identity] = Answer { ..notes.answer_for(first), ratings: :whole }
-  notes
-}
-
-const cats = "Cats scored well (M = 5.19, n = 28)."
-
 test "an impossible average waits until it's confirmed" {
+  cats = "Cats scored well (M = 5.19, n = 28)."
   expect statuses_in(cats) == [Status.waiting]
   expect statuses_in(cats, notes: confirming_first(cats)) == [Status.flagged]
-}
-
-test "a confirmation follows its sentence through an edit, and goes to no other" {
-  notes = confirming_first(cats)
-  expect statuses_in("Dogs were slow (M = 5.19, n = 28). {cats}", notes: notes)
-    == [Status.waiting, :flagged]
-  expect statuses_in(cats.replace("5.19", "5.18"), notes: notes) == [Status.waiting]
-  expect statuses_in("{cats} {cats}", notes: confirming_first("{cats} {cats}"))
-    == [Status.flagged, :waiting]
-  expect statuses_in(cats, notes: confirming_first("{cats} {cats}")) == [Status.waiting]
-}
-
-test "a confirmation is lost if the words on either side of its average change" {
-  passage = "Cats scored 5.19 (SD = 1.20) for grace, n = 28."
-  edited = each(passage.replace("Cats", "Dogs"), passage.replace("grace", "speed"))
-  expect statuses_in(passage, notes: confirming_first(passage)) == [Status.flagged]
-  expect statuses_in(edited, notes: confirming_first(passage)) == [Status.waiting]
-}
-
-test "a new sample size in an earlier sentence needs a new confirmation" {
-  passage = "We had 28 participants. They scored well (M = 5.19)."
-  expect statuses_in(passage.replace("28", "27"), notes: confirming_first(passage))
-    == [Status.waiting]
-}
-
-test "answers about results that have gone are forgotten" {
-  var notes = confirming_first(cats)
-  notes.is_queried[results_in(cats)[0].identity] = false
-  before = copy notes
-  notes.keep_only(results_in(cats))
-  expect notes == before
-  notes.keep_only(results_in("Nothing here."))
-  expect notes == Notes {}
 }
 
 // Both are true of t = −2.47, whose one-tailed p-value is .99 if a rise was predicted.
@@ -139,13 +99,6 @@ test "an honest test passes however it's rounded, and a p-value that's far off d
     mistaken = "{heading} = {size.to_fixed(4)}, p = {(p + 0.02).to_fixed(3)}"
     expect statuses_in("{honest}; {mistaken}") == [Status.consistent, :flagged]
   }
-}
-
-const twins: List<Text> = ["M = 5.19", "M = 5.19 (1 of 1)", "p = .03", ". It was ", "\n\n", " "]
-
-test "no two results share an identity, and so an answer or a tick" (picks: List<u8>) {
-  results = results_in(picks.map(pick => twins[pick % twins.size]).join(" "))
-  expect Set.of(results.map(result => result.identity)).size == results.size
 }
 
 // 3.47 is possible for 19 ratings or 60, and not for 20. A test and a percentage stand between.

@@ -1,6 +1,7 @@
 import test_tabs { css }
 import ../helpers { averages_in, statuses_in }
-import ../review { Notes, Status, results_in }
+import ../identities { results_in }
+import ../review { Notes, Status }
 import ../steps {
   all_whole, listed_queries, offer, open_with, press_for, statuses, type_for, why_left,
 }

@@ -195,14 +195,6 @@ test "answers outlast mending the heading above, and then the next sentence" {
   }
 }
 
-test "an answer outlasts mending another sentence into a copy of its own" {
-  passage =
-    "Study 1\nLiking was high (M = 3.47, n = 20).\nStudy 2\nLiking was hgih (M = 3.47, n = 20)."
-  tab = open_confirmed(passage)
-  change_text(tab, passage.replace("hgih", "high"))
-  expect statuses(tab) == ["Flagged", "To confirm"]
-}
-
 test "the page gives each reason for leaving an average, even with no button to offer" {
   tab = open_with("We tested 21 participants (12 women, Mage = 21.34). Liking was high (M = 3.48).")
   expect why_left(tab).size == 2 and not tab.is_visible(all_whole)

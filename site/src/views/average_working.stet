@@ -2,8 +2,8 @@
 import ../desk
 import ../drawing/number_lines { RulerLine }
 import ../drawing/scales
+import ../identities { Result }
 import ../reading/finding { Average }
-import ../review { Result }
 import ../rules/ratings { Ratings }
 import ../wording/working { average_conclusion, average_steps }
 import ./panel { Conclusion, Steps }

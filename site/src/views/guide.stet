@@ -1,7 +1,8 @@
 import ../drawing/number_lines { ComparisonLine }
 import ../drawing/scales
 import ../drawing/tail_figure { TailFigure }
-import ../review { Status, results_in }
+import ../identities { results_in }
+import ../review { Status }
 import ../wording/figures
 
 const specimen = "t(54) = 1.79, p = .03"

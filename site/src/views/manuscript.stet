@@ -2,7 +2,7 @@
 import icons { Icon }
 import widgets/dialog
 import ../desk
-import ../review { Result }
+import ../identities { Result }
 
 action start_over() {
   skip if running

@@ -1,7 +1,7 @@
 // Asks how a test's p-value was obtained.
-import ../choices { Method, TailCount }
+import ../choices { TailCount }
 import ../desk
-import ../review { Result }
+import ../identities { Result }
 import ../rules/verdict { Test }
 import ./sharing { Sharing }
 

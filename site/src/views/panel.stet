@@ -4,7 +4,7 @@ import ../desk
 import ../drawing/number_lines { ComparisonLine }
 import ../drawing/scales
 import ../drawing/tail_figure { TailFigure }
-import ../review { Result }
+import ../identities { Result }
 import ../rules/verdict { Test }
 import ../wording/queries
 import ../wording/working { Step }

@@ -2,7 +2,8 @@
 import fields
 import extra/data_table
 import ../desk
-import ../review { Result, Status }
+import ../identities { Result }
+import ../review { Status }
 import ../wording/queries
 import ../wording/summary { summary_of }
 import ./all_ratings { AllRatings }

@@ -3,7 +3,8 @@ import fields
 import extra/data_table
 import widgets/toasts
 import ../desk
-import ../review { Result, Status }
+import ../identities { Result }
+import ../review { Status }
 import ../wording/queries
 import ./badge { Badge }
 import ./results { rows_on_a_page }

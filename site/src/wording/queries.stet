@@ -2,8 +2,9 @@
 // that anything is an error.
 import unicode
 import ../choices { Method }
+import ../identities { Result }
 import ../reading/finding { Obstacle }
-import ../review { Notes, Result }
+import ../review { Notes }
 import ../rules/averages { Mean, fitting_totals }
 import ../rules/ratings { Answer }
 import ../rules/verdict { Test }

@@ -1,4 +1,4 @@
-import ../review { results_in }
+import ../identities { results_in }
 
 fn queries_about(passage: Str, notes: Notes = Notes {}) -> List<Text> {
   wanted(results_in(passage), notes, passage).map(query => query.text)
