@@ -1,9 +1,10 @@
 // The page's state, and the only functions that change it.
 import storage
+import ./answers { Notes }
 import ./choices { Choice }
 import ./example { example }
 import ./identities { Result, Version, results_in }
-import ./review { Notes, Status }
+import ./review { Status }
 import ./rules/ratings { Answer }
 import ./wording/queries
 
@@ -30,7 +31,7 @@ pub var filter: Status? = none
 pub live results = results_in(@passage)
 pub live open_result = @results.first_where(result => result.number == @open_number)
 pub live wanted_queries = queries.wanted(@results, @notes, @passage)
-live statuses = @results.map(result => @notes.status_of(result))
+live statuses = @results.map(result => review.status_of(result, @notes))
 
 pub fn status_of(result: Result) -> Status { @statuses.get(result.number - 1) else :unchecked }
 

@@ -1,13 +1,14 @@
 // What the tests that need no page share.
+import ./answers { Notes }
 import ./choices { Choice }
 import ./identities { results_in }
 import ./reading/passage { find_results }
-import ./review { Notes, Status }
+import ./review { Status, status_of }
 import ./rules/ratings { Answer }
 import ./rules/verdict { Test, Verdict }
 
 pub fn statuses_in(passage: Str, notes: Notes = Notes {}) -> List<Status> {
-  results_in(passage).map(result => notes.status_of(result))
+  results_in(passage).map(result => status_of(result, notes))
 }
 
 pub fn tests_in(passage: Str) -> List<Test> {

@@ -1,9 +1,10 @@
 // Draws a study's true values, writes them up as an author would, and checks the sentence. The
 // p-values come from the model in areas.tests, and none of the rounding is the program's.
 import sim
+import ./answers { Notes }
 import ./choices { Choice, Method, TailCount }
 import ./identities { results_in }
-import ./review { Notes, Status }
+import ./review { Status, status_of }
 import ./rules/areas { true_p }
 import ./rules/distributions { Distribution }
 
@@ -74,7 +75,7 @@ fn Study.status(self, statistic: Str, p: Str, remark: Str = "", choice: Choice? 
   [result] = results_in(passage) else panic("there isn't one result in: {passage}")
   var notes = Notes {}
   if choice is some(given) { notes.choices[result.identity] = given }
-  notes.status_of(result)
+  status_of(result, notes)
 }
 
 // A size from 0 to 8 or so, which only a t may have with a minus sign.

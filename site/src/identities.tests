@@ -1,7 +1,8 @@
 import test_tabs { css }
+import ./answers { Notes }
 import ./choices { Choice }
 import ./helpers { answering, confirming_first, statuses_in }
-import ./review { Notes, Status }
+import ./review { Status }
 import ./steps {
   change_text, choose, listed_queries, open_confirmed, open_first, open_with, press_for, statuses,
 }

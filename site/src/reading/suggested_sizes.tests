@@ -1,8 +1,8 @@
 import sim
 import test_tabs { css }
+import ../answers { Notes }
 import ../helpers { averages_in }
 import ../identities { results_in }
-import ../review { Notes }
 import ../steps {
   all_whole, listed_queries, offer, open_confirmed, open_with, status, statuses, type_for, why_left,
 }

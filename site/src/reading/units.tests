@@ -1,7 +1,8 @@
 import test_tabs { css }
+import ../answers { Notes }
 import ../helpers { averages_in, statuses_in }
 import ../identities { results_in }
-import ../review { Notes, Status }
+import ../review { Status }
 import ../steps {
   all_whole, listed_queries, offer, open_with, press_for, statuses, type_for, why_left,
 }

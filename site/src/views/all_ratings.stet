@@ -1,6 +1,6 @@
 // Confirms the unanswered averages at once, or takes that back, and says why any are left.
+import ../answers { Doubt }
 import ../desk
-import ../review { Doubt }
 import ../wording/summary { left_out }
 
 pub view AllRatings() {

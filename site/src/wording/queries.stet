@@ -1,10 +1,11 @@
 // Neutral questions for the authors. They say what was printed and what was calculated, and never
 // that anything is an error.
 import unicode
+import ../answers { Notes }
 import ../choices { Method }
 import ../identities { Result }
 import ../reading/finding { Obstacle }
-import ../review { Notes }
+import ../review { status_of }
 import ../rules/averages { Mean, fitting_totals }
 import ../rules/ratings { Answer }
 import ../rules/verdict { Test }
@@ -14,7 +15,7 @@ pub data Query { key number: Int, text: Text }
 
 // A flagged result is queried unless the user says not to, and an unchecked one only if they ask.
 pub fn is_wanted(result: Result, notes: Notes) -> Bool {
-  notes.is_queried.get(result.identity) else (notes.status_of(result) == :flagged)
+  notes.is_queried.get(result.identity) else (status_of(result, notes) == :flagged)
 }
 
 // The page has no question about another kind of test, or about an average that it can't check.
@@ -24,7 +25,7 @@ spec fn can_be_asked_about(item: Result) -> Bool {
 
 spec fn is_due(item: Result, notes: Notes) -> Bool {
   choice = notes.is_queried.get(item.identity)
-  match notes.status_of(item) {
+  match status_of(item, notes) {
     :flagged => choice is not some(false)
     :unchecked => choice is some(true) and can_be_asked_about(item)
     :consistent | :waiting => false
@@ -42,7 +43,7 @@ pub fn wanted(results: [Result], notes: Notes, passage: Str) -> List<Query> {
     any item in results {
       item.number == query.number
         and about(item, notes, passage) == query.text
-        and notes.status_of(item) is :flagged | :unchecked
+        and status_of(item, notes) is :flagged | :unchecked
     }
   }
 
@@ -67,7 +68,7 @@ pub fn letter(queries: [Query]) -> Text {
 
 // Returns none if there's nothing to ask about this result.
 pub fn about(item: Result, notes: Notes, passage: Str) -> Text? {
-  claim (result is not none) == match notes.status_of(item) {
+  claim (result is not none) == match status_of(item, notes) {
     :flagged => true
     :unchecked => can_be_asked_about(item)
     :consistent | :waiting => false
@@ -88,7 +89,7 @@ pub proof fn as_if_confirmed_singly(together: Notes, singly: Notes, item: Result
   require singly.answer_for(item) == Answer { ..together.answer_for(item), is_said_of_all: false }
   require singly.is_queried == together.is_queried
 
-  claim together.status_of(item) == singly.status_of(item)
+  claim status_of(item, together) == status_of(item, singly)
   claim is_due(item, together) == is_due(item, singly)
 }
 
@@ -98,7 +99,7 @@ pub proof fn answers_reach_only_averages(before: Notes, after: Notes, item: Resu
   require item.subject is not :average(_)
   require identical(after, Notes { ..before, answers: after.answers })
 
-  claim before.status_of(item) == after.status_of(item)
+  claim status_of(item, before) == status_of(item, after)
   claim is_due(item, before) == is_due(item, after)
 }
 

@@ -1,8 +1,8 @@
 // A few words about each result, for the table.
+import ../answers { Doubt, Notes }
 import ../choices { Method }
 import ../identities { Result }
 import ../reading/finding { Average, Obstacle }
-import ../review { Doubt, Notes }
 import ../rules/averages { is_always_possible }
 import ../rules/ratings { Answer }
 import ../rules/verdict { Test }

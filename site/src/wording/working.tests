@@ -1,8 +1,8 @@
 // What the working, the table and the query say of a test that has an answer. The ranges come from
 // mpmath.
+import ../answers { Notes }
 import ../choices { Choice }
 import ../identities { results_in }
-import ../review { Notes }
 import ./summary { summary_of }
 
 data Said { steps: List<Text>, remarks: List<Text>, row: Text, query: Text }
