@@ -45,8 +45,8 @@ test "any mix of single answers, confirming all and taking it back agrees with a
         match step {
           :yes(_) => answer.say(:whole)
           :no(_) => answer.say(:not_whole)
-          :blank_size(_) => answer.sample_size = none
-          else => answer.sample_size = 60
+          :blank_size(_) => answer.type_size(none)
+          else => answer.type_size(60)
         }
 
         notes.answers[item.identity] = answer

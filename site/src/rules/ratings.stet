@@ -28,6 +28,14 @@ pub fn Answer.say(edit self, ratings: Ratings) {
   @is_said_of_all = false
 }
 
+// Takes a sample size that the user has typed, which is none while it's blank or impossible.
+pub fn Answer.type_size(edit self, sample_size: SampleSize?) {
+  claim self == Answer { ..old self, sample_size, has_typed_size: true }
+
+  @sample_size = sample_size
+  @has_typed_size = true
+}
+
 pub type Verdict = unconfirmed | not_whole | needs_size | possible | impossible
 
 pub fn verdict(mean: Mean, answer: Answer) -> Verdict {

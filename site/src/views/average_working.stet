@@ -10,11 +10,12 @@ import ./panel { Conclusion, Steps }
 
 pub view AverageWorking(result: Result, average: Average) {
   var answer = desk.notes.answer_for(result)
+  var size_in_field = desk.notes.answer_for(result).sample_size
 
   fn save() { desk.answer(result, @answer) }
 
   fn save_size() {
-    @answer.has_typed_size = true
+    @answer.type_size(@size_in_field)
     save()
   }
 
@@ -31,7 +32,7 @@ pub view AverageWorking(result: Result, average: Average) {
         inputmode="numeric"
         aria-label="Sample size"
         aria-describedby="people-hint"
-        value={edit @answer.sample_size}
+        value={edit @size_in_field}
         on.input={save_size()}
       />
       <small id="people-hint">{source_of_size(result, average)}</small>
