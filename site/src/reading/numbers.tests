@@ -1,4 +1,6 @@
 import unicode
+import ../helpers { statuses_in }
+import ../review { Status }
 import ./passage { find_results }
 
 fn parts(text: Str) -> (Int, Int)? {
@@ -42,6 +44,17 @@ test "a number stands for the value that it was rounded from, and for none over 
   }
 }
 
+test "a number that pasting has damaged is neither flagged nor passed" {
+  passage = each(
+    "t(28) = 2.20, p = 3.6 · 10−2",
+    "t(28) = 2.20, p = 3.6 E-02",
+    "χ2(1) = 1’234.5, p < .001",
+    "t(28) ¼ 2:70, p ¼ 0:92",
+    "t(28) = 0.50, p < 05",
+  )
+  expect statuses_in(passage) == [Status.unchecked]
+}
+
 // Every ASCII, Latin-1, punctuation or mathematical character that isn't a letter, a digit or one
 // with a meaning of its own beside a number.
 fn stray_marks() -> List<Char> {
@@ -81,6 +94,12 @@ test "whatever stands for a point or a times sign, a number is read in full or n
   passages = stray_marks().map(mark => form.replace("#", "{mark}"))
   expect passages.filter(passage => values_in(passage) is [_, ..] and values_in(passage) != values)
     == []
+}
+
+test "a decimal comma before three digits isn't taken to mark thousands" {
+  passage =
+    each("t(28) = 2,201, p = .036", "F(1,450, 40,600) = 5.20, p = .017", "M = 3,471, n = 28")
+  expect statuses_in(passage) == [Status.unchecked]
 }
 
 type Whole = Int where 0 <= it <= 1_200

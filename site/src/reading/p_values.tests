@@ -1,5 +1,6 @@
 // A statistic has to get its own p-value or none, however the things around it are joined on. In
 // these sentences its own is always .036.
+import ../helpers { statuses_in }
 import ./passage { find_results }
 
 const statistics: List<Text> = [
@@ -79,4 +80,19 @@ test "an average after a statistic is listed, and an effect size's error isn't o
   }
 
   expect paired_in("{statistic}, d = 0.81 ± 0.20, p = .036") == ".036"
+}
+
+test "a sound test isn't flagged for a number that belongs to something else" {
+  passage = each(
+    "F(1, 28) = 4.84, η²_p = .15 (p = .036).",
+    "F(2, 57) = 9.16, R² = .24, β = .31, p = .012.",
+    "F(2, 57) = 1.16\n* p < .05, ** p < .01",
+    "t(28) = 2.20 to 3.10, p = .004",
+    "t(28) = 2.20 vs. t(30) = 3.10, p = .036 vs. .004",
+  )
+  expect not statuses_in(passage).has(:flagged)
+}
+
+test "an average between a statistic and its p-value is listed" {
+  expect statuses_in("t(28) = 2.20 (3.47 ± 1.20), p = .036").has(:waiting)
 }

@@ -1,4 +1,6 @@
 import sim
+import ../helpers { statuses_in }
+import ../review { Status }
 import ../rules/verdict { Test }
 
 // What was read, in a plain form that's easy to compare.
@@ -217,4 +219,13 @@ test "a letter is read as a t or an F unless it's squared, or is the T of anothe
       }
     }
   }
+}
+
+test "a result isn't recomputed as a test that it only looks like" {
+  passage = each(
+    "A Wilcoxon test showed a rise, T(20) = 52, p = .048.",
+    "t²(28) = 4.84, p = .036",
+    "χ2(84, 2) = 7.52, p = .023",
+  )
+  expect statuses_in(passage) == [Status.unchecked]
 }

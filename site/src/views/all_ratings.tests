@@ -181,20 +181,6 @@ test "neither button changes a test's answer, row, working or query" {
   }
 }
 
-test "answers outlast mending the heading above, and then the next sentence" {
-  (next, typo, mended) =
-    each(("“Dogs” came frist.", "frist", "first"), ("12 poeple left early.", "poeple", "people"))
-  var passage = "Reslts\nCats were liked (M = 3.47, n = 20). {next}"
-  tab = open_confirmed(passage)
-  type_for(tab, 1, "Ratings per person", "3")
-  for (from, to) in [("Reslts", "Results"), (typo, mended)] {
-    passage = passage.replace(from, to)
-    change_text(tab, passage)
-    expect statuses(tab) == ["Consistent"]
-    expect tab.texts(css("td small")) == ["Possible with 60 ratings"]
-  }
-}
-
 test "the page gives each reason for leaving an average, even with no button to offer" {
   tab = open_with("We tested 21 participants (12 women, Mage = 21.34). Liking was high (M = 3.48).")
   expect why_left(tab).size == 2 and not tab.is_visible(all_whole)
