@@ -110,7 +110,7 @@ fn listing(passage: Str) -> List<Text> {
   })
 }
 
-// The page used to pass over each of these.
+// A quotation mark, a damaged number or a lost bracket could hide each of these.
 test listing {
   "It said 't(28) = 2.20, p = .036'." => ["test: t(28) = 2.20, p = .036"]
   "r(58) = 0,31"                      => ["other_test: r(58) = 0,31"]
@@ -124,7 +124,7 @@ test listing {
   "n2 p-value = .03"                  => ["lone_p: p-value = .03"]
 }
 
-test "a count, an effect size or a contraction still isn't listed" {
+test "a count, an effect size or a contraction isn't listed" {
   expect listing(each("the mean of 1,200 items", "n2 p = .12", "most don't (14)")).is_empty()
 }
 

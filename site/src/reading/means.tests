@@ -74,7 +74,7 @@ test "a description doesn't run on to a number that's something else" {
   expect averages_in(passage).is_empty()
 }
 
-test "the sign and the places are kept" {
+test "an average keeps its sign and its places" {
   :average(average) = find_results("M = −0.50")[0].subject else panic("not an average")
   expect average.mean == Mean { units: -50, places: 2 }
 }

@@ -190,7 +190,7 @@ test "an average whose size is a guess among several is left until I type one" w
   expect statuses(tab) == ["Consistent", "Flagged"] and why_left(tab).is_empty()
 }
 
-test "a guess is still suggested, and I can say Yes to it" with test_tabs {
+test "a guess among several sizes is still suggested, and I can say Yes to it" with test_tabs {
   tab = open_confirmed(mixed)
   tab.click(css("#result-1"))
   expect tab.value("Sample size") == "12"

@@ -10,7 +10,7 @@ const pets = "Cats were liked (M = 3.47, n = 20). Dogs were liked more (M = 4.15
 
 fn said(tab: BrowserTab) -> Text { tab.texts(css("#has-confirmed")).join("") }
 
-test "one press checks every average, and outlasts a reload and a mended typo" {
+test "confirming all checks every average, and outlasts a reload and a mended typo" {
   tab = open_with(pets)
   expect offer(tab) == "Confirms 3 averages"
   tab.click(all_whole)
@@ -29,7 +29,7 @@ fn confirm_all_and_amend() -> BrowserTab {
   tab
 }
 
-test "a later number or No affects its own average alone" {
+test "after confirming all, a typed number or a No affects its own average alone" {
   tab = confirm_all_and_amend()
   expect statuses(tab) == ["Consistent", "Consistent", "Unchecked", "Consistent"]
   expect listed_queries(tab).is_empty() and not tab.is_visible(all_whole)
@@ -37,7 +37,7 @@ test "a later number or No affects its own average alone" {
   expect tab.texts(css(".steps dd"))[2] == "208"
 }
 
-test "taking it back keeps a typed number and a No, after a reload too" {
+test "taking back the confirmation of all keeps a typed number and a No, after a reload too" {
   tab = confirm_all_and_amend()
   if each(false, true) { tab.reload() }
   expect said(tab) == "You confirmed whole numbers here for 2 averages."
@@ -49,7 +49,7 @@ test "taking it back keeps a typed number and a No, after a reload too" {
   expect tab.count(css("#working [aria-pressed=true]")) == 0
 }
 
-test "it goes by a size that was typed before, and an earlier Yes isn't taken back" {
+test "confirming all goes by a size that was typed before, and an earlier Yes isn't taken back" {
   tab = open_with(pets)
   press_for(tab, 2, "Yes, whole numbers")
   type_for(tab, 1, "Sample size", "19")
@@ -63,7 +63,7 @@ test "it goes by a size that was typed before, and an earlier Yes isn't taken ba
   expect statuses(tab) == ["To confirm", "Consistent", "To confirm", "Consistent"]
 }
 
-test "a later Yes isn't taken back, and an earlier No isn't overruled" {
+test "confirming all doesn't overrule an earlier No, and taking it back leaves a later Yes" {
   tab = open_with(pets)
   press_for(tab, 3, "No, or not sure")
   tab.click(all_whole)
@@ -73,7 +73,7 @@ test "a later Yes isn't taken back, and an earlier No isn't overruled" {
   expect statuses(tab) == ["Flagged", "To confirm", "Unchecked", "Consistent"]
 }
 
-test "an average with no sample size needs only that" {
+test "after confirming all, an average with no sample size needs only that" {
   tab = open_with("Liking was high (M = 5.19). Trust was low (M = 2.50, n = 10).")
   expect offer(tab) == "Confirms 2 averages"
   tab.click(all_whole)
@@ -92,7 +92,7 @@ fn sixty_items() -> Text {
   "{items.join(" ")} Recall rose, t(28) = 2.20, p = .036."
 }
 
-test "it reaches the averages on other pages, and those that the filter hides" {
+test "confirming all reaches the averages on other pages, and those that the filter hides" {
   set_time_limit(2m)
   tab = open_with(sixty_items())
   tab.click(each("1 Consistent", "Next page"))
@@ -102,7 +102,7 @@ test "it reaches the averages on other pages, and those that the filter hides" {
   expect listed_queries(tab).size == 60
 }
 
-test "it isn't offered for a percentage or a test" {
+test "confirming all isn't offered for a percentage or a test" {
   tab = open_with("The mean was 45.5%. Recall rose, t(28) = 2.20, p = .360.")
   expect statuses(tab) == ["Unchecked", "Flagged"] and not tab.is_visible(all_whole)
 }
@@ -164,7 +164,7 @@ fn tests_as_shown(tab: BrowserTab) -> List<Text> {
   shown
 }
 
-test "neither button changes a test's answer, row, working or query" {
+test "neither confirming all nor taking it back changes a test's answer, row, working or query" {
   tab = open_with(
     "Dogs won (M = 4.15, n = 20), t(28) = 2.20, p = .360. It rose, t(39) = 2.70, p = .031. It fell, t = 2.45, p = .018."
   )

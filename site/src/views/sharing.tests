@@ -35,7 +35,7 @@ test "one answer settles all the flagged tests, and outlasts a reload" {
   ]
 }
 
-test "a later change to one of them, or to its text, leaves the others alone" {
+test "changing one test's answer or text leaves the others that were given its method alone" {
   tab = share_with_flagged()
   type_for(tab, 1, "Number of comparisons", "6")
   [query] = listed_queries(tab) else panic("there should be one query")
@@ -55,7 +55,7 @@ test "a later change to one of them, or to its text, leaves the others alone" {
   expect tab.value("How was the p-value obtained?") == "as_stated"
 }
 
-test "the list has the other tests with p-values, and a ticked one keeps its tails" {
+test "a method can be given to the other tests with p-values, and a ticked one keeps its tails" {
   tab = open_first(
     "t(39) = 2.70, p = .031; M = 3.47; t(28) = 2.20, p = .054; t(9) = 1.1; r = .3, p = .2; χ²(2) = 7.52, p = .07"
   )
