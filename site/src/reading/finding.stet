@@ -9,7 +9,7 @@ pub type Obstacle =
   | unclear_df
   | unclear_number
   | negative
-  | summary
+  | several_tests
   | other_test
   | lone_p
   | unknown_form

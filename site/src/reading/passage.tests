@@ -146,13 +146,13 @@ test "doubtful degrees of freedom aren't guessed at" {
 test "other results are listed with the reason that they can't be checked" {
   expect readings("t = 2.20, p = .036") == ["no_df: t = 2.20, p = .036"]
   expect readings("F(1, 9) = −3.2, p = .1") == ["negative: F(1, 9) = −3.2, p = .1"]
-  expect readings("all Fs < 1.2, ps > .28") == ["summary: Fs < 1.2, ps > .28"]
+  expect readings("all Fs < 1.2, ps > .28") == ["several_tests: Fs < 1.2, ps > .28"]
   expect readings("r(58) = .31 and z = 2.1, p = .04")
     == ["other_test: r(58) = .31", "other_test: z = 2.1, p = .04"]
 }
 
 test "a p-value for several tests, or one that's a percentage, isn't checked" {
-  expect readings("t(28) = 2.20, p-values < .01") == ["summary: t(28) = 2.20, p-values < .01"]
+  expect readings("t(28) = 2.20, p-values < .01") == ["several_tests: t(28) = 2.20, p-values < .01"]
   expect readings("t(28) = 2.20, p < 5%") == ["unclear_number: t(28) = 2.20, p < 5"]
 }
 

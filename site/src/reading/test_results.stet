@@ -21,11 +21,11 @@ pub fn read_test(edit cursor: Cursor) -> Subject? {
     w: family == :chi_square,
   })
 
-  is_summary = is_plural or (has_p and cursor.sees_word(["ps", "values"], ahead: -1))
+  is_several = is_plural or (has_p and cursor.sees_word(["ps", "values"], ahead: -1))
   p: Reported? = if has_p { p_values.read(edit cursor) } else { none }
 
   if is_lookalike { return :unreadable(:other_test) }
-  if is_summary { return :unreadable(:summary) }
+  if is_several { return :unreadable(:several_tests) }
   if has_p and p is none { return :unreadable(:unclear_number) }
   value = statistic else return :unreadable(:unclear_number)
   if df is none { return :unreadable(:no_df) }

@@ -1,7 +1,7 @@
 // Confirms the unanswered averages at once, or takes that back, and says why any are left.
 import ../answers { Doubt }
 import ../desk
-import ../wording/summary { left_out }
+import ../wording/outcomes { left_out }
 
 pub view AllRatings() {
   live offered = desk.results.count(result => desk.notes.would_confirm(result))

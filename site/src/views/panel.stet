@@ -6,6 +6,7 @@ import ../drawing/scales
 import ../drawing/tail_figure { TailFigure }
 import ../identities { Result }
 import ../rules/verdict { Test }
+import ../wording/phrases
 import ../wording/queries
 import ../wording/working { Step }
 import ./average_working { AverageWorking }
@@ -34,7 +35,7 @@ pub view Working(result: Result) {
 }
 
 view Details(result: Result) {
-  <h2>{queries.quote(result, desk.passage)}</h2>
+  <h2>{phrases.quote(result, desk.passage)}</h2>
   match result.subject {
     :test(reported) => <TestWorking
       result={result}

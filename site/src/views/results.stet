@@ -4,12 +4,12 @@ import extra/data_table
 import ../desk
 import ../identities { Result }
 import ../review { Status }
-import ../wording/queries
-import ../wording/summary { summary_of }
+import ../wording/outcomes { outcome_of }
+import ../wording/phrases
 import ./all_ratings { AllRatings }
 import ./badge { Badge }
 
-pub data Row { number: Int, printed: Text, summary: Text, status: Status }
+pub data Row { number: Int, printed: Text, outcome: Text, status: Status }
 pub Row is fields.Fields
 
 pub const rows_on_a_page = data_table.Query {}.page_size
@@ -61,7 +61,7 @@ pub view Results() {
         >
           {row.printed}
         </button>
-        <small>{row.summary}</small>
+        <small>{row.outcome}</small>
       }
     }
   </data_table.Table>
@@ -71,8 +71,8 @@ pub view Results() {
 fn row_for(result: Result) -> Row {
   Row {
     number: result.number,
-    printed: queries.quote(result, desk.passage),
-    summary: summary_of(result, desk.notes),
+    printed: phrases.quote(result, desk.passage),
+    outcome: outcome_of(result, desk.notes),
     status: desk.status_of(result),
   }
 }

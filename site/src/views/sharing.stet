@@ -5,7 +5,7 @@ import widgets/toasts
 import ../desk
 import ../identities { Result }
 import ../review { Status }
-import ../wording/queries
+import ../wording/phrases
 import ./badge { Badge }
 import ./results { rows_on_a_page }
 
@@ -39,7 +39,7 @@ view Picker(source: Result, others: [Result], on.done) {
 
   live rows = others.map(result => Other {
     number: result.number,
-    printed: "{result.number}. {queries.quote(result, desk.passage)}",
+    printed: "{result.number}. {phrases.quote(result, desk.passage)}",
     status: desk.status_of(result),
   })
 

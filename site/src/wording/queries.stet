@@ -2,7 +2,6 @@
 // that anything is an error.
 import unicode
 import ../answers { Notes }
-import ../choices { Method }
 import ../identities { Result }
 import ../reading/finding { Obstacle }
 import ../review { status_of }
@@ -10,6 +9,7 @@ import ../rules/averages { Mean, fitting_totals }
 import ../rules/ratings { Answer }
 import ../rules/verdict { Test }
 import ./figures
+import ./phrases { p_value_name, quote, unadjusted_fit, with_method }
 
 pub data Query { key number: Int, text: Text }
 
@@ -103,11 +103,6 @@ pub proof fn answers_reach_only_averages(before: Notes, after: Notes, item: Resu
   claim is_due(item, before) == is_due(item, after)
 }
 
-// The result as it was printed, on one line.
-pub fn quote(result: Result, passage: Str) -> Text {
-  unicode.words(result.span.text_in(passage)).join(" ")
-}
-
 fn place_of(result: Result, passage: Str) -> Text {
   words = unicode.words(passage[result.sentence.start..result.span.start].first_bytes(200))
   before_brackets = words.find_where(word => word.has('(')) else words.size
@@ -148,42 +143,6 @@ fn other_ways(reported: Test) -> Text {
   if ways.is_empty() { "the p-value was obtained in another way" } else { ways.join(", or if ") }
 }
 
-// What to say of a flagged test that would agree unadjusted.
-pub fn unadjusted_fit(reported: Test) -> Text? {
-  if not reported.would_agree_unadjusted() { return none }
-  "The printed p {try reported.p?.written()} fits the unadjusted test."
-}
-
-// The method that a recomputed range assumes, with its m or ε, if the user has given one.
-pub fn method_name(reported: Test) -> Text? {
-  match reported.origin {
-    :unstated | :another_way | :incomplete(_) => none
-    :unadjusted => "no adjustment"
-    :sphericity(correction) => "a sphericity correction of ε = {correction.epsilon.text}"
-    :comparisons(adjustment) => {
-      method: Method = match adjustment {
-        :bonferroni(_) => :bonferroni
-        :sidak(_) => :sidak
-        :up_to_bonferroni(_) => :up_to_bonferroni
-      }
-
-      count =
-        adjustment.count()?.with_noun("comparison", "comparisons") else "any number of comparisons"
-      "a {method.label} adjustment for {count}"
-    }
-  }
-}
-
-// The same, to follow a range.
-pub fn with_method(reported: Test) -> Text {
-  if method_name(reported) is some(name) { ", with {name}" } else { "" }
-}
-
-pub fn p_value_name(reported: Test) -> Str {
-  if reported.best_reading().tails != :usual { return "one-tailed p-value" }
-  if reported.design is :t(_) { "two-tailed p-value" } else { "p-value" }
-}
-
 fn average_question(mean: Mean, answer: Answer) -> Text? {
   if ratings.verdict(mean, answer) != :impossible { return none }
 
@@ -200,7 +159,7 @@ table obstacle_question(obstacle: Obstacle) -> Str? {
   :unclear_df                                    => "Could you please confirm the degrees of freedom for this test?"
   :unclear_number                                => "Could you please confirm the values that are meant here?"
   :negative                                      => "Could you please confirm the sign of this statistic?"
-  :summary                                       => "Could you please give each of these tests in full?"
+  :several_tests                                 => "Could you please give each of these tests in full?"
   :lone_p                                        => "Could you please give the test statistic that goes with this p-value?"
   :unknown_form                                  => "Could you please give this result’s statistic, degrees of freedom and p-value?"
   :other_test or :percentage or :too_many_digits => none

@@ -6,7 +6,7 @@ import ../rules/ratings { Answer }
 import ../rules/significance { Design, Df }
 import ../rules/verdict { Test }
 import ./figures
-import ./queries { method_name, p_value_name, unadjusted_fit }
+import ./phrases { method_name, p_value_name, unadjusted_fit }
 
 // A line of the working: what's being worked out, and what it comes to.
 pub data Step { words: Text, value: Text }
@@ -16,7 +16,7 @@ pub table obstacle_reason(obstacle: Obstacle) -> Str {
   :unclear_df      => "The degrees of freedom couldn’t be read. A t or chi-square test needs one number and an F test needs two, each from 1 to 10 million."
   :unclear_number  => "A number or a sign here couldn’t be read with confidence. If pasting damaged it, or it has a decimal comma, edit the text and check again."
   :negative        => "This statistic can’t be negative, so no p-value follows from it."
-  :summary         => "This sums up several tests, whose own numbers aren’t given."
+  :several_tests   => "This sums up several tests, whose own numbers aren’t given."
   :other_test      => "Only t, F and chi-square tests are recomputed."
   :lone_p          => "No t, F or chi-square test comes directly before this p-value."
   :unknown_form    => "This looks like a result, but isn’t in a form that the page reads, such as “t(28) = 2.20, p = .036”."

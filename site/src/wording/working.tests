@@ -3,7 +3,8 @@
 import ../answers { Notes }
 import ../choices { Choice }
 import ../identities { results_in }
-import ./summary { summary_of }
+import ./outcomes { outcome_of }
+import ./queries
 
 data Said { steps: List<Text>, remarks: List<Text>, row: Text, query: Text }
 
@@ -16,7 +17,7 @@ fn said(passage: Str, choice: Choice) -> Said {
   Said {
     steps: test_steps(reported).map(step => "{step.words} {step.value}"),
     remarks: test_remarks(reported),
-    row: summary_of(result, notes),
+    row: outcome_of(result, notes),
     query: queries.about(result, notes, passage) else "",
   }
 }

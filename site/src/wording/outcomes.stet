@@ -1,4 +1,4 @@
-// A few words about each result, for the table.
+// How each result came out, in a few words for its row of the table.
 import ../answers { Doubt, Notes }
 import ../choices { Method }
 import ../identities { Result }
@@ -7,19 +7,19 @@ import ../rules/averages { is_always_possible }
 import ../rules/ratings { Answer }
 import ../rules/verdict { Test }
 import ./figures
-import ./queries { with_method }
+import ./phrases { with_method }
 
-pub fn summary_of(result: Result, notes: Notes) -> Text {
-  if notes.doubt_about(result) is some(doubt) { return doubt_summary(doubt) }
+pub fn outcome_of(result: Result, notes: Notes) -> Text {
+  if notes.doubt_about(result) is some(doubt) { return doubt_outcome(doubt) }
   match result.subject {
     :test(reported) =>
-      test_summary(notes.answered(result, reported), notes.choice_for(result).method)
-    :average(average) => average_summary(average, notes.answer_for(result))
-    :unreadable(obstacle) => obstacle_summary(obstacle)
+      test_outcome(notes.answered(result, reported), notes.choice_for(result).method)
+    :average(average) => average_outcome(average, notes.answer_for(result))
+    :unreadable(obstacle) => obstacle_outcome(obstacle)
   }
 }
 
-fn test_summary(reported: Test, method: Method) -> Text {
+fn test_outcome(reported: Test, method: Method) -> Text {
   tails = if reported.best_reading().tails == :usual { "" } else { ", one-tailed" }
   recomputed = "Recomputed p: {figures.recomputed_p(reported)}{tails}{with_method(reported)}"
   match reported.verdict() {
@@ -33,7 +33,7 @@ fn test_summary(reported: Test, method: Method) -> Text {
   }
 }
 
-fn average_summary(average: Average, answer: Answer) -> Text {
+fn average_outcome(average: Average, answer: Answer) -> Text {
   if answer.ratings == :unanswered { return "Were the ratings whole numbers?" }
   if answer.ratings == :not_whole { return "Not confirmed as whole numbers" }
   count = answer.count() else return "Needs the number of ratings"
@@ -46,7 +46,7 @@ fn average_summary(average: Average, answer: Answer) -> Text {
   }
 }
 
-table doubt_summary(doubt: Doubt) -> Str {
+table doubt_outcome(doubt: Doubt) -> Str {
   :guessed_size => "Which sample size is it?"
   :measurement  => "An age or a measurement. Were its values whole numbers?"
 }
@@ -62,12 +62,12 @@ pub fn left_out(doubt: Doubt, count: Int) -> Text {
   "{count.with_noun("average is", "averages are")} left to confirm singly. {subject} {reason}"
 }
 
-table obstacle_summary(obstacle: Obstacle) -> Str {
+table obstacle_outcome(obstacle: Obstacle) -> Str {
   :no_df           => "No degrees of freedom"
   :unclear_df      => "Unreadable degrees of freedom"
   :unclear_number  => "Unreadable number"
   :negative        => "Negative statistic"
-  :summary         => "Several tests at once"
+  :several_tests   => "Several tests at once"
   :other_test      => "Another kind of test"
   :lone_p          => "No statistic beside it"
   :unknown_form    => "An unfamiliar form"
