@@ -48,11 +48,13 @@ pub fn check_draft() {
 pub fn check_example() { check(example) }
 
 fn check(text: Str) {
-  before = Version { passage: @passage, results: @results }
+  (old_text, old_results) = (copy @passage, copy @results)
   @saved_passage.set(text)
   @filter = none
   @open_number = none
-  after = Version { passage: @passage, results: @results }
+  present = @results
+  before = Version { passage: old_text, results: old_results }
+  after = Version { passage: text, results: present }
   @saved_notes.change(it => it.follow_edit(before, after))
   drop_draft()
 }

@@ -69,7 +69,7 @@ pub spec fn have_own_identities(results: [Result]) -> Bool {
 }
 
 // A passage, and the results that are in it.
-pub data Version { passage: Text, results: List<Result> }
+pub data Version { passage: Str, results: [Result] }
 
 // The identities of a result on each side of an edit.
 pub data Followed { was: Str, now: Str }

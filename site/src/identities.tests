@@ -7,7 +7,13 @@ import ./steps {
   change_text, choose, listed_queries, open_confirmed, open_first, open_with, press_for, statuses,
 }
 
-fn version(passage: Str) -> Version { Version { passage, results: results_in(passage) } }
+fn follow_edit(edit notes: Notes, before: Str, after: Str) {
+  (earlier, present) = (results_in(before), results_in(after))
+  notes.follow_edit(
+    Version { passage: before, results: earlier },
+    Version { passage: after, results: present },
+  )
+}
 
 const cats = "Cats scored well (M = 5.19, n = 28)."
 
@@ -45,9 +51,9 @@ test "answers about results that have gone are forgotten" {
   var notes = confirming_first(cats)
   notes.is_queried[results_in(cats)[0].identity] = false
   before = copy notes
-  notes.follow_edit(version(cats), version(cats))
+  follow_edit(edit notes, cats, cats)
   expect notes == before
-  notes.follow_edit(version(cats), version("Nothing here."))
+  follow_edit(edit notes, cats, "Nothing here.")
   expect notes == Notes {}
 }
 
@@ -55,9 +61,9 @@ test "an answer follows its test through an edit, and goes to no other" {
   passage = "Cats won, t(39) = 2.70, p = .031."
   var notes = answering(passage, Choice { method: :bonferroni, comparisons: "3" })
   longer = "{passage.replace("Cats", "Dogs")} {passage}"
-  notes.follow_edit(version(passage), version(longer))
+  follow_edit(edit notes, passage, longer)
   expect statuses_in(longer, notes: notes) == [Status.flagged, :consistent]
-  notes.follow_edit(version(longer), version(passage.replace("won", "lost")))
+  follow_edit(edit notes, longer, passage.replace("won", "lost"))
   expect notes == Notes {}
 }
 

@@ -56,7 +56,7 @@ pub fn find_results(passage: Str) -> List<Found> {
       }
     }
 
-    results.extend(sentence.results)
+    results.append(replace(edit sentence.results, []))
   }
 
   results
